@@ -1,0 +1,1 @@
+# The glue only uses the standard library.

@@ -1,0 +1,22 @@
+// Makes up a shop's database, to try the program on.
+import io
+import ./drafts
+import ./writer { Contents }
+
+// The shop needs some orders to have customers at all.
+pub type OrderCount = Int where 1000 <= it <= 1_000_000_000, "has to be from 1,000 to a billion"
+
+const script: [u8] = embed "demo.sql"
+
+pub fn statements(orders: OrderCount) -> List<Text> {
+  script.utf8_lossy().replace("$orders", "{orders}").split_text(";\n").map(sql => "{sql}")
+}
+
+// Fails if the folder already has a shop.db.
+pub fn write(folder: Path, orders: OrderCount) -> Text {
+  drafts.with_draft(folder, Contents { setup: statements(orders) }, draft => {
+    io.rename_new("{folder}/{draft}", "{folder}/shop.db")
+  })
+
+  "Wrote shop.db, with {orders.with_commas()} orders.\n"
+}

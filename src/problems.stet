@@ -1,0 +1,7 @@
+// The one failure that a command reports to its user.
+
+pub table Kind   | exit_code: u8 {
+  unusable_input | 2
+}
+
+pub data Problem { kind: Kind = :unusable_input, message: Text }
