@@ -5,3 +5,5 @@ limits src/main.stet
   may edit $--folder
 
 foreign src/writer sandboxed
+
+foreign src/database sandboxed

@@ -37,7 +37,12 @@ fn whole_number(real: F64) -> Value? {
 fn collate(text: [u8], collation: Collation) -> List<u8> {
   match collation {
     :binary => copy text
-    :nocase => text.lower_ascii()
+    :nocase => {
+      // After a zero byte, SQLite only compares the lengths.
+      var folded = text[..text.find_or_end(0)].lower_ascii()
+      folded.grow_to(text.size, 0)
+      folded
+    }
     :rtrim => copy text[..(text.find_last_where(byte => byte != ' ') else -1) + 1]
   }
 }

@@ -1,0 +1,53 @@
+// Reads a database with Python's sqlite3. database.py answers the port. Its sandbox can only read,
+// so nothing here can change the source.
+import glue
+import grants
+import ./values { Comparison, Row }
+
+pub data Column { name: Text, comparison: Comparison, is_generated: Bool }
+
+// One column of a key, by its position, and how it's compared there.
+pub data KeyPart { column: Size, comparison: Comparison }
+
+// `parent_columns` is empty if it refers to the parent's primary key.
+pub data ForeignKey { columns: List<Text>, parent: Text, parent_columns: List<Text> }
+
+pub data Table {
+  name: Text,
+  columns: List<Column>,  // This ends with the rowid, if there's one that no column stands for.
+  primary_key: List<KeyPart>,  // This is the rowid, if the table declares none.
+  // The columns that tell rows apart. A primary key may not, if it has NULLs.
+  identity: List<Size>,
+  foreign_keys: List<ForeignKey>,
+}
+
+// Asks for the rows whose `parts` match one of the `keys`, or all rows if there are no parts, and
+// that meet the SQL `condition`. The keys have to be distinct.
+pub data Query {
+  table: Size,
+  parts: List<KeyPart> = [],
+  keys: List<Row> = [],
+  condition: Text? = none,
+}
+
+// An open database, which shows one snapshot for as long as it's open.
+pub foreign type Database
+
+pub port Reader {
+  Database.open(folder: grants.Readable, name: Str) -> Database fails glue.LibraryError
+
+  // Makes a database in memory from SQL, for tests.
+  Database.of_script(script: Str) -> Database fails glue.LibraryError
+
+  Database.tables(self) readonly -> List<Table>
+
+  // Passes the rows on a few at a time, so that the caller can stop before there are too many.
+  Database.fetch(edit self, query: Query, visit: fn(List<Row>) fails glue.Stopped)
+    fails glue.LibraryError
+}
+
+pub fn Database.all_rows(edit self, table: Size) -> List<Row> {
+  var rows = List<Row>()
+  @fetch(Query { table }, batch => rows.extend(batch))
+  rows
+}

@@ -1,0 +1,66 @@
+import ./values { Affinity, Collation, Value }
+
+fn only_table(script: Str) -> Table { Database.of_script(script).tables()[0] }
+
+test "a table's rows are told apart by its rowid, or else its primary key" {
+  aliased = only_table("CREATE TABLE t (a, id INTEGER PRIMARY KEY)")
+  expect aliased.columns.size == 2 and aliased.identity == [1]
+
+  hidden = only_table("CREATE TABLE t (rowid, b, PRIMARY KEY (b, rowid))")
+  expect hidden.columns[2].name == "_rowid_" and hidden.identity == [2]
+  expect hidden.primary_key.map(part => part.column) == [1, 0]
+
+  expect only_table("CREATE TABLE t (a, b, PRIMARY KEY (b, a)) WITHOUT ROWID").identity == [1, 0]
+  expect only_table("CREATE TABLE t (a)").primary_key.map(part => part.column) == [1]
+}
+
+test "each column's affinity and collation are read" {
+  table = only_table(
+    "CREATE TABLE t (a VARCHAR(9) COLLATE NOCASE, b COLLATE RTRIM, c DATE, d POINT TEXT AS (c))"
+  )
+  expect table.columns.map(column => column.comparison.affinity)
+    == [:text, :blob, :numeric, :numeric, :numeric]
+  expect table.columns.map(column => column.comparison.collation)
+    == [:nocase, :rtrim, :binary, :binary, :binary]
+  expect table.columns.filter(column => column.is_generated).map(column => column.name) == ["d"]
+  expect only_table("CREATE TABLE t (a ANY) STRICT").columns[0].comparison.affinity == :blob
+}
+
+test "composite and implicit foreign keys are read in order" {
+  table = only_table("CREATE TABLE t (a REFERENCES p, b, FOREIGN KEY (b, a) REFERENCES q (x, y))")
+  expect table.foreign_keys == [
+    ForeignKey { columns: ["a"], parent: "p", parent_columns: [] },
+    ForeignKey { columns: ["b", "a"], parent: "q", parent_columns: ["x", "y"] },
+  ]
+}
+
+test "a condition can't break out of its parentheses" {
+  var database = Database.of_script("CREATE TABLE t (a)")
+  expect database.fetch(Query { table: 0, condition: "0) OR (1" }, _ => {}) fails _
+}
+
+const awkward_values = """
+  (1), (1.0), ('1'), ('1.0'), (' 1 '), ('01'), (x'31'), (1.5), ('1.5'), ('15e-1'), (0), (-0.0),
+  ('a'), ('A'), ('a '), (''), (x''), (1e15), ('1.0e+15'), (1e999), ('1e999'), ('Inf'), (0.1),
+  ('0.1'), (9223372036854775807), ('9223372036854775808'), (-9223372036854775808.0),
+  (CAST(x'ff' AS TEXT)), (x'ff'), (CAST(x'610062' AS TEXT)), (CAST(x'410063' AS TEXT))
+  """
+
+test "SQLite fetches just the rows that `normalize` says match" {
+  column_type = each("INT", "REAL", "TEXT", "", "TEXT COLLATE NOCASE", "COLLATE RTRIM")
+  index = each("", "CREATE INDEX i ON t (a)")
+  comparison = Comparison { affinity: each(Affinity.all), collation: each(Collation.all) }
+  var database = Database.of_script(
+    "CREATE TABLE t (a {column_type}); INSERT INTO t VALUES {awkward_values}; {index}"
+  )
+
+  rows = database.all_rows(0)
+  for row in rows {
+    key = comparison.normalize(row[0])
+    var found = Set<Value>()
+    query = Query { table: 0, parts: [KeyPart { column: 0, comparison }], keys: [[key]] }
+    database.fetch(query, batch => found.extend(batch.map(each => each[1])))
+    expected = rows.filter(other => comparison.normalize(other[0]) == key)
+    expect found == Set.of(expected.map(other => other[1]))
+  }
+}
