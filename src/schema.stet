@@ -1,0 +1,115 @@
+// A database's tables, and the links between them: its own foreign keys, and a recipe's.
+import printf
+import ./database { ForeignKey, KeyPart, Table }
+import ./recipe { DeclaredLink, Mistake }
+import ./values { Row, Value }
+
+// Some columns of a table, at one end of a link.
+pub data End { table: Size, parts: List<KeyPart> }
+
+// Both ends compare by the parent's rules, as in SQLite. SQLite lets a foreign key name a table or
+// a column that doesn't exist. Then `to` is none, and every reference by this link is broken.
+pub data Link { from: End, to: End?, parent_name: Text }
+
+pub data Schema { tables: List<Table>, links: List<Link> }
+
+// Two rows are linked if they have the same key at their ends of a link. This is none if any of
+// the columns is NULL, since then the row refers to nothing.
+pub fn End.key(self, row: Row) -> Row? {
+  if @parts.any(part => row[part.column] is :null) { return none }
+  @parts.map(part => part.comparison.normalize(row[part.column]))
+}
+
+// Returns what the row has in these columns, as it's stored.
+pub fn End.values(self, row: Row) -> List<Value> { @parts.map(part => row[part.column]) }
+
+pub fn Schema.new(take tables: List<Table>, declared: [DeclaredLink]) -> Schema {
+  var schema = Schema { tables, links: [] }, links = List<Link>()
+  for child, table in schema.tables {
+    for key in table.foreign_keys {
+      from = schema.end(child, key.columns) catch _ { panic("SQLite checks a child's columns") }
+      link = schema.link(from, key) catch _ { Link { from, to: none, parent_name: key.parent } }
+      add_if_new(edit links, link)
+    }
+  }
+
+  for link in declared {
+    {
+      from = schema.end(schema.find_table(link.child), link.key.columns)
+      add_if_new(edit links, schema.link(from, link.key))
+    } catch e {
+      fail Mistake { line: link.line, message: e.message }
+    }
+  }
+
+  schema.links = links
+  schema
+}
+
+fn add_if_new(edit links: List<Link>, take link: Link) {
+  if not links.has(link) { links.push(link) }
+}
+
+pub data BadName { message: Text }
+
+// SQLite ignores the case of ASCII letters in names.
+pub fn Schema.find_table(self, name: Str) -> Size {
+  @tables.find_where(table => table.name.equals_no_case_ascii(name))
+    else fail BadName { message: "there's no table named {shown(name)}" }
+}
+
+pub fn Schema.end(self, table: Size, names: [Text]) -> End {
+  columns = @tables[table].columns
+  var parts = List<KeyPart>()
+  for name in names {
+    column = columns.find_where(each => each.name.equals_no_case_ascii(name))
+      else fail BadName { message: "{@table_name(table)} has no column named {shown(name)}" }
+
+    parts.push(KeyPart { column, comparison: columns[column].comparison })
+  }
+
+  End { table, parts }
+}
+
+pub fn Schema.primary_key(self, table: Size) -> End {
+  End { table, parts: @tables[table].primary_key }
+}
+
+fn Schema.link(self, take from: End, key: ForeignKey) -> Link {
+  parent = @find_table(key.parent)
+  is_implicit = key.parent_columns.is_empty()
+  to = if is_implicit { @primary_key(parent) } else { @end(parent, key.parent_columns) }
+  if to.parts.size != from.parts.size {
+    fail BadName { message: "{@end_name(from)} and {@end_name(to)} differ in length" }
+  }
+
+  for at, part in to.parts { from.parts[at].comparison = part.comparison }
+  Link { from, to, parent_name: @tables[parent].name }
+}
+
+// Makes a name from a database safe to print.
+pub fn shown(name: Str) -> Text { printf.replace_control_chars(name) }
+
+pub fn Schema.table_name(self, table: Size) -> Text { shown(@tables[table].name) }
+
+// Writes `order_id, line`.
+pub fn Schema.column_names(self, end: End) -> Text {
+  end.parts.map(part => shown(@tables[end.table].columns[part.column].name)).join(", ")
+}
+
+// Writes `line_items(order_id, line)`.
+pub fn Schema.end_name(self, end: End) -> Text { "{@table_name(end.table)}({@column_names(end)})" }
+
+// Writes `line_items (13, 2)`, as a `pick` line would name the row.
+pub fn Schema.row_name(self, table: Size, row: Row) -> Text {
+  key = @primary_key(table).values(row)
+  name = "{@table_name(table)} {values.literals(key)}"
+  if not key.has(:null) { return name }
+
+  // Several rows may have this key.
+  "{name} (rowid {values.literals(@identity(table, row))})"
+}
+
+pub fn Schema.identity(self, table: Size, row: Row) -> Row {
+  @tables[table].identity.map(column => row[column])
+}

@@ -1,0 +1,56 @@
+import ./database { Database }
+
+fn schema_of(script: Str, link_lines: Str = "") -> Schema {
+  text = "source a\nfixture b\nbudget 1 row\npick t 1\n{link_lines}"
+  Schema.new(Database.of_script(script).tables(), recipe.parse(text).links)
+}
+
+fn Schema.described(self) -> List<Text> {
+  @links.map(link => "{@end_name(link.from)} {link.to.map(to => @end_name(to)) else "nowhere"}")
+}
+
+const tables = """
+  CREATE TABLE p (a TEXT, b INT, PRIMARY KEY (b, a COLLATE NOCASE));
+  CREATE TABLE c (x, y, z, FOREIGN KEY (X, y) REFERENCES P);
+  """
+
+test "a foreign key with no parent columns refers to the primary key, and compares as it does" {
+  schema = schema_of(tables)
+  expect schema.described() == ["c(x, y) p(b, a)"]
+  link = schema.links[0]
+  expect link.from.key([:text(['7']), :text(['Q']), :null, :integer(1)])
+    == [:integer(7), :text(['q'])]
+  expect link.from.key([:integer(7), :null, :null, :integer(1)]) is none
+}
+
+test "a foreign key to something that doesn't exist leads nowhere" {
+  target = each("gone", "p (gone)", "p")
+  schema =
+    schema_of("CREATE TABLE p (a, b, PRIMARY KEY (a, b)); CREATE TABLE c (x REFERENCES {target})")
+  expect schema.described() == ["c(x) nowhere"]
+}
+
+test "a recipe adds the links that the schema lacks" {
+  expect schema_of(tables, "link c(x, y) -> p\nlink C(z) -> p(A)\nlink p(b) -> c").described()
+    == ["c(x, y) p(b, a)", "c(z) p(a)", "p(b) c(rowid)"]
+}
+
+test "a declared link has to make sense" {
+  (line, message) = each(
+    ("link q(x) -> p", "there's no table named q"),
+    ("link c(x) -> p(w)", "p has no column named w"),
+    ("link c(x) -> p", "c(x) and p(b, a) differ in length"),
+  )
+  _ = schema_of(tables, line) catch Mistake(e) {
+    expect e == Mistake { line: 5, message }
+    return
+  }
+
+  expect false
+}
+
+test "a row is named by its key, and by its rowid too if that has a NULL" {
+  schema = schema_of(tables)
+  expect schema.row_name(1, [:text(['q']), :integer(2), :integer(9)]) == "p (2, 'q')"
+  expect schema.row_name(1, [:null, :integer(2), :integer(9)]) == "p (2, NULL) (rowid 9)"
+}
