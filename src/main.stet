@@ -2,9 +2,12 @@
 //
 // Reads the command line, runs one command, and prints its report or its problem.
 import cli
+import glue
 import io
 import ./demo
 import ./problems { Problem }
+import ./recheck
+import ./recipe { Mistake, Recipe }
 
 // Pulls chosen rows out of a SQLite database, with all that they refer to, into a small one.
 data Options {
@@ -13,7 +16,8 @@ data Options {
 }
 
 type Command =
-  | demo(Demo)  // write a made-up shop's database
+  | check(recipe: Text)  // recheck every link in a fixture that's already built
+  | demo(Demo)           // write a made-up shop's database
 
 data Demo {
   orders: demo.OrderCount = 50_000,  // how many orders the shop has
@@ -22,8 +26,14 @@ data Demo {
 Options is cli.Cli { folder as "-f --folder DIR", command as "COMMAND" }
 Demo is cli.Cli { orders as "--orders N" }
 
+fn read_recipe(folder: Path, name: Str) -> Recipe { recipe.parse(io.read_text("{folder}/{name}")) }
+
 fn run(folder: Path, command: Command) -> Text {
   match command {
+    :check(name) => {
+      recipe = read_recipe(folder, name)
+      recheck.read_back(folder, recipe.fixture, recipe).verdict()
+    }
     :demo(options) => demo.write(folder, options.orders)
   }
 }
@@ -38,6 +48,8 @@ fn main() -> u8 {
   io.write_stdout(run(options.folder.path(), options.command)) catch e {
     return match e {
       Problem(problem) => report(problem)
+      Mistake(mistake) => report(Problem { message: mistake.describe() })
+      glue.LibraryError(error) => report(Problem { message: "SQLite failed: {error.message}" })
       io.Error(error) => report(Problem { message: "{error}" })
     }
   }

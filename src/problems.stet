@@ -1,6 +1,7 @@
 // The one failure that a command reports to its user.
 
 pub table Kind   | exit_code: u8 {
+  broken         | 1
   unusable_input | 2
 }
 

@@ -36,6 +36,11 @@ pub type Literal = bare(Text) | quoted(Value)
 // `line` is none for something that's missing from the whole recipe.
 pub data Mistake { line: Int?, message: Text }
 
+pub fn Mistake.describe(self) -> Text {
+  place = if @line is some(line) { "line {line} of the recipe" } else { "in the recipe" }
+  "{place}: {@message}"
+}
+
 table Unit | word: Str | bytes: Int {
   byte     | "bytes"   | 1
   kilo     | "KB"      | 1000

@@ -16,4 +16,15 @@ def test_demo_never_replaces_a_database(folder):
     same(folder.names(), ["shop.db"])
 
 
+def test_check_finds_a_broken_reference(folder):
+    folder.run("demo", "--orders", "1000")
+    (folder.path / "r").write_text("source other.db\nfixture shop.db\nbudget 1 row\npick orders 1")
+    same(
+        folder.run("check", "r", code=1),
+        "fixture: shop.db has 1 broken reference:\n"
+        "  line_items (13, 2) has product_id, size = (8, 'XXL'),"
+        " but there's no such row in variants(product_id, size)\n",
+    )
+
+
 run_tests(globals())

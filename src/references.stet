@@ -1,0 +1,71 @@
+// Finds the references that lead to no row. It asks SQLite nothing.
+import ./schema { Link, Schema, shown }
+import ./values { Row }
+
+// A row whose reference by this link leads nowhere.
+pub data Broken { link: Link, row: Row }
+
+// `rows` has each table's rows.
+pub spec fn is_broken(link: Link, row: Row, rows: [List<Row>]) -> Bool {
+  key = link.from.key(row) else return false
+  to = link.to else return true
+  every parent in rows[to.table] { to.key(parent) != key }
+}
+
+pub spec fn is_whole(links: [Link], rows: [List<Row>]) -> Bool {
+  every link in links {
+    every row in rows[link.from.table] { not is_broken(link, row, rows) }
+  }
+}
+
+pub fn find_broken(links: [Link], rows: [List<Row>]) -> List<Broken> {
+  // It finds nothing only if every reference leads to a row that's there.
+  claim if result.is_empty() { is_whole(links, rows) }
+
+  // It raises no false alarm.
+  claim every broken in result { is_broken(broken.link, broken.row, rows) }
+
+  var found = List<Broken>()
+  for link in links {
+    targets = target_keys(link, rows)
+    for row in rows[link.from.table] {
+      if link.from.key(row) is some(key) and not targets.has(key) {
+        found.push(Broken { link, row })
+      }
+    }
+  }
+
+  found
+}
+
+fn target_keys(link: Link, rows: [List<Row>]) -> Set<Row> {
+  claim every key: Row {
+    result.has(key) == (link.to is some(to) and any row in rows[to.table] { to.key(row) == key })
+  }
+
+  var keys = Set<Row>()
+  to = link.to else return keys
+  for row in rows[to.table] {
+    if to.key(row) is some(key) { keys.add(key) }
+  }
+
+  keys
+}
+
+// Lists where each reference is, under a heading that says whose they are.
+pub fn describe(database_name: Str, schema: Schema, all: [Broken]) -> Text {
+  var text = "{database_name} has {all.size.with_noun("broken reference", "broken references")}:\n"
+  for broken in all {
+    from = broken.link.from
+    missing = if broken.link.to is some(to) {
+      "there's no such row in {schema.end_name(to)}"
+    } else {
+      "the table {shown(broken.link.parent_name)} doesn't exist, or lacks that key"
+    }
+
+    text.add("  {schema.row_name(from.table, broken.row)} has {schema.column_names(from)}")
+    text.add(" = {values.literals(from.values(broken.row))}, but {missing}\n")
+  }
+
+  text
+}
