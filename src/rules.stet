@@ -1,0 +1,104 @@
+// A recipe's requests, with their names looked up in the source's schema.
+import ./database { KeyPart }
+import ./recipe { Direction, Literal, Mistake, Request, Route }
+import ./schema { BadName, End, Schema }
+import ./values { Row, Value }
+
+// Asks for rows of one table.
+pub data Rule { line: Int, table: Size, action: Action, condition: Text? }
+
+// A pick has either normalized primary keys or a condition.
+pub type Action = pick(keys: List<Row>) | follow(Follow)
+
+// Goes along one link, from the rows of the rule `above`, which are at its `near` end.
+pub data Follow { above: Size, near: End, far: End, direction: Direction, is_recursive: Bool }
+
+// Returns a rule for each request, in order.
+pub fn resolve(schema: Schema, requests: [Request]) -> List<Rule> {
+  var rules = List<Rule>()
+  for request in requests {
+    rule = resolve_one(schema, rules, request) catch e {
+      fail Mistake { line: request.line, message: e.message }
+    }
+
+    rules.push(rule)
+  }
+
+  rules
+}
+
+fn resolve_one(schema: Schema, earlier: [Rule], request: Request) -> Rule {
+  table = schema.find_table(request.table)
+  action: Action = match request.action {
+    :pick(keys) => :pick(Set.of(keys.map(key => resolve_key(schema, table, key))).keys())
+    :follow(route) => :follow(resolve_route(schema, earlier[route.above].table, table, route))
+  }
+
+  Rule { line: request.line, table, action, condition: request.condition }
+}
+
+// Returns the normalized primary key that the literals spell.
+pub fn resolve_key(schema: Schema, table: Size, literals: [Literal]) -> Row {
+  key = schema.primary_key(table)
+  if literals.size != key.parts.size {
+    count = key.parts.size.with_noun("value", "values")
+    fail BadName { message: "a key of {schema.end_name(key)} has {count}" }
+  }
+
+  List.filled_by(literals.size, at => resolve_literal(literals[at], key.parts[at]))
+}
+
+// A bare word that spells a number is one, except in a text column, where 007 isn't 7.
+fn resolve_literal(literal: Literal, part: KeyPart) -> Value {
+  part.comparison.normalize(match literal {
+    :quoted(value) => value
+    :bare(word) if part.comparison.affinity == :text => :text(copy word.bytes)
+    :bare(word) => values.as_number(:text(copy word.bytes))
+  })
+}
+
+fn resolve_route(schema: Schema, start: Size, table: Size, route: Route) -> Follow {
+  if route.is_recursive and start != table {
+    fail BadName { message: "`recursively` is only for a link from a table to itself" }
+  }
+
+  is_down = route.direction == :to_dependents
+  (child, parent) = if is_down { (table, start) } else { (start, table) }
+  (from, to) = only_link(schema, child, parent, route.by)
+  (near, far) = if is_down { (to, from) } else { (from, to) }
+  Follow {
+    above: route.above,
+    near,
+    far,
+    direction: route.direction,
+    is_recursive: route.is_recursive,
+  }
+}
+
+// Returns the ends of the link from `child` to `parent`. It never guesses between two, since the
+// wrong one would bring rows that nobody asked for.
+fn only_link(schema: Schema, child: Size, parent: Size, by: [Text]) -> (End, End) {
+  wanted = column_set(schema.end(child, by))
+  var found = List<(End, End)>()
+  for link in schema.links {
+    to = link.to else continue
+    if link.from.table != child or to.table != parent { continue }
+    if by.is_empty() or column_set(link.from) == wanted { found.push((link.from, to)) }
+  }
+
+  if found is [only] { return only }
+
+  (child_name, parent_name) = (schema.table_name(child), schema.table_name(parent))
+  if found.is_empty() {
+    subject = if by.is_empty() { child_name } else { schema.end_name(schema.end(child, by)) }
+    fail BadName {
+      message: "{subject} has no link to {parent_name}. `with` finds rows that refer to those above,"
+        + " `through` finds rows that those refer to, and `link` declares a missing foreign key",
+    }
+  }
+
+  choices = found.map(((from, _)) => "`by {schema.column_names(from)}`").join(" or ")
+  fail BadName { message: "{child_name} has several links to {parent_name}, so add {choices}" }
+}
+
+fn column_set(end: End) -> Set<Size> { Set.of(end.parts.map(part => part.column)) }

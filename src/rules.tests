@@ -1,0 +1,48 @@
+import ./database { Database }
+
+const script = """
+  CREATE TABLE people (id INTEGER PRIMARY KEY, boss REFERENCES people);
+  CREATE TABLE gifts (code TEXT, n, giver REFERENCES people, taker REFERENCES people,
+    PRIMARY KEY (code, n));
+  """
+
+fn rules_of(lines: Str) -> List<Rule> {
+  requests = recipe.parse("{lines}\nsource a\nfixture b\nbudget 1 row").requests
+  resolve(Schema.new(Database.of_script(script).tables(), []), requests)
+}
+
+fn mistake(lines: Str) -> Text {
+  _ = rules_of(lines) catch Mistake(e) { return "{e.line else 0}: {e.message}" }
+  "none"
+}
+
+// Returns the columns that the last rule goes from and to.
+fn last_route(lines: Str) -> (Size, Size)? {
+  :follow(follow) = (try rules_of(lines).last()).action else return none
+  (follow.near.parts[0].column, follow.far.parts[0].column)
+}
+
+test "a bare word is read as its column would read it, and a repeated key counts once" {
+  expect rules_of("pick gifts (007, 007), ('007', 7.0), (a, '7')")[0].action
+    == :pick([[:text(copy "007".bytes), :integer(7)], [:text(['a']), :text(['7'])]])
+}
+
+test "`with` goes down a link, and `through` goes up it" {
+  expect last_route("pick people 1\n with people") == (0, 1)
+  expect last_route("pick people 1\n through people recursively") == (1, 0)
+  expect last_route("pick people 1\n with gifts by TAKER") == (0, 3)
+  expect last_route("pick gifts (a, 1)\n through people by giver") == (2, 0)
+}
+
+test "a line that doesn't name just one link is refused" {
+  expect mistake("pick people 1\n with gifts")
+    == "2: gifts has several links to people, so add `by giver` or `by taker`"
+  expect mistake("pick people 1\n with gifts by n").starts_with("2: gifts(n) has no link to people")
+  expect mistake("pick gifts (a, 1)\n with people").starts_with("2: people has no link to gifts")
+  expect mistake("pick people 1\n with gifts by giver recursively").starts_with("2: `recursively`")
+}
+
+test "a pick has to name a table, and whole keys" {
+  expect mistake("pick pets 1") == "1: there's no table named pets"
+  expect mistake("pick gifts a") == "1: a key of gifts(code, n) has 2 values"
+}
