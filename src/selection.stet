@@ -1,0 +1,99 @@
+// The rows that will be in a fixture, and the steps that led to each. A row can only be added with
+// a good reason, whatever the planner or Python comes up with.
+import ./rules { Rule }
+import ./schema { End, Link }
+import ./values { Row }
+
+// `from` is the position of an earlier step.
+pub type Reason =
+  | picked(rule: Size)              // A `pick` line names it.
+  | asked(rule: Size, from: Size)   // A `with` or `through` line leads to it.
+  | needed(link: Size, from: Size)  // Another row refers to it.
+
+// A row may be reached by several steps.
+pub data Step { table: Size, row: Frozen<Row>, reason: Reason }
+
+pub type Selection {
+  pub readonly rules: List<Rule>,
+  pub readonly links: List<Link>,
+  pub readonly steps: List<Step> = [],
+
+  // The first step to each row, by the row's table and identity.
+  pub readonly rows: Map<(Size, Row), Size> = Map(),
+}
+  claim every at, step in @steps { is_justified(@rules, @links, @steps[..at], step) }
+
+pub fn Selection.new(take rules: List<Rule>, take links: List<Link>) -> Selection {
+  Selection { rules, links }
+}
+
+// Returns the new step's position.
+pub fn Selection.add(edit self, take step: Step, take identity: Row) -> Size {
+  require is_justified(@rules, @links, @steps, step)
+
+  at = @steps.size
+  _ = @rows.get_or_insert((step.table, identity), at)
+  @steps.push(step)
+  at
+}
+
+pub fn is_justified(rules: [Rule], links: [Link], earlier: [Step], step: Step) -> Bool {
+  match step.reason {
+    :picked(number) =>
+      rules.get(number) is some(rule) and rule.action is :pick(_) and rule.table == step.table
+
+    :asked(number, from) => rules.get(number) is some(rule)
+      and rule.action is :follow(follow)
+      and earlier.get(from) is some(origin)
+      and origin.rule() is some(origin_rule)
+      and (origin_rule == follow.above or (follow.is_recursive and origin_rule == number))
+      and are_linked(origin, follow.near, step, follow.far)
+
+    :needed(number, from) => links.get(number) is some(link)
+      and link.to is some(to)
+      and earlier.get(from) is some(origin)
+      and are_linked(origin, link.from, step, to)
+  }
+}
+
+// Returns the rule that asked for this step, or none if the row only came to complete another.
+pub fn Step.rule(self) -> Size? {
+  match @reason {
+    :picked(rule) | :asked(rule, _) => rule
+    :needed(_, _) => none
+  }
+}
+
+pub fn Step.origin(self) -> Size? {
+  match @reason {
+    :picked(_) => none
+    :asked(_, from) | :needed(_, from) => from
+  }
+}
+
+fn are_linked(a: Step, a_end: End, b: Step, b_end: End) -> Bool {
+  a.table == a_end.table
+    and b.table == b_end.table
+    and a_end.key(a.row) is some(key)
+    and b_end.key(b.row) == key
+}
+
+// A customer who only came because an order refers to her brings nothing but the rows that she
+// refers to herself. So she can't bring her other orders, which refer to her.
+pub proof fn nothing_is_dragged_along(selection: Selection, at: Size, from: Size) {
+  require at < selection.steps.size and selection.steps[at].origin() == from
+  require from < selection.steps.size and selection.steps[from].reason is :needed(_, _)
+  claim any link in selection.links {
+    link.from.table == selection.steps[from].table
+      and link.to is some(to)
+      and to.table == selection.steps[at].table
+      and to.key(selection.steps[at].row) == link.from.key(selection.steps[from].row)
+  }
+}
+
+// Going back from any step ends at a pick, since every other step comes from an earlier one.
+pub proof fn every_row_leads_back_to_a_pick(selection: Selection, at: Size) {
+  require at < selection.steps.size
+  claim selection.steps[at].reason is :picked(_)
+    or (selection.steps[at].origin() is some(from) and from < at)
+}

@@ -1,0 +1,49 @@
+import ./database { Database }
+import ./recipe
+import ./schema { Schema }
+
+const customers: Size = 0
+const orders: Size = 1
+
+fn customer(id: Int, reason: Reason) -> Step {
+  Step { table: customers, row: Frozen.of([:integer(id)]), reason }
+}
+
+fn order(id: Int, customer_id: Int, reason: Reason) -> Step {
+  Step { table: orders, row: Frozen.of([:integer(id), :integer(customer_id)]), reason }
+}
+
+// Order 10 was picked and needs customer 1. Customer 2 was picked, with her orders.
+fn started() -> Selection {
+  database = Database.of_script("""
+    CREATE TABLE customers (id INTEGER PRIMARY KEY);
+    CREATE TABLE orders (id INTEGER PRIMARY KEY, customer REFERENCES customers);
+    """)
+  schema = Schema.new(database.tables(), [])
+  text = "pick orders 10\npick customers 2\n with orders\nsource a\nfixture b\nbudget 1 row"
+  var selection = Selection.new(rules.resolve(schema, recipe.parse(text).requests), schema.links)
+  for step in [order(10, 1, :picked(0)), customer(1, :needed(0, 0)), customer(2, :picked(1))] {
+    _ = selection.add(step, [step.row[0]])
+  }
+
+  selection
+}
+
+fn Selection.accepts(self, step: Step) -> Bool { is_justified(@rules, @links, @steps, step) }
+
+test "only a customer who was asked for brings her orders" {
+  selection = started()
+  expect selection.accepts(order(20, 2, :asked(2, 2)))
+  expect not selection.accepts(order(11, 1, :asked(2, each(0..4))))
+  expect not selection.accepts(order(11, 1, :needed(0, each(0..4))))
+}
+
+test "a row that nothing refers to isn't needed, and a pick is of one table" {
+  expect not started().accepts(customer(3, each(:needed(0, 0), :picked(0), :picked(2), :picked(3))))
+}
+
+test "a row that's reached twice counts once, and keeps its first reason" {
+  var selection = started()
+  _ = selection.add(customer(1, :picked(1)), [:integer(1)])
+  expect selection.rows.values() == [0, 1, 2] and selection.steps.size == 4
+}
