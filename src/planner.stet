@@ -1,0 +1,177 @@
+// Works out which rows a fixture needs. First it follows the recipe's rules, and then it adds all
+// that those rows refer to. The second part only goes from a row to its parents.
+import glue
+import ./database { Database, Query }
+import ./problems { Problem }
+import ./recipe { Mistake }
+import ./references { Broken }
+import ./rules { Follow, Rule }
+import ./schema { End, Schema }
+import ./selection { Reason, Selection, Step }
+import ./values { Row }
+
+pub data Plan { selection: Selection, broken: List<Broken> }
+
+type Planner { schema: read Schema, selection: Selection, broken: List<Broken> = [] }
+
+pub fn plan(edit source: Database, schema: Schema, rules: [Rule]) -> Plan {
+  var planner = Planner { schema, selection: Selection.new(copy rules, schema.links) }
+  planner.follow_rules(edit source, rules)
+  planner.add_referents(edit source)
+  Plan { selection: planner.selection, broken: planner.broken }
+}
+
+fn Planner.add(edit self, table: Size, row: Row, reason: Reason) -> Size {
+  @selection.add(Step { table, row: Frozen.of(row), reason }, @schema.identity(table, row))
+}
+
+fn Planner.follow_rules(edit self, edit source: Database, rules: [Rule]) {
+  var steps_by_rule = List<List<Size>>()
+  for number, rule in rules {
+    steps = match rule.action {
+      :pick(keys) => @pick(edit source, number, rule, keys)
+      :follow(follow) => @follow(edit source, number, rule, follow, steps_by_rule[follow.above])
+    } catch glue.LibraryError(e) {
+      fail Mistake { line: rule.line, message: e.message }
+    }
+
+    steps_by_rule.push(steps)
+  }
+}
+
+fn Planner.pick(
+  edit self,
+  edit source: Database,
+  number: Size,
+  rule: Rule,
+  keys: [Row],
+) -> List<Size> {
+  var steps = List<Size>()
+  name = @schema.table_name(rule.table)
+  if rule.condition is not none {
+    source.fetch(Query { table: rule.table, condition: rule.condition }, batch => {
+      for row in batch { steps.push(@add(rule.table, row, :picked(number))) }
+    })
+
+    if steps.is_empty() {
+      fail Mistake { line: rule.line, message: "no row of {name} matches" }
+    }
+
+    return steps
+  }
+
+  var found = Set<Row>()
+  each_match(edit source, @schema.primary_key(rule.table), keys, none, (key, row) => {
+    found.add(key)
+    steps.push(@add(rule.table, row, :picked(number)))
+  })
+
+  absent = keys.filter(key => not found.has(key)).map(key => values.literals(key)).join(", ")
+  if not absent.is_empty() {
+    fail Mistake { line: rule.line, message: "{name} has no row {absent}" }
+  }
+
+  steps
+}
+
+fn Planner.follow(
+  edit self,
+  edit source: Database,
+  number: Size,
+  rule: Rule,
+  follow: Follow,
+  starts: [Size],
+) -> List<Size> {
+  // Each key is followed once, so a circle of rows ends.
+  var origins = Map<Row, Size>(), steps = List<Size>(), wave = copy starts
+  while not wave.is_empty() {
+    keys = @new_keys(follow.near, wave, edit origins)
+    wave_start = steps.size
+    each_match(edit source, follow.far, keys, rule.condition, (key, row) => {
+      steps.push(@add(rule.table, row, :asked(number, origins[key])))
+    })
+
+    wave = if follow.is_recursive { copy steps[wave_start..] } else { [] }
+  }
+
+  steps
+}
+
+// Returns the steps' keys that aren't in `origins` yet, and puts each there with its first step.
+fn Planner.new_keys(self, end: End, steps: [Size], edit origins: Map<Row, Size>) -> List<Row> {
+  var keys = List<Row>()
+  for at in steps {
+    if end.key(@selection.steps[at].row) is some(key) and not origins.has(key) {
+      origins[key] = at
+      keys.push(key)
+    }
+  }
+
+  keys
+}
+
+// What has been looked up by one link.
+data Lookups { origins: Map<Row, Size> = Map(), found: Set<Row> = Set() }
+
+// Goes outward in waves, so that each link takes one query for a whole wave.
+fn Planner.add_referents(edit self, edit source: Database) {
+  var lookups = List.filled(@schema.links.size, Lookups {}), wave = @selection.rows.values()
+  while not wave.is_empty() {
+    by_table = wave.group_by(at => @selection.steps[at].table)
+    wave_start = @selection.steps.size
+    for number in 0..lookups.size {
+      steps = by_table.get(@schema.links[number].from.table) else continue
+      @add_parents(edit source, number, steps, edit lookups[number])
+    }
+
+    wave = List.filled_by(@selection.steps.size - wave_start, offset => wave_start + offset)
+  }
+}
+
+fn Planner.add_parents(
+  edit self,
+  edit source: Database,
+  number: Size,
+  steps: [Size],
+  edit lookups: Lookups,
+) {
+  link = @schema.links[number]
+  keys = @new_keys(link.from, steps, edit lookups.origins)
+  if link.to is some(to) {
+    each_match(edit source, to, keys, none, (key, row) => {
+      lookups.found.add(key)
+      if not @selection.rows.has((to.table, @schema.identity(to.table, row))) {
+        _ = @add(to.table, row, :needed(number, lookups.origins[key]))
+      }
+    })
+  }
+
+  for at in steps {
+    row = @selection.steps[at].row
+    if link.from.key(row) is some(key) and not lookups.found.has(key) {
+      @broken.push(Broken { link, row })
+    }
+  }
+}
+
+// Passes on each row that has one of the keys at this end, and meets the condition.
+fn each_match<E>(
+  edit source: Database,
+  end: End,
+  keys: [Row],
+  condition: Text?,
+  visit: fn(Row, Row) fails E,
+) {
+  if keys.is_empty() { return }
+  wanted = Set.of(keys)
+  source.fetch(Query { table: end.table, parts: end.parts, keys: copy keys, condition }, batch => {
+    for row in batch {
+      if end.key(row) is some(key) and wanted.has(key) {
+        visit(key, row)
+      } else {
+        value = values.literals(end.values(row))
+        fail Problem { message: "SQLite and this program disagree on which key {value} matches" }
+      }
+    }
+  })
+}

@@ -1,0 +1,136 @@
+import ./recipe
+
+fn plan_of(script: Str, lines: Str) -> (Schema, Plan) {
+  var source = Database.of_script(script)
+  parsed = recipe.parse("{lines}\nsource a\nfixture b\nbudget 1 row")
+  schema = Schema.new(source.tables(), parsed.links)
+  result = plan(edit source, schema, rules.resolve(schema, parsed.requests))
+  (schema, result)
+}
+
+fn row_names(schema: Schema, selection: Selection) -> List<Text> {
+  selection.rows.map(((table, _), at) => schema.row_name(table, selection.steps[at].row)).sorted()
+}
+
+const shop = """
+  CREATE TABLE customers (id INTEGER PRIMARY KEY, last_order REFERENCES orders);
+  CREATE TABLE orders (id INTEGER PRIMARY KEY, customer INT REFERENCES customers);
+  CREATE TABLE items (id INTEGER PRIMARY KEY, "order" INT REFERENCES orders, note);
+  INSERT INTO customers VALUES (1, NULL), (2, 21);
+  INSERT INTO orders VALUES (10, 1), (11, 1), (20, 2), (21, 2), (22, 2);
+  INSERT INTO items VALUES (100, 10, 'a'), (101, 10, 'b'), (110, 11, 'a'), (210, 21, 'a');
+  """
+
+fn chosen(lines: Str) -> Text {
+  (schema, result) = plan_of(shop, lines)
+  row_names(schema, result.selection).join(", ")
+}
+
+test "a customer doesn't bring her other orders" {
+  expect chosen("pick orders 10\n with items") == "customers 1, items 100, items 101, orders 10"
+}
+
+test "an order that a customer refers to comes, but without its items" {
+  expect chosen("pick orders 20\n with items") == "customers 2, orders 20, orders 21"
+}
+
+test "her other orders come if they're asked for, and `with items` is only for the line above it" {
+  expect chosen("pick orders 10\n with items where note = 'b'\n through customers\n  with orders")
+    == "customers 1, items 101, orders 10, orders 11"
+}
+
+test "a pick that finds nothing is a mistake, as is bad SQL" {
+  expect chosen("pick orders 10, 12, 13") fails Mistake {
+    line: some(1),
+    message: "orders has no row 12, 13",
+  }
+
+  expect chosen("pick orders where id = 12") fails Mistake { line: some(1), .. }
+  expect chosen("pick orders 10\n with items where nope") fails Mistake { line: some(2), .. }
+}
+
+// The model's world has two tables of four rows. Each row refers to a row of each table, or to
+// nothing, or to row 4, which doesn't exist.
+type Side = a | b
+type Id = Int where 0 <= it <= 4
+data Node { a: Id?, b: Id? }
+data Hop { to: Side, is_down: Bool, is_recursive: Bool, skips: Id?, is_nested: Bool }
+type Place = (Side, Int)
+
+fn target(nodes: [Node; 8], place: Place, to: Side) -> Place? {
+  node = nodes[Int(place.0) * 4 + place.1]
+  (to, Int(try if to == :a { node.a } else { node.b }))
+}
+
+fn all_places() -> List<Place> {
+  Side.all.flat_map(side => List.filled_by(4, id => (side, Int(id))))
+}
+
+fn model_hop(nodes: [Node; 8], starts: [Place], hop: Hop, is_recursive: Bool) -> List<Place> {
+  var found = List<Place>()
+  for _ in 0..8 {
+    from = if is_recursive { copy starts + found } else { copy starts }
+    found = all_places().filter(
+      place => place.0 == hop.to and place.1 != hop.skips and from.any(start => {
+        if hop.is_down {
+          target(nodes, place, start.0) == start
+        } else {
+          target(nodes, start, place.0) == place
+        }
+      })
+    )
+  }
+
+  found
+}
+
+fn world_script(nodes: [Node; 8]) -> Text {
+  var script = ""
+  for side in Side.all {
+    script.add("CREATE TABLE {side} (id INTEGER PRIMARY KEY, a INT REFERENCES a, b REFERENCES b);")
+  }
+
+  for place in all_places() {
+    cells = Side.all.map(to => target(nodes, place, to).map(found => "{found.1}") else "NULL")
+    script.add("INSERT INTO {place.0} VALUES ({place.1}, {cells.join(", ")});")
+  }
+
+  script
+}
+
+test "the plan has the same rows and broken references as a slow model" (
+  nodes: [Node; 8],
+  hops: [Hop; 3],
+  hop_count: Id,
+) {
+  picked: List<Place> = [(:a, 0)]
+  var lines = "pick a 0", wanted = copy picked, above = copy picked, side = Side.a, depth = 0
+  for hop in hops.first_items(hop_count) {
+    if not hop.is_nested { (above, side, depth) = (picked, :a, 0) }
+    is_recursive = hop.is_recursive and hop.to == side
+    depth += 1
+    lines.add("\n{" ".repeat(depth)}{if hop.is_down { "with" } else { "through" }} {hop.to}")
+    if is_recursive { lines.add(" recursively") }
+    if hop.skips is some(id) { lines.add(" where id != {id}") }
+    above = model_hop(nodes, above, hop, is_recursive)
+    side = hop.to
+    wanted.extend(above)
+  }
+
+  for _ in 0..8 {
+    wanted = all_places().filter(place => {
+      wanted.has(place) or wanted.any(child => target(nodes, child, place.0) == place)
+    })
+  }
+
+  broken = wanted.flat_map(place => {
+    Side.all.filter(to => target(nodes, place, to) == (to, 4)).map(to => "{place.0} {place.1} {to}")
+  })
+
+  (schema, result) = plan_of(world_script(nodes), lines)
+  expect row_names(schema, result.selection) == wanted.map(place => "{place.0} {place.1}")
+  expect broken
+    == result.broken
+      .map(each => "{schema.row_name(each.link.from.table, each.row)} {each.link.parent_name}")
+      .sorted()
+}
