@@ -2,6 +2,8 @@
 // so nothing here can change the source.
 import glue
 import grants
+import io
+import ./problems { Problem }
 import ./values { Comparison, Row }
 
 pub data Column { name: Text, comparison: Comparison, is_generated: Bool }
@@ -44,6 +46,14 @@ pub port Reader {
   // Passes the rows on a few at a time, so that the caller can stop before there are too many.
   Database.fetch(edit self, query: Query, visit: fn(List<Row>) fails glue.Stopped)
     fails glue.LibraryError
+}
+
+pub fn open(folder: Path, name: Str) -> Database {
+  // SQLite's own message doesn't say why it can't open a file.
+  _ = io.open("{folder}/{name}")
+  Database.open(grants.readable(folder), name) catch e {
+    fail Problem { message: "can't read {name}: {e.message}" }
+  }
 }
 
 pub fn Database.all_rows(edit self, table: Size) -> List<Row> {

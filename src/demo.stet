@@ -7,16 +7,22 @@ import ./writer { Contents }
 pub type OrderCount = Int where 1000 <= it <= 1_000_000_000, "has to be from 1,000 to a billion"
 
 const script: [u8] = embed "demo.sql"
+const recipe: [u8] = embed "demo.recipe"
 
-pub fn statements(orders: OrderCount) -> List<Text> {
+fn statements(orders: OrderCount) -> List<Text> {
   script.utf8_lossy().replace("$orders", "{orders}").split_text(";\n").map(sql => "{sql}")
 }
 
-// Fails if the folder already has a shop.db.
+// Never replaces a file.
 pub fn write(folder: Path, orders: OrderCount) -> Text {
+  for name in ["shop.db", "bug.recipe"] {
+    if io.exists("{folder}/{name}") { fail io.error("{folder}/{name}", :exists) }
+  }
+
   drafts.with_draft(folder, Contents { setup: statements(orders) }, draft => {
     io.rename_new("{folder}/{draft}", "{folder}/shop.db")
   })
 
-  "Wrote shop.db, with {orders.with_commas()} orders.\n"
+  io.save_new("{folder}/bug.recipe", recipe)
+  "Wrote shop.db, with {orders.with_commas()} orders, and bug.recipe.\n"
 }

@@ -4,10 +4,11 @@
 import cli
 import glue
 import io
+import ./commands
 import ./demo
 import ./problems { Problem }
-import ./recheck
-import ./recipe { Mistake, Recipe }
+import ./recipe { Mistake }
+import ./schema { BadName }
 
 // Pulls chosen rows out of a SQLite database, with all that they refer to, into a small one.
 data Options {
@@ -16,8 +17,13 @@ data Options {
 }
 
 type Command =
-  | check(recipe: Text)  // recheck every link in a fixture that's already built
-  | demo(Demo)           // write a made-up shop's database
+  | plan(recipe: FileName)  // show what the fixture would hold, and write nothing
+  // explain a row, such as `customers 7`, or a table, or all
+  | why(recipe: FileName, row: List<Text>)
+  | check(recipe: FileName)  // recheck every link in a fixture that's already built
+  | demo(Demo)               // write a made-up shop's database, and a recipe for it
+
+type FileName = Text where recipe.is_file_name(it), "has to be a file's name in the folder"
 
 data Demo {
   orders: demo.OrderCount = 50_000,  // how many orders the shop has
@@ -26,14 +32,11 @@ data Demo {
 Options is cli.Cli { folder as "-f --folder DIR", command as "COMMAND" }
 Demo is cli.Cli { orders as "--orders N" }
 
-fn read_recipe(folder: Path, name: Str) -> Recipe { recipe.parse(io.read_text("{folder}/{name}")) }
-
 fn run(folder: Path, command: Command) -> Text {
   match command {
-    :check(name) => {
-      recipe = read_recipe(folder, name)
-      recheck.read_back(folder, recipe.fixture, recipe).verdict()
-    }
+    :plan(recipe) => commands.plan(folder, recipe)
+    :why(recipe, row) => commands.why(folder, recipe, row)
+    :check(recipe) => commands.check(folder, recipe)
     :demo(options) => demo.write(folder, options.orders)
   }
 }
@@ -49,6 +52,7 @@ fn main() -> u8 {
     return match e {
       Problem(problem) => report(problem)
       Mistake(mistake) => report(Problem { message: mistake.describe() })
+      BadName(name) => report(Problem { message: name.message })
       glue.LibraryError(error) => report(Problem { message: "SQLite failed: {error.message}" })
       io.Error(error) => report(Problem { message: "{error}" })
     }

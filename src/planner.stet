@@ -22,6 +22,7 @@ pub fn plan(edit source: Database, schema: Schema, rules: [Rule]) -> Plan {
 }
 
 fn Planner.add(edit self, table: Size, row: Row, reason: Reason) -> Size {
+  // allow(slow-guard): the check only loops over one key's columns.
   @selection.add(Step { table, row: Frozen.of(row), reason }, @schema.identity(table, row))
 }
 

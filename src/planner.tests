@@ -1,29 +1,13 @@
-import ./recipe
-
-fn plan_of(script: Str, lines: Str) -> (Schema, Plan) {
-  var source = Database.of_script(script)
-  parsed = recipe.parse("{lines}\nsource a\nfixture b\nbudget 1 row")
-  schema = Schema.new(source.tables(), parsed.links)
-  result = plan(edit source, schema, rules.resolve(schema, parsed.requests))
-  (schema, result)
-}
+import ./samples
 
 fn row_names(schema: Schema, selection: Selection) -> List<Text> {
   selection.rows.map(((table, _), at) => schema.row_name(table, selection.steps[at].row)).sorted()
 }
 
-const shop = """
-  CREATE TABLE customers (id INTEGER PRIMARY KEY, last_order REFERENCES orders);
-  CREATE TABLE orders (id INTEGER PRIMARY KEY, customer INT REFERENCES customers);
-  CREATE TABLE items (id INTEGER PRIMARY KEY, "order" INT REFERENCES orders, note);
-  INSERT INTO customers VALUES (1, NULL), (2, 21);
-  INSERT INTO orders VALUES (10, 1), (11, 1), (20, 2), (21, 2), (22, 2);
-  INSERT INTO items VALUES (100, 10, 'a'), (101, 10, 'b'), (110, 11, 'a'), (210, 21, 'a');
-  """
-
 fn chosen(lines: Str) -> Text {
-  (schema, result) = plan_of(shop, lines)
-  row_names(schema, result.selection).join(", ")
+  var job = samples.shop(lines)
+  selection = job.plan().selection
+  row_names(job.schema, selection).join(", ")
 }
 
 test "a customer doesn't bring her other orders" {
@@ -127,7 +111,9 @@ test "the plan has the same rows and broken references as a slow model" (
     Side.all.filter(to => target(nodes, place, to) == (to, 4)).map(to => "{place.0} {place.1} {to}")
   })
 
-  (schema, result) = plan_of(world_script(nodes), lines)
+  var job = samples.job_of(world_script(nodes), lines)
+  result = job.plan()
+  schema = job.schema
   expect row_names(schema, result.selection) == wanted.map(place => "{place.0} {place.1}")
   expect broken
     == result.broken

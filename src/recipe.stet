@@ -137,11 +137,15 @@ fn read_file_name(edit s: Scanner, edit setting: Text?) {
     "{s.eat_chars_while(c => not c.is_space())}"
   }
 
-  if name is "" | "." | ".." or name.has('/') or name.has(0) {
+  if not is_file_name(name) {
     fail s.error("expected the name of a file that's directly in the folder")
   }
 
   setting = name
+}
+
+pub fn is_file_name(name: Str) -> Bool {
+  name is not "" | "." | ".." and not name.has('/') and not name.has(0)
 }
 
 fn read_budget(edit s: Scanner, edit budget: Budget) {

@@ -27,4 +27,16 @@ def test_check_finds_a_broken_reference(folder):
     )
 
 
+def test_plan_and_why_write_nothing(folder):
+    folder.run("demo")
+    assert folder.run("plan", "bug.recipe").endswith("bug.db would have 47 rows.\n")
+    same(len(folder.run("why", "bug.recipe").splitlines()), 47)
+    same(len(folder.run("why", "bug.recipe", "customers").splitlines()), 3)
+    same(folder.run("why", "bug.recipe", "line_items", "42", "1").splitlines()[0], "orders 42           is picked on line 9")
+    same(folder.run("why", "bug.recipe", "orders", "43", code=2), "fixture: the recipe doesn't bring orders 43\n")
+    same(folder.run("why", "bug.recipe", "pets", code=2), "fixture: there's no table named pets\n")
+    assert "in the folder" in folder.run("plan", "../bug.recipe", code=2)
+    same(folder.names(), ["bug.recipe", "shop.db"])
+
+
 run_tests(globals())

@@ -1,0 +1,43 @@
+// The commands that take a recipe. Each returns its report.
+import io
+import ./database
+import ./explain
+import ./job { Job }
+import ./problems { Problem }
+import ./recheck
+import ./recipe { Recipe }
+
+fn read_recipe(folder: Path, name: Str) -> Recipe { recipe.parse(io.read_text("{folder}/{name}")) }
+
+fn open_job(folder: Path, recipe_name: Str) -> Job {
+  recipe = read_recipe(folder, recipe_name)
+  source = database.open(folder, recipe.source)
+  Job.new(recipe, source)
+}
+
+pub fn plan(folder: Path, recipe_name: Str) -> Text {
+  var job = open_job(folder, recipe_name)
+  selection = job.approved_plan().selection
+  explain.summary(job.schema, selection)
+    + "{job.recipe.fixture} would have {selection.rows.size.with_noun("row", "rows")}.\n"
+}
+
+// `row` is empty, or a table's name, which the values of a primary key may follow.
+pub fn why(folder: Path, recipe_name: Str, row: [Text]) -> Text {
+  var job = open_job(folder, recipe_name)
+  selection = job.plan().selection
+  table_name = row.first() else return explain.list(job.schema, selection, none)
+  table = job.schema.find_table(table_name)
+  if row.size == 1 { return explain.list(job.schema, selection, table) }
+
+  key = row[1..].map(word => recipe.parse_literal(word))
+  last = explain.find(job.schema, selection, table, key)
+    else fail Problem { message: "the recipe doesn't bring {row.join(" ")}" }
+
+  explain.trail(job.schema, selection, last)
+}
+
+pub fn check(folder: Path, recipe_name: Str) -> Text {
+  recipe = read_recipe(folder, recipe_name)
+  recheck.read_back(folder, recipe.fixture, recipe).verdict()
+}

@@ -1,0 +1,87 @@
+// Says what's in a selection, and why.
+import unicode
+import ./recipe { Literal }
+import ./rules
+import ./schema { Schema }
+import ./selection { Selection, Step }
+
+// Counts each table's rows, and points out the lines that found none.
+pub fn summary(schema: Schema, selection: Selection) -> Text {
+  var asked = List.filled(schema.tables.size, 0), needed = copy asked
+  for _, at in selection.rows {
+    step = selection.steps[at]
+    if step.rule() is none { needed[step.table] += 1 } else { asked[step.table] += 1 }
+  }
+
+  var cells: List<List<Text>> = [["table", "asked for", "referred to"]]
+  for table in 0..schema.tables.size {
+    if asked[table] + needed[table] == 0 { continue }
+    cells.push([schema.table_name(table), asked[table].with_commas(), needed[table].with_commas()])
+  }
+
+  var text = unicode.format_table(cells, [:left, :right, :right])
+  used = Set.of(selection.steps.filter_map(step => step.rule()))
+  for number, rule in selection.rules {
+    if not used.has(number) { text.add("Line {rule.line} finds no rows.\n") }
+  }
+
+  text
+}
+
+// Gives one line for each row, or for each of one table's, with the last step to it.
+pub fn list(schema: Schema, selection: Selection, only_table: Size?) -> Text {
+  steps = selection.rows.values().filter(at => {
+    only_table is none or selection.steps[at].table == only_table
+  })
+
+  describe(schema, selection, steps)
+}
+
+// Returns the first step to the row that has this primary key.
+pub fn find(schema: Schema, selection: Selection, table: Size, literals: [Literal]) -> Size? {
+  key = rules.resolve_key(schema, table, literals)
+  end = schema.primary_key(table)
+  selection.steps.find_where(step => step.table == table and end.key(step.row) == key)
+}
+
+// Gives every step from a pick to this one.
+pub fn trail(schema: Schema, selection: Selection, last: Size) -> Text {
+  var steps: List<Size> = [last], at = last
+  while selection.steps[at].origin() is some(from) {
+    steps.push(from)
+    at = from
+  }
+
+  describe(schema, selection, steps.reversed())
+}
+
+fn describe(schema: Schema, selection: Selection, steps: [Size]) -> Text {
+  cells: List<List<Text>> = steps.map(at => {
+    step = selection.steps[at]
+    [schema.row_name(step.table, step.row), reason(schema, selection, step)]
+  })
+
+  unicode.format_table(cells, [])
+}
+
+fn reason(schema: Schema, selection: Selection, step: Step) -> Text {
+  origin =
+    step.origin().map(at => schema.row_name(selection.steps[at].table, selection.steps[at].row))
+  match (step.reason, origin) {
+    (:picked(number), _) => "is picked on line {selection.rules[number].line}"
+    (:needed(number, _), some(child)) => {
+      "is referred to by {schema.column_names(selection.links[number].from)} of {child}"
+    }
+    (:asked(number, _), some(other)) => {
+      rule = selection.rules[number]
+      :follow(follow) = rule.action else panic("only a rule that follows a link asks for a row")
+      relation = match follow.direction {
+        :to_dependents => "refers to {other} by {schema.column_names(follow.far)}"
+        :to_referents => "is referred to by {schema.column_names(follow.near)} of {other}"
+      }
+
+      "{relation}, and line {rule.line} asks for it"
+    }
+    (_, none) => panic("only a pick has no origin")
+  }
+}
