@@ -1,5 +1,6 @@
 // The commands that take a recipe. Each returns its report.
 import io
+import ./building
 import ./database
 import ./explain
 import ./job { Job }
@@ -13,6 +14,15 @@ fn open_job(folder: Path, recipe_name: Str) -> Job {
   recipe = read_recipe(folder, recipe_name)
   source = database.open(folder, recipe.source)
   Job.new(recipe, source)
+}
+
+pub fn build(folder: Path, recipe_name: Str, may_replace: Bool) -> Text {
+  var job = open_job(folder, recipe_name)
+  if io.is_same_file("{folder}/{recipe_name}", "{folder}/{job.recipe.fixture}") {
+    fail Problem { message: "the fixture can't be written over its own recipe" }
+  }
+
+  building.run(folder, edit job, may_replace)
 }
 
 pub fn plan(folder: Path, recipe_name: Str) -> Text {

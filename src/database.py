@@ -1,53 +1,15 @@
 """The Python side of database.stet."""
 import os
 import sqlite3
-import struct
 from pathlib import Path
 
-from stet import Affinity, Collation, Column, Comparison, ForeignKey, KeyPart, Table, Value
+from sqlite_values import RawText, insert, quoted, to_value
+from stet import Affinity, Collation, Column, Comparison, Definition, ForeignKey, KeyPart, Table
 
 BATCH_ROWS = 500
 BATCH_BYTES = 1 << 20
+IS_NOT_INTERNAL = r"name NOT LIKE 'sqlite\_%' ESCAPE '\'"
 KEY_TYPES = {Affinity.numeric: "NUMERIC", Affinity.text: "TEXT", Affinity.blob: "BLOB"}
-
-
-class RawText(bytes):
-    """Text that may not be UTF-8. Its type tells it from a blob."""
-
-
-def quoted(name):
-    return '"' + name.replace('"', '""') + '"'
-
-
-def to_value(cell):
-    if cell is None:
-        return Value.null
-    if type(cell) is int:
-        return Value.integer(cell)
-    if type(cell) is float:
-        return Value.real(int.from_bytes(struct.pack(">d", cell), "big"))
-    return Value.text(bytes(cell)) if type(cell) is RawText else Value.blob(cell)
-
-
-def to_parameter(value):
-    """Returns the SQL that stands for a value, and what to bind to it."""
-    match value:
-        case Value.integer(content) | Value.blob(content):
-            return "?", content
-        case Value.real(bits):
-            return "?", struct.unpack(">d", bits.to_bytes(8, "big"))[0]
-        case Value.text(content):
-            try:
-                return "?", content.decode()
-            except UnicodeDecodeError:
-                return "CAST(? AS TEXT)", content
-    return "?", None
-
-
-def insert(connection, target, rows):
-    for row in rows:
-        marks, parameters = zip(*map(to_parameter, row))
-        connection.execute(f"INSERT INTO {target} VALUES ({', '.join(marks)})", parameters)
 
 
 def affinity_of(declared_type, is_strict):
@@ -121,6 +83,27 @@ def rowid_name(table, columns):
     raise sqlite3.NotSupportedError(f"the columns of {table} hide its rowid")
 
 
+def read_definition(connection):
+    setup = [
+        f"PRAGMA {name} = {connection.execute(f'PRAGMA {name}').fetchone()[0]!r}"
+        for name in ("encoding", "user_version", "application_id")
+    ]
+    finish = []
+    # A virtual table makes its own shadow tables.
+    for kind, sql in connection.execute(
+        f"SELECT type, sql FROM sqlite_master WHERE {IS_NOT_INTERNAL}"
+        " AND name NOT IN (SELECT name FROM pragma_table_list WHERE type = 'shadow') ORDER BY rowid"
+    ).fetchall():
+        (setup if kind == "table" else finish).append(sql)
+
+    # With the source's counters, a row that a test adds gets the id that it would get there.
+    if connection.execute("SELECT 1 FROM sqlite_master WHERE name = 'sqlite_sequence'").fetchall():
+        for name, counter in connection.execute("SELECT quote(name), quote(seq) FROM sqlite_sequence"):
+            finish.append(f"DELETE FROM sqlite_sequence WHERE name = {name}")
+            finish.append(f"INSERT INTO sqlite_sequence VALUES ({name}, {counter})")
+    return Definition(setup, finish)
+
+
 class Database:
     def __init__(self, connection):
         self.connection = connection
@@ -130,10 +113,11 @@ class Database:
         connection.execute("PRAGMA automatic_index = OFF")
         connection.execute("BEGIN")
         listed = connection.execute(
-            r"SELECT name, wr, strict FROM pragma_table_list WHERE schema = 'main' AND type = 'table'"
-            r" AND name NOT LIKE 'sqlite\_%' ESCAPE '\' ORDER BY name"
+            "SELECT name, wr, strict FROM pragma_table_list WHERE schema = 'main' AND type = 'table'"
+            f" AND {IS_NOT_INTERNAL} ORDER BY name"
         ).fetchall()
         self.table_list = [read_table(connection, *entry) for entry in listed]
+        self.statements = read_definition(connection)
         connection.text_factory = RawText
 
     @staticmethod
@@ -152,6 +136,9 @@ class Database:
 
     def tables(self):
         return self.table_list
+
+    def definition(self):
+        return self.statements
 
     def fetch(self, query, visit):
         batch, size = [], 0

@@ -32,6 +32,10 @@ pub data Query {
   condition: Text? = none,
 }
 
+// The SQL that makes a database like this one. `setup` runs before the rows go in, and `finish`
+// afterward, so that no trigger fires on them.
+pub data Definition { setup: List<Text>, finish: List<Text> = [] }
+
 // An open database, which shows one snapshot for as long as it's open.
 pub foreign type Database
 
@@ -42,6 +46,7 @@ pub port Reader {
   Database.of_script(script: Str) -> Database fails glue.LibraryError
 
   Database.tables(self) readonly -> List<Table>
+  Database.definition(self) readonly -> Definition
 
   // Passes the rows on a few at a time, so that the caller can stop before there are too many.
   Database.fetch(edit self, query: Query, visit: fn(List<Row>) fails glue.Stopped)

@@ -1,5 +1,6 @@
 // Makes up a shop's database, to try the program on.
 import io
+import ./database { Definition }
 import ./drafts
 import ./writer { Contents }
 
@@ -19,7 +20,8 @@ pub fn write(folder: Path, orders: OrderCount) -> Text {
     if io.exists("{folder}/{name}") { fail io.error("{folder}/{name}", :exists) }
   }
 
-  drafts.with_draft(folder, Contents { setup: statements(orders) }, draft => {
+  contents = Contents { definition: Definition { setup: statements(orders) } }
+  drafts.with_draft(folder, contents, draft => {
     io.rename_new("{folder}/{draft}", "{folder}/shop.db")
   })
 

@@ -1,11 +1,14 @@
 // A recipe, together with the source that it names.
-import ./database { Database }
+import ./database { Database, Table }
 import ./planner { Plan }
 import ./problems { Problem }
 import ./recipe { Recipe }
 import ./references
 import ./rules { Rule }
 import ./schema { Schema }
+import ./selection { Selection }
+import ./values { Row }
+import ./writer { Contents, Insertion }
 
 pub data Job { recipe: Recipe, source: Database, schema: Schema, rules: List<Rule> }
 
@@ -27,4 +30,27 @@ pub fn Job.approved_plan(edit self) -> Plan {
   }
 
   plan
+}
+
+pub fn Job.contents(self, selection: Selection) -> Contents {
+  var rows = List.filled(@schema.tables.size, List<Row>())
+  for (table, _), at in selection.rows { rows[table].push(selection.steps[at].row) }
+  insertions = List.filled_by(rows.size, table => insertion(@schema.tables[table], rows[table]))
+  Contents { definition: @source.definition(), insertions }
+}
+
+fn insertion(table: Table, rows: [Row]) -> Insertion {
+  // SQLite works out generated columns itself.
+  var stored = List<Size>()
+  for at, column in table.columns {
+    if not column.is_generated { stored.push(at) }
+  }
+
+  // Rows that go in by their rowids fill the file's pages best.
+  in_order = rows.sorted_by(row => if row[table.identity[0]] is :integer(id) { id } else { 0 })
+  Insertion {
+    table: table.name,
+    columns: stored.map(at => table.columns[at].name),
+    rows: in_order.map(row => stored.map(at => row[at])),
+  }
 }

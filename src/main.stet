@@ -17,7 +17,8 @@ data Options {
 }
 
 type Command =
-  | plan(recipe: FileName)  // show what the fixture would hold, and write nothing
+  | build(recipe: FileName, Build)  // write the fixture that a recipe describes
+  | plan(recipe: FileName)          // show what the fixture would hold, and write nothing
   // explain a row, such as `customers 7`, or a table, or all
   | why(recipe: FileName, row: List<Text>)
   | check(recipe: FileName)  // recheck every link in a fixture that's already built
@@ -25,15 +26,21 @@ type Command =
 
 type FileName = Text where recipe.is_file_name(it), "has to be a file's name in the folder"
 
+data Build {
+  replace: Bool,  // replace the fixture if it's already there
+}
+
 data Demo {
   orders: demo.OrderCount = 50_000,  // how many orders the shop has
 }
 
 Options is cli.Cli { folder as "-f --folder DIR", command as "COMMAND" }
+Build is cli.Cli
 Demo is cli.Cli { orders as "--orders N" }
 
 fn run(folder: Path, command: Command) -> Text {
   match command {
+    :build(recipe, options) => commands.build(folder, recipe, options.replace)
     :plan(recipe) => commands.plan(folder, recipe)
     :why(recipe, row) => commands.why(folder, recipe, row)
     :check(recipe) => commands.check(folder, recipe)

@@ -4,6 +4,7 @@ import ./problems { Problem }
 import ./recipe { Recipe }
 import ./references
 import ./schema { Schema }
+import ./selection { Selection }
 import ./values { Row }
 
 // A whole database in memory. `rows` has each table's rows.
@@ -23,6 +24,19 @@ pub fn read_back(folder: Path, name: Str, recipe: Recipe) -> Fixture {
   }
 
   Fixture { schema, rows }
+}
+
+// Returns whether it has the source's tables, and exactly the selected rows, value for value.
+pub fn Fixture.is_copy_of(self, source: Schema, selection: Selection) -> Bool {
+  if @schema != source or @row_count() != selection.rows.size { return false }
+  for table, rows in @rows {
+    for row in rows {
+      at = selection.rows.get((table, source.identity(table, row))) else return false
+      if selection.steps[at].row[..] != row[..] { return false }
+    }
+  }
+
+  true
 }
 
 pub fn Fixture.row_count(self) -> Int { @rows.sum(table => table.size) }

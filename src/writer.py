@@ -3,6 +3,8 @@ import os
 import sqlite3
 from contextlib import closing
 
+from sqlite_values import insert, quoted
+
 
 def connect(path):
     connection = sqlite3.connect(path, isolation_level=None)
@@ -12,12 +14,20 @@ def connect(path):
     # A draft that fails is thrown away, and one that succeeds is synced when it's renamed.
     connection.execute("PRAGMA journal_mode = OFF")
     connection.execute("PRAGMA synchronous = OFF")
+    # Rows may refer to each other in circles, so links are checked afterward, by Stet.
+    connection.execute("PRAGMA foreign_keys = OFF")
+    # A row that breaks a CHECK in the source is copied as it is. It may be the bug.
+    connection.execute("PRAGMA ignore_check_constraints = ON")
     return connection
 
 
 def fill(connection, contents):
     connection.execute("BEGIN")
-    for statement in contents.setup:
+    for statement in contents.definition.setup:
+        connection.execute(statement)
+    for table, columns, rows in contents.insertions:
+        insert(connection, f"{quoted(table)} ({', '.join(map(quoted, columns))})", rows)
+    for statement in contents.definition.finish:
         connection.execute(statement)
     connection.execute("COMMIT")
 

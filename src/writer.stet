@@ -1,9 +1,11 @@
 // Writes a new database with Python's sqlite3. writer.py answers the port.
 import glue
 import grants
+import ./database { Definition }
+import ./values { Row }
 
-// The SQL statements that make a database.
-pub data Contents { setup: List<Text> }
+pub data Insertion { table: Text, columns: List<Text>, rows: List<Row> }
+pub data Contents { definition: Definition, insertions: List<Insertion> = [] }
 
 pub port Writer {
   // Fails if the name is taken, so it can't change a database that's already there.

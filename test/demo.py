@@ -39,4 +39,22 @@ def test_plan_and_why_write_nothing(folder):
     same(folder.names(), ["bug.recipe", "shop.db"])
 
 
+def test_the_sample_recipe_builds_a_whole_fixture(folder):
+    folder.run("demo")
+    source = folder.read("shop.db")
+    report = folder.run("build", "bug.recipe")
+    assert "Wrote bug.db: 47 rows" in report, report
+    assert report.endswith(folder.run("check", "bug.recipe"))
+    assert folder.read("shop.db") == source
+    same(folder.names(), ["bug.db", "bug.recipe", "shop.db"])
+    same(folder.query("bug.db", "PRAGMA foreign_key_check"), [])
+    same(folder.query("bug.db", "SELECT id FROM orders ORDER BY id"), [(42,), (137,), (555,)])
+    for sql in [
+        "SELECT type, name, sql FROM sqlite_master ORDER BY name",
+        "SELECT * FROM order_totals WHERE order_id IN (42, 137, 555)",
+        "SELECT * FROM sqlite_sequence",
+    ]:
+        same(folder.query("bug.db", sql), folder.query("shop.db", sql))
+
+
 run_tests(globals())

@@ -27,6 +27,17 @@ class Folder:
         same(done.stdout if code else done.stderr, "")
         return done.stderr if code else done.stdout
 
+    def write_source(self, script):
+        with closing(sqlite3.connect(self.path / "big.db")) as connection:
+            connection.executescript(script)
+
+    def write_recipe(self, lines, fixture="small.db", budget="1000 rows"):
+        """Writes the recipe r, whose first lines are the given ones."""
+        (self.path / "r").write_text(f"{lines}\nsource big.db\nfixture {fixture}\nbudget {budget}\n")
+
+    def read(self, name):
+        return (self.path / name).read_bytes()
+
     def query(self, name, sql):
         with closing(sqlite3.connect(self.path / name)) as connection:
             return connection.execute(sql).fetchall()
