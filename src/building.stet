@@ -1,6 +1,7 @@
 // Writes a fixture as a draft, reads it back, and only then gives it its name.
 import io
-import printf
+import ./approval
+import ./budget { Usage }
 import ./drafts
 import ./explain
 import ./job { Job }
@@ -12,7 +13,7 @@ const journal_endings = ["-journal", "-wal", "-shm"]
 
 pub fn run(folder: Path, edit job: Job, may_replace: Bool) -> Text {
   check_destination(folder, job.recipe.source, job.recipe.fixture, may_replace)
-  selection = job.approved_plan().selection
+  selection = approval.approve(edit job).selection
   var report = explain.summary(job.schema, selection)
   drafts.with_draft(folder, job.contents(selection), draft => {
     fixture = recheck.read_back(folder, draft, job.recipe)
@@ -20,10 +21,14 @@ pub fn run(folder: Path, edit job: Job, may_replace: Bool) -> Text {
       fail Problem { message: "SQLite didn't store the rows as they are in the source" }
     }
 
-    bytes = io.open("{folder}/{draft}").size()
+    // The plan was measured in memory, so this checks the real file.
+    usage = Usage { rows: fixture.row_count(), bytes: io.open("{folder}/{draft}").size() }
+    if not job.recipe.budget.allows(usage) {
+      fail Problem { kind: :over_budget, message: "the file came out as {usage.describe()}" }
+    }
+
     publish(folder, draft, job.recipe.fixture, may_replace)
-    report.add("Wrote {job.recipe.fixture}: {fixture.row_count().with_noun("row", "rows")}, ")
-    report.add("{printf.format_size(bytes, :decimal)}.\n{fixture.verdict()}")
+    report.add("Wrote {job.recipe.fixture}, with {usage.describe()}.\n{fixture.verdict()}")
   })
 
   report

@@ -1,5 +1,6 @@
 // The commands that take a recipe. Each returns its report.
 import io
+import ./approval
 import ./building
 import ./database
 import ./explain
@@ -27,22 +28,29 @@ pub fn build(folder: Path, recipe_name: Str, may_replace: Bool) -> Text {
 
 pub fn plan(folder: Path, recipe_name: Str) -> Text {
   var job = open_job(folder, recipe_name)
-  selection = job.approved_plan().selection
-  explain.summary(job.schema, selection)
-    + "{job.recipe.fixture} would have {selection.rows.size.with_noun("row", "rows")}.\n"
+  approved = approval.approve(edit job)
+  explain.summary(job.schema, approved.selection)
+    + "{job.recipe.fixture} would have {approved.usage.describe()}.\n"
 }
 
 // `row` is empty, or a table's name, which the values of a primary key may follow.
 pub fn why(folder: Path, recipe_name: Str, row: [Text]) -> Text {
   var job = open_job(folder, recipe_name)
-  selection = job.plan().selection
-  table_name = row.first() else return explain.list(job.schema, selection, none)
+  planned = job.plan()
+  selection = planned.selection
+  caveat = if planned.is_complete {
+    ""
+  } else {
+    "Planning stopped far over the budget, so only the first rows are known.\n"
+  }
+
+  table_name = row.first() else return explain.list(job.schema, selection, none) + caveat
   table = job.schema.find_table(table_name)
-  if row.size == 1 { return explain.list(job.schema, selection, table) }
+  if row.size == 1 { return explain.list(job.schema, selection, table) + caveat }
 
   key = row[1..].map(word => recipe.parse_literal(word))
   last = explain.find(job.schema, selection, table, key)
-    else fail Problem { message: "the recipe doesn't bring {row.join(" ")}" }
+    else fail Problem { message: "the plan doesn't have {row.join(" ")}\n{caveat}" }
 
   explain.trail(job.schema, selection, last)
 }

@@ -1,35 +1,35 @@
 // A recipe, together with the source that it names.
+import ./budget { Ceiling, Usage }
 import ./database { Database, Table }
 import ./planner { Plan }
-import ./problems { Problem }
 import ./recipe { Recipe }
-import ./references
 import ./rules { Rule }
 import ./schema { Schema }
 import ./selection { Selection }
 import ./values { Row }
-import ./writer { Contents, Insertion }
+import ./writer { Contents, Insertion, Writer }
 
-pub data Job { recipe: Recipe, source: Database, schema: Schema, rules: List<Rule> }
+pub data Job {
+  recipe: Recipe,
+  source: Database,
+  schema: Schema,
+  rules: List<Rule>,
+  ceiling: Ceiling,
+}
 
 pub fn Job.new(take recipe: Recipe, take source: Database) -> Job {
   schema = Schema.new(source.tables(), recipe.links)
   rules = rules.resolve(schema, recipe.requests)
-  Job { recipe, source, schema, rules }
+  ceiling = Ceiling { budget: recipe.budget }
+  Job { recipe, source, schema, rules, ceiling }
 }
 
-pub fn Job.plan(edit self) -> Plan { planner.plan(edit @source, @schema, @rules) }
+pub fn Job.plan(edit self) -> Plan { planner.plan(edit @source, @schema, @rules, @ceiling) }
 
-// Returns a plan that can be built, or else fails and says why it can't.
-pub fn Job.approved_plan(edit self) -> Plan {
-  plan = @plan()
-  if not plan.broken.is_empty() {
-    message = references.describe(@recipe.source, @schema, plan.broken)
-      + "A fixture can't hold those rows. The `why` command shows how each was reached."
-    fail Problem { kind: :broken, message }
-  }
-
-  plan
+// Returns the exact size of a plan's fixture, or none if planning stopped before it was known.
+pub fn Job.usage(self, plan: Plan) -> Usage? {
+  if not plan.is_complete { return none }
+  Usage { rows: plan.selection.rows.size, bytes: Writer.measure(@contents(plan.selection)) }
 }
 
 pub fn Job.contents(self, selection: Selection) -> Contents {

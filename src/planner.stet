@@ -1,6 +1,7 @@
 // Works out which rows a fixture needs. First it follows the recipe's rules, and then it adds all
 // that those rows refer to. The second part only goes from a row to its parents.
 import glue
+import ./budget { Ceiling, Usage }
 import ./database { Database, Query }
 import ./problems { Problem }
 import ./recipe { Mistake }
@@ -10,20 +11,44 @@ import ./schema { End, Schema }
 import ./selection { Reason, Selection, Step }
 import ./values { Row }
 
-pub data Plan { selection: Selection, broken: List<Broken> }
+// A plan that isn't complete has passed its ceiling, and only has the rows found until then.
+pub data Plan { selection: Selection, broken: List<Broken>, is_complete: Bool }
 
-type Planner { schema: read Schema, selection: Selection, broken: List<Broken> = [] }
+type Planner {
+  schema: read Schema,
+  ceiling: Ceiling,
+  selection: Selection,
+  broken: List<Broken> = [],
+  least_bytes: Int = 0,
+}
 
-pub fn plan(edit source: Database, schema: Schema, rules: [Rule]) -> Plan {
-  var planner = Planner { schema, selection: Selection.new(copy rules, schema.links) }
-  planner.follow_rules(edit source, rules)
-  planner.add_referents(edit source)
-  Plan { selection: planner.selection, broken: planner.broken }
+type PassedCeiling {}
+
+pub fn plan(edit source: Database, schema: Schema, rules: [Rule], ceiling: Ceiling) -> Plan {
+  var planner = Planner { schema, ceiling, selection: Selection.new(copy rules, schema.links) }
+  var is_complete = true
+  {
+    planner.follow_rules(edit source, rules)
+    planner.add_referents(edit source)
+  } catch PassedCeiling(_) {
+    is_complete = false
+  }
+
+  Plan { selection: planner.selection, broken: planner.broken, is_complete }
 }
 
 fn Planner.add(edit self, table: Size, row: Row, reason: Reason) -> Size {
+  rows_before = @selection.rows.size
+
   // allow(slow-guard): the check only loops over one key's columns.
-  @selection.add(Step { table, row: Frozen.of(row), reason }, @schema.identity(table, row))
+  at = @selection.add(Step { table, row: Frozen.of(row), reason }, @schema.identity(table, row))
+  rows = @selection.rows.size
+  if rows > rows_before {
+    @least_bytes += budget.least_bytes(@schema.tables[table], row)
+  }
+
+  if @ceiling.is_passed(Usage { rows, bytes: @least_bytes }) { fail PassedCeiling {} }
+  at
 }
 
 fn Planner.follow_rules(edit self, edit source: Database, rules: [Rule]) {

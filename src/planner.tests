@@ -33,6 +33,20 @@ test "a pick that finds nothing is a mistake, as is bad SQL" {
   expect chosen("pick orders 10\n with items where nope") fails Mistake { line: some(2), .. }
 }
 
+test "planning stops once it's past both the budget and the survey" {
+  (budget, surveyed, rows) = each(("2 rows", 3, 4), ("3 rows", 1, 4), ("9 bytes", 1, 2))
+  var job = samples.shop("pick orders where id < 30", budget)
+  job.ceiling.survey = Usage { rows: surveyed, bytes: 1000 }
+  result = job.plan()
+  expect not result.is_complete and result.selection.rows.size == rows
+}
+
+test "a plan that fits is finished, however small the survey" {
+  var job = samples.shop("pick orders where id < 30", "7 rows")
+  job.ceiling.survey = Usage {}
+  expect job.plan().is_complete
+}
+
 // The model's world has two tables of four rows. Each row refers to a row of each table, or to
 // nothing, or to row 4, which doesn't exist.
 type Side = a | b

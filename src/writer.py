@@ -37,3 +37,9 @@ def create(folder, name, contents):
     open(path, "x").close()
     with closing(connect(path)) as connection:
         fill(connection, contents)
+
+
+def measure(contents):
+    with closing(connect(":memory:")) as connection:
+        fill(connection, contents)
+        return connection.execute("SELECT page_count * page_size FROM pragma_page_count, pragma_page_size").fetchone()[0]

@@ -10,4 +10,7 @@ pub data Contents { definition: Definition, insertions: List<Insertion> = [] }
 pub port Writer {
   // Fails if the name is taken, so it can't change a database that's already there.
   create(folder: grants.Writable, name: Str, contents: Contents) fails glue.LibraryError
+
+  // Makes the database in memory, and returns the size that its file would have.
+  measure(contents: Contents) readonly -> Size fails glue.LibraryError
 }

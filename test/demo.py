@@ -29,11 +29,11 @@ def test_check_finds_a_broken_reference(folder):
 
 def test_plan_and_why_write_nothing(folder):
     folder.run("demo")
-    assert folder.run("plan", "bug.recipe").endswith("bug.db would have 47 rows.\n")
+    assert "bug.db would have 47 rows and " in folder.run("plan", "bug.recipe")
     same(len(folder.run("why", "bug.recipe").splitlines()), 47)
     same(len(folder.run("why", "bug.recipe", "customers").splitlines()), 3)
     same(folder.run("why", "bug.recipe", "line_items", "42", "1").splitlines()[0], "orders 42           is picked on line 9")
-    same(folder.run("why", "bug.recipe", "orders", "43", code=2), "fixture: the recipe doesn't bring orders 43\n")
+    same(folder.run("why", "bug.recipe", "orders", "43", code=2), "fixture: the plan doesn't have orders 43\n")
     same(folder.run("why", "bug.recipe", "pets", code=2), "fixture: there's no table named pets\n")
     assert "in the folder" in folder.run("plan", "../bug.recipe", code=2)
     same(folder.names(), ["bug.recipe", "shop.db"])
@@ -43,7 +43,7 @@ def test_the_sample_recipe_builds_a_whole_fixture(folder):
     folder.run("demo")
     source = folder.read("shop.db")
     report = folder.run("build", "bug.recipe")
-    assert "Wrote bug.db: 47 rows" in report, report
+    assert f"Wrote bug.db, with 47 rows and {len(folder.read('bug.db')):,} bytes." in report, report
     assert report.endswith(folder.run("check", "bug.recipe"))
     assert folder.read("shop.db") == source
     same(folder.names(), ["bug.db", "bug.recipe", "shop.db"])

@@ -72,6 +72,20 @@ def test_a_source_that_is_missing_or_no_database_is_reported(folder):
     assert "not a database" in folder.run("build", "r", code=2)
 
 
+def test_a_budget_holds_to_the_row_and_the_byte(folder):
+    folder.write_source(f"{SOURCE} ALTER TABLE orders ADD scan; UPDATE orders SET scan = zeroblob(30000)")
+    folder.write_recipe("pick orders 10, 11", budget="3 rows")
+    folder.run("build", "r")
+    size = len(folder.read("small.db"))
+    os.remove(folder.path / "small.db")
+    for budget in ["2 rows", f"{size - 1} bytes"]:
+        folder.write_recipe("pick orders 10, 11", budget=budget)
+        folder.run("build", "r", code=3)
+        same(folder.names(), ["big.db", "r"])
+    folder.write_recipe("pick orders 10, 11", budget=f"{size} bytes")
+    folder.run("build", "r")
+
+
 def test_of_several_builds_at_once_just_one_wins(folder):
     folder.write_source(SOURCE)
     folder.write_recipe("pick orders 10")

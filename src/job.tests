@@ -1,0 +1,19 @@
+import ./samples
+
+test "`least_bytes` never counts more than the rows add to the file" {
+  encoding = each("UTF-8", "UTF-16le")
+  layout = each("", "WITHOUT ROWID")
+  cell = each("NULL", "0", "zeroblob(900)", "replace(hex(zeroblob(200)), '0', '€')")
+  script = """
+    PRAGMA encoding = '{encoding}';
+    CREATE TABLE t (id INTEGER PRIMARY KEY, a, b AS (zeroblob(500))) {layout};
+    WITH RECURSIVE up(n) AS (SELECT 1 UNION ALL SELECT n + 1 FROM up WHERE n < 300)
+      INSERT INTO t SELECT n, {cell} FROM up;
+    """
+  var job = samples.job_of(script, "pick t where true")
+  plan = job.plan()
+  least = plan.selection.steps.sum(step => budget.least_bytes(job.schema.tables[0], step.row))
+
+  // The first page has the schema, and no rows.
+  expect job.usage(plan) is some(usage) and usage.rows == 300 and least <= usage.bytes - 4096
+}
