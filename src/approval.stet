@@ -1,4 +1,5 @@
 // Decides whether a recipe's fixture can be built, before anything is written.
+import ./advice
 import ./budget { Usage }
 import ./job { Job }
 import ./problems { Problem }
@@ -16,9 +17,10 @@ pub fn approve(edit job: Job) -> Approved {
     fail Problem { kind: :broken, message }
   }
 
-  if job.usage(plan) is some(usage) and job.recipe.budget.allows(usage) {
+  measured = job.usage(plan)
+  if measured is some(usage) and job.recipe.budget.allows(usage) {
     return Approved { selection: plan.selection, usage }
   }
 
-  fail Problem { kind: :over_budget, message: "the budget is only {job.recipe.budget.describe()}" }
+  fail Problem { kind: :over_budget, message: advice.for_overrun(edit job, plan, measured) }
 }

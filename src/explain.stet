@@ -5,8 +5,7 @@ import ./rules
 import ./schema { Schema }
 import ./selection { Selection, Step }
 
-// Counts each table's rows, and points out the lines that found none.
-pub fn summary(schema: Schema, selection: Selection) -> Text {
+pub fn table_counts(schema: Schema, selection: Selection) -> Text {
   var asked = List.filled(schema.tables.size, 0), needed = copy asked
   for _, at in selection.rows {
     step = selection.steps[at]
@@ -19,7 +18,12 @@ pub fn summary(schema: Schema, selection: Selection) -> Text {
     cells.push([schema.table_name(table), asked[table].with_commas(), needed[table].with_commas()])
   }
 
-  var text = unicode.format_table(cells, [:left, :right, :right])
+  unicode.format_table(cells, [:left, :right, :right])
+}
+
+// Counts each table's rows, and points out the lines that found none.
+pub fn summary(schema: Schema, selection: Selection) -> Text {
+  var text = table_counts(schema, selection)
   used = Set.of(selection.steps.filter_map(step => step.rule()))
   for number, rule in selection.rules {
     if not used.has(number) { text.add("Line {rule.line} finds no rows.\n") }

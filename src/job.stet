@@ -24,7 +24,9 @@ pub fn Job.new(take recipe: Recipe, take source: Database) -> Job {
   Job { recipe, source, schema, rules, ceiling }
 }
 
-pub fn Job.plan(edit self) -> Plan { planner.plan(edit @source, @schema, @rules, @ceiling) }
+pub fn Job.plan(edit self, left_out: [Size] = []) -> Plan {
+  planner.plan(edit @source, @schema, @rules, @ceiling, left_out)
+}
 
 // Returns the exact size of a plan's fixture, or none if planning stopped before it was known.
 pub fn Job.usage(self, plan: Plan) -> Usage? {

@@ -24,11 +24,18 @@ type Planner {
 
 type PassedCeiling {}
 
-pub fn plan(edit source: Database, schema: Schema, rules: [Rule], ceiling: Ceiling) -> Plan {
+// The rules at the positions in `left_out` find no rows, and so neither do those under them.
+pub fn plan(
+  edit source: Database,
+  schema: Schema,
+  rules: [Rule],
+  ceiling: Ceiling,
+  left_out: [Size],
+) -> Plan {
   var planner = Planner { schema, ceiling, selection: Selection.new(copy rules, schema.links) }
   var is_complete = true
   {
-    planner.follow_rules(edit source, rules)
+    planner.follow_rules(edit source, rules, left_out)
     planner.add_referents(edit source)
   } catch PassedCeiling(_) {
     is_complete = false
@@ -51,9 +58,14 @@ fn Planner.add(edit self, table: Size, row: Row, reason: Reason) -> Size {
   at
 }
 
-fn Planner.follow_rules(edit self, edit source: Database, rules: [Rule]) {
+fn Planner.follow_rules(edit self, edit source: Database, rules: [Rule], left_out: [Size]) {
   var steps_by_rule = List<List<Size>>()
   for number, rule in rules {
+    if left_out.has(number) {
+      steps_by_rule.push([])
+      continue
+    }
+
     steps = match rule.action {
       :pick(keys) => @pick(edit source, number, rule, keys)
       :follow(follow) => @follow(edit source, number, rule, follow, steps_by_rule[follow.above])

@@ -1,0 +1,50 @@
+import ./samples
+
+fn advice_for(take job: Job) -> List<Text> {
+  plan = job.plan()
+  usage = job.usage(plan)
+  for_overrun(edit job, plan, usage).lines().map(line => "{line}")
+}
+
+const greedy = "pick orders 10\n with items\n through customers\n  with orders"
+
+test "it says how far to raise the budget, and which lines would be enough to cut" {
+  expect advice_for(samples.shop(greedy, "3 rows")) == [
+    "the budget is 3 rows, but the fixture needs 5 rows and 16,384 bytes.",
+    "",
+    "table      asked for  referred to",
+    "customers          1            0",
+    "items              2            0",
+    "orders             2            0",
+    "",
+    "To keep all of it, write `budget 5 rows`.",
+    "If you leave out a line, with those under it:",
+    "  line 2 (with items)         3 rows and 16,384 bytes  fits",
+    "  line 3 (through customers)  4 rows and 16,384 bytes  still too large",
+    "  line 4 (with orders)        4 rows and 16,384 bytes  still too large",
+    "  every line but the picks    2 rows and 16,384 bytes  fits",
+  ]
+}
+
+test "it says so if no cut is enough" {
+  lines = advice_for(samples.shop(each(greedy, "pick orders 10"), "1 row"))
+  expect lines.last() is some(last) and last.starts_with("The picked rows and what they refer to")
+}
+
+test "it says so if the empty tables are too large" {
+  expect advice_for(samples.shop(greedy, "16 KB")).last_items(2) == [
+    "To keep all of it, write `budget 16384 bytes`.",
+    "Even with no rows, the tables take 16,384 bytes.",
+  ]
+}
+
+test "it gives no size for what it didn't finish counting" {
+  var job = samples.shop("pick orders 10\npick orders where id < 30", "2 rows")
+  job.ceiling.survey = Usage { rows: 3, bytes: 1000 }
+  lines = advice_for(job)
+  expect lines[0] == "the budget is 2 rows, but the fixture needs more. Planning stopped at 4 rows:"
+  expect lines.last_items(2) == [
+    "  line 1 (pick orders)  more than was counted    still too large",
+    "  line 2 (pick orders)  2 rows and 16,384 bytes  fits",
+  ]
+}
