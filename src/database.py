@@ -1,5 +1,6 @@
 """The Python side of database.stet."""
 import os
+import re
 import sqlite3
 from pathlib import Path
 
@@ -9,6 +10,7 @@ from stet import Affinity, Collation, Column, Comparison, Definition, ForeignKey
 BATCH_ROWS = 500
 BATCH_BYTES = 1 << 20
 IS_NOT_INTERNAL = r"name NOT LIKE 'sqlite\_%' ESCAPE '\'"
+EXTERNAL_CONTENT = re.compile(r"""\busing\W+fts[45]\b.*\bcontent\s*=\s*['"`\[]?\w""", re.IGNORECASE | re.DOTALL)
 KEY_TYPES = {Affinity.numeric: "NUMERIC", Affinity.text: "TEXT", Affinity.blob: "BLOB"}
 
 
@@ -96,6 +98,13 @@ def read_definition(connection):
     ).fetchall():
         (setup if kind == "table" else finish).append(sql)
 
+    # A full-text index of another table has to agree with that table's rows.
+    for name, sql in connection.execute(
+        "SELECT name, sql FROM sqlite_master WHERE type = 'table' AND rootpage = 0"
+    ).fetchall():
+        if EXTERNAL_CONTENT.search(sql):
+            finish.append(f"INSERT INTO {quoted(name)} ({quoted(name)}) VALUES ('rebuild')")
+
     # With the source's counters, a row that a test adds gets the id that it would get there.
     if connection.execute("SELECT 1 FROM sqlite_master WHERE name = 'sqlite_sequence'").fetchall():
         for name, counter in connection.execute("SELECT quote(name), quote(seq) FROM sqlite_sequence"):
@@ -104,9 +113,30 @@ def read_definition(connection):
     return Definition(setup, finish)
 
 
+def connect_read_only(path, options=""):
+    uri = f"{Path(path).as_uri()}?mode=ro{options}"
+    return sqlite3.connect(uri, uri=True, isolation_level=None, check_same_thread=False)
+
+
+def is_wal_without_index(path):
+    with open(path, "rb") as file:
+        is_wal = file.read(20)[18:] == b"\2\2"
+    return is_wal and not (os.path.exists(f"{path}-wal") and os.path.exists(f"{path}-shm"))
+
+
+def stamp(path):
+    """Returns something that changes when the file is written to, or None if it's missing or empty."""
+    try:
+        status = os.stat(path)
+    except FileNotFoundError:
+        return None
+    return (status.st_size, status.st_mtime_ns) if status.st_size else None
+
+
 class Database:
-    def __init__(self, connection):
+    def __init__(self, connection, stamps=None):
         self.connection = connection
+        self.stamps = stamps or {}
         self.key_tables = {}
         connection.execute("PRAGMA temp_store = MEMORY")
         # An automatic index would copy a huge table's keys into memory.
@@ -122,8 +152,17 @@ class Database:
 
     @staticmethod
     def open(folder, name):
-        uri = Path(os.path.abspath(os.path.join(folder, name))).as_uri()
-        return Database(sqlite3.connect(f"{uri}?mode=ro", uri=True, isolation_level=None, check_same_thread=False))
+        path = os.path.realpath(os.path.join(folder, name))
+        if not is_wal_without_index(path):
+            return Database(connect_read_only(path))
+
+        # SQLite would have to create the index, which this process isn't allowed to. Nobody has the
+        # database open, so it's read without locks, and `fetch` fails if it's written to meanwhile.
+        stamps = {file: stamp(file) for file in (path, f"{path}-wal")}
+        has_log = stamps[f"{path}-wal"] is not None
+        connection = connect_read_only(path, "&vfs=unix-none" if has_log else "&immutable=1")
+        connection.execute("PRAGMA locking_mode = EXCLUSIVE")  # This keeps the index in memory.
+        return Database(connection, stamps)
 
     @staticmethod
     def of_script(script):
@@ -152,6 +191,8 @@ class Database:
                     batch, size = [], 0
         finally:
             cursor.close()
+        if any(stamp(file) != before for file, before in self.stamps.items()):
+            raise sqlite3.OperationalError("the database changed while it was being read, so try again")
         if batch:
             visit(batch)
 

@@ -1,0 +1,124 @@
+#!/usr/bin/env python3
+"""Sources that use SQLite's odd corners."""
+import shutil
+import sqlite3
+from contextlib import closing
+
+from harness import Folder, run_tests, same
+
+
+def build(folder, script, lines):
+    folder.write_source(script)
+    folder.write_recipe(lines)
+    before = folder.read("big.db")
+    report = folder.run("build", "r")
+    assert folder.read("big.db") == before
+    same(folder.names(), ["big.db", "r", "small.db"])
+    return report
+
+
+def expect_copied(folder, *queries):
+    for sql in queries:
+        same(folder.query("small.db", sql), folder.query("big.db", sql))
+
+
+def test_every_kind_of_value_is_copied_exactly(folder):
+    script = """
+        CREATE TABLE "odd ""name" ("select", r REAL, t TEXT, twice AS (r * 2) STORED, third AS (r / 3));
+        INSERT INTO "odd ""name" (rowid, "select", r, t) VALUES
+          (-5, NULL, 1, CAST(x'ff00fe' AS TEXT)), (7, -0.0, 1e999, ''), (8, x'', 0.1, 'é' || char(0) || '😀'),
+          (9223372036854775807, -9223372036854775808, 5e-324, x'00'), (10, '007', 'text', 12);
+    """
+    build(folder, script, 'pick "odd ""name" where true')
+    expect_copied(
+        folder, 'SELECT rowid, quote("select"), quote(r), typeof(t), hex(t), twice, third FROM "odd ""name"'
+    )
+
+
+def test_settings_are_kept_and_triggers_dont_fire(folder):
+    script = """
+        PRAGMA encoding = 'UTF-16be'; PRAGMA user_version = 12; PRAGMA application_id = -3;
+        CREATE TABLE t (id INTEGER PRIMARY KEY AUTOINCREMENT, name TEXT UNIQUE, n CHECK (n > 0));
+        CREATE TABLE log (entry);
+        CREATE TRIGGER logged AFTER INSERT ON t BEGIN INSERT INTO log VALUES (new.id); END;
+        CREATE INDEX by_name ON t (lower(name)) WHERE n > 0;
+        PRAGMA ignore_check_constraints = ON;
+        INSERT INTO t VALUES (1, 'Zoë 😀', -1), (2, 'Al', 1);
+        ANALYZE;
+    """
+    build(folder, script, "pick t 1")
+    same(folder.query("small.db", "SELECT * FROM log"), [])
+    expect_copied(
+        folder,
+        *[f"PRAGMA {name}" for name in ("encoding", "user_version", "application_id")],
+        "SELECT * FROM t WHERE id = 1",
+        "SELECT * FROM sqlite_sequence",
+        "SELECT name, sql FROM sqlite_master WHERE name NOT LIKE 'sqlite_stat%' ORDER BY name",
+    )
+
+
+def test_twins_and_null_keys_stay_apart(folder):
+    script = """
+        CREATE TABLE p (code TEXT PRIMARY KEY, tag);
+        CREATE TABLE c (tag);
+        INSERT INTO p VALUES (NULL, 1), (NULL, 1), ('a', 2);
+        INSERT INTO c VALUES (1), (1), (2);
+    """
+    build(folder, script, "link c(tag) -> p(tag)\npick c where tag = 1")
+    expect_copied(folder, "SELECT rowid, * FROM p WHERE tag = 1", "SELECT rowid FROM c WHERE tag = 1")
+    same(folder.query("small.db", "SELECT count(*) FROM p"), [(2,)])
+
+
+def test_a_foreign_key_may_be_a_generated_column(folder):
+    script = """
+        CREATE TABLE p (id INTEGER PRIMARY KEY);
+        CREATE TABLE c (body, p_id AS (body ->> 'p') REFERENCES p);
+        INSERT INTO p VALUES (1), (2);
+        INSERT INTO c VALUES ('{"p": 1}'), ('{"p": 2}');
+    """
+    build(folder, script, "pick p 2\n with c")
+    same(folder.query("small.db", "SELECT id, p_id FROM p, c"), [(2, 2)])
+
+
+def test_virtual_tables_are_there_and_usable(folder):
+    script = """
+        CREATE TABLE notes (id INTEGER PRIMARY KEY, body);
+        CREATE VIRTUAL TABLE search USING fts5(body, content = notes, content_rowid = id);
+        CREATE VIRTUAL TABLE loose USING fts5(body);
+        CREATE VIRTUAL TABLE blind USING fts5(body, content = '');
+        CREATE VIRTUAL TABLE boxes USING rtree(id, low, high);
+        INSERT INTO notes VALUES (1, 'red fox'), (2, 'red hen');
+        INSERT INTO search (search) VALUES ('rebuild');
+        INSERT INTO loose VALUES ('secret');
+    """
+    build(folder, script, "pick notes 2")
+    same(folder.query("small.db", "SELECT rowid FROM search('red')"), [(2,)])
+    same(folder.query("small.db", "SELECT * FROM loose"), [])
+    expect_copied(folder, "SELECT name FROM sqlite_master ORDER BY name")
+
+
+WAL_SOURCE = "PRAGMA journal_mode = WAL; CREATE TABLE t (id INTEGER PRIMARY KEY); INSERT INTO t VALUES (1);"
+
+
+def test_a_closed_source_in_wal_mode(folder):
+    build(folder, WAL_SOURCE, "pick t 1")
+
+
+def test_rows_that_are_only_in_the_wal_are_seen(folder):
+    folder.write_source(WAL_SOURCE)
+    copy = Folder()
+    with closing(sqlite3.connect(folder.path / "big.db", isolation_level=None)) as live:
+        live.execute("INSERT INTO t VALUES (2)")
+        folder.write_recipe("pick t 2")
+        folder.run("build", "r")
+        for name in ["big.db", "big.db-wal", "r"]:
+            shutil.copy(folder.path / name, copy.path)
+
+    # The copy has a log, but not the -shm file that indexes it.
+    before = copy.read("big.db"), copy.read("big.db-wal")
+    copy.run("build", "r")
+    assert (copy.read("big.db"), copy.read("big.db-wal")) == before
+    same(copy.names(), ["big.db", "big.db-wal", "r", "small.db"])
+
+
+run_tests(globals())
