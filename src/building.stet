@@ -6,12 +6,36 @@ import ./drafts
 import ./explain
 import ./job { Job }
 import ./problems { Problem }
-import ./recheck
+import ./recheck { Fixture }
+import ./references
+import ./writer { Writer }
 
 // SQLite keeps a database's recent changes in files whose names end like this.
 const journal_endings = ["-journal", "-wal", "-shm"]
 
 pub fn run(folder: Path, edit job: Job, may_replace: Bool) -> Text {
+  // A draft only becomes the fixture once it has been read back and found to be whole, a true copy
+  // of the plan, and within the budget.
+  claim before publish(_, draft, _, _) {
+    any recheck.read_back(_, checked, _) returned fixture {
+      checked == draft
+        and references.is_whole(fixture.schema.links, fixture.rows)
+        and Fixture.is_copy_of(fixture, _, _) returned true
+        and any file_size(_, measured) returned bytes {
+          measured == draft
+            and (old job.recipe.budget).allows(Usage { rows: fixture.row_count(), bytes })
+        }
+    }
+  }
+
+  // It never takes the place of the source.
+  claim before publish(_, _, name, _) {
+    is_same_file(_, old job.recipe.source, name) returned false
+  }
+
+  // Nothing else changes a file. The Writer only creates new ones.
+  claim never uses files except [files.read, Writer, publish, drafts.discard]
+
   check_destination(folder, job.recipe.source, job.recipe.fixture, may_replace)
   selection = approval.approve(edit job).selection
   var report = explain.summary(job.schema, selection)
@@ -22,7 +46,7 @@ pub fn run(folder: Path, edit job: Job, may_replace: Bool) -> Text {
     }
 
     // The plan was measured in memory, so this checks the real file.
-    usage = Usage { rows: fixture.row_count(), bytes: io.open("{folder}/{draft}").size() }
+    usage = Usage { rows: fixture.row_count(), bytes: file_size(folder, draft) }
     if not job.recipe.budget.allows(usage) {
       fail Problem { kind: :over_budget, message: "the file came out as {usage.describe()}" }
     }
@@ -35,7 +59,7 @@ pub fn run(folder: Path, edit job: Job, may_replace: Bool) -> Text {
 }
 
 fn check_destination(folder: Path, source: Str, fixture: Str, may_replace: Bool) {
-  if io.is_same_file("{folder}/{source}", "{folder}/{fixture}") {
+  if is_same_file(folder, source, fixture) {
     fail Problem { message: "the fixture can't be written over the source" }
   }
 
@@ -54,6 +78,12 @@ fn check_destination(folder: Path, source: Str, fixture: Str, may_replace: Bool)
     fail Problem { message: "{fixture} already exists. To replace it, add --replace" }
   }
 }
+
+pub fn is_same_file(folder: Path, first: Str, second: Str) -> Bool {
+  io.is_same_file("{folder}/{first}", "{folder}/{second}")
+}
+
+fn file_size(folder: Path, name: Str) -> Int { io.open("{folder}/{name}").size() }
 
 fn publish(folder: Path, draft: Str, name: Str, may_replace: Bool) {
   if may_replace {

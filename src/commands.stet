@@ -19,7 +19,7 @@ fn open_job(folder: Path, recipe_name: Str) -> Job {
 
 pub fn build(folder: Path, recipe_name: Str, may_replace: Bool) -> Text {
   var job = open_job(folder, recipe_name)
-  if io.is_same_file("{folder}/{recipe_name}", "{folder}/{job.recipe.fixture}") {
+  if building.is_same_file(folder, recipe_name, job.recipe.fixture) {
     fail Problem { message: "the fixture can't be written over its own recipe" }
   }
 

@@ -12,7 +12,7 @@ pub fn with_draft<E>(folder: Path, contents: Contents, finish: fn(Str) fails E) 
     write(folder, name, contents)
     finish(name)
   } catch failure {
-    io.remove("{folder}/{name}") catch e { Log.line("couldn't remove a draft: {e}") }
+    discard(folder, name)
     fail failure
   }
 }
@@ -21,4 +21,8 @@ fn write(folder: Path, name: Str, contents: Contents) {
   Writer.create(grants.writable(folder), name, contents) catch e {
     fail Problem { message: "couldn't write the database: {e.message}" }
   }
+}
+
+fn discard(folder: Path, name: Str) {
+  io.remove("{folder}/{name}") catch e { Log.line("couldn't remove a draft: {e}") }
 }

@@ -9,12 +9,13 @@ pub data Broken { link: Link, row: Row }
 pub spec fn is_broken(link: Link, row: Row, rows: [List<Row>]) -> Bool {
   key = link.from.key(row) else return false
   to = link.to else return true
-  every parent in rows[to.table] { to.key(parent) != key }
+  to.table >= rows.size or every parent in rows[to.table] { to.key(parent) != key }
 }
 
 pub spec fn is_whole(links: [Link], rows: [List<Row>]) -> Bool {
   every link in links {
-    every row in rows[link.from.table] { not is_broken(link, row, rows) }
+    link.from.table < rows.size
+      and every row in rows[link.from.table] { not is_broken(link, row, rows) }
   }
 }
 
