@@ -1,7 +1,10 @@
 #!/usr/bin/env python3
 """Sources that use SQLite's odd corners."""
+import os
 import shutil
 import sqlite3
+import subprocess
+import time
 from contextlib import closing
 
 from harness import Folder, run_tests, same
@@ -42,6 +45,7 @@ def test_settings_are_kept_and_triggers_dont_fire(folder):
         CREATE TABLE log (entry);
         CREATE TRIGGER logged AFTER INSERT ON t BEGIN INSERT INTO log VALUES (new.id); END;
         CREATE INDEX by_name ON t (lower(name)) WHERE n > 0;
+        CREATE VIEW stale AS SELECT * FROM dropped;
         PRAGMA ignore_check_constraints = ON;
         INSERT INTO t VALUES (1, 'Zoë 😀', -1), (2, 'Al', 1);
         ANALYZE;
@@ -102,6 +106,17 @@ WAL_SOURCE = "PRAGMA journal_mode = WAL; CREATE TABLE t (id INTEGER PRIMARY KEY)
 
 def test_a_closed_source_in_wal_mode(folder):
     build(folder, WAL_SOURCE, "pick t 1")
+
+
+def test_a_source_that_changes_while_its_read_without_locks_is_refused(folder):
+    folder.write_source(WAL_SOURCE)
+    slow = "WITH RECURSIVE up(n) AS (SELECT 1 UNION ALL SELECT n + 1 FROM up WHERE n < 5e6) SELECT min(n) FROM up"
+    folder.write_recipe(f"pick t where id = ({slow})")
+    run = subprocess.Popen(folder.command("build", "r"), stderr=subprocess.PIPE, text=True)
+    while run.poll() is None:
+        os.utime(folder.path / "big.db")
+        time.sleep(0.001)
+    assert run.returncode == 2 and "changed while" in run.stderr.read()
 
 
 def test_rows_that_are_only_in_the_wal_are_seen(folder):

@@ -1,0 +1,35 @@
+#!/usr/bin/env python3
+"""Large sources, long chains, and a recipe that would take everything."""
+import os
+
+from harness import run_tests, same
+
+
+def test_a_large_shop(folder):
+    folder.run("demo", "--orders", "500000")
+    assert "Wrote bug.db" in folder.run("build", "bug.recipe")
+    os.rename(folder.path / "shop.db", folder.path / "big.db")
+
+    folder.write_recipe("pick orders where id BETWEEN 101 AND 10100\n with line_items", budget="10 MB")
+    folder.run("build", "r")
+    same(folder.query("small.db", "SELECT count(*) FROM line_items"), [(25000,)])
+    same(folder.query("small.db", "PRAGMA foreign_key_check"), [])
+
+    folder.write_recipe("pick orders 42\n with line_items\npick orders where true")
+    advice = folder.run("plan", "r", code=3)
+    assert "Planning stopped at 100,001 rows" in advice, advice
+    assert [line.split()[1] for line in advice.splitlines() if line.endswith(" fits")] == ["3"], advice
+
+
+def test_a_long_circle(folder):
+    folder.write_source("""
+        CREATE TABLE t (id INTEGER PRIMARY KEY, next INT REFERENCES t);
+        WITH RECURSIVE up(n) AS (SELECT 1 UNION ALL SELECT n + 1 FROM up WHERE n < 30000)
+          INSERT INTO t SELECT n, n % 30000 + 1 FROM up;
+    """)
+    folder.write_recipe("pick t 1", budget="30000 rows")
+    assert "Rechecked 30,000 references" in folder.run("build", "r")
+    same(len(folder.run("why", "r", "t", "30000").splitlines()), 30000)
+
+
+run_tests(globals())
