@@ -5,6 +5,8 @@
   is, and that a finished fixture has none. So it does, if the fixture would hold the row with that
   reference. Nothing is invented, dropped or set to NULL, and the rest of the source isn't searched.
 - **Is the size budget in rows or in bytes?** Either or both. A recipe has to give at least one.
+- **What about virtual tables?** They're created, but their rows aren't copied and can't be picked
+  or referred to. A full-text index of another table's content is rebuilt from the fixture's rows.
 
 ## Rules that must always hold
 1. Every reference in a finished fixture leads to a row that's there.
@@ -14,3 +16,27 @@
 4. A finished fixture is never larger than my budget.
 5. The source database is never changed, and nothing outside the folder is touched.
 6. The fixture has the source's tables, and every row that I asked for, exactly as the source has it.
+
+## Other rules
+- A reference with a NULL in any column refers to nothing, as in SQLite.
+- A foreign key to a table or a column that doesn't exist makes each of its references broken.
+- If a link's parent columns aren't unique, every matching row comes along.
+- A declared link is followed and rechecked, but isn't added to the fixture's schema.
+- A picked key that isn't in the source is a mistake, as is a `pick … where` that finds nothing. A
+  `with` or a `through` that finds nothing is only pointed out.
+- If a recipe both reaches a broken reference and is over budget, the broken reference is reported.
+- Planning stops once it's certainly over the budget and also past 100,000 rows or about 50 MB. The
+  advice then has no total, and `why` only knows the rows found so far.
+- `why` plans again from the source and the recipe as they are now. It gives a row's first reason,
+  and works even if the fixture can't be built.
+- The fixture keeps the source's indexes, views, triggers, rowids, AUTOINCREMENT counters, text
+  encoding, user_version and application_id, but not its page size, journal mode or statistics.
+  Triggers don't fire on the copied rows, and a row that breaks a CHECK is copied as it is.
+- A schema that needs an application's own collation, function or module fails with SQLite's error.
+- The source is read as one snapshot, which holds off its writers unless it's in WAL mode. A WAL
+  source that nobody has open is read without locks, and the run fails if it changes meanwhile.
+- The recipe, the source and the fixture are directly in the folder, which is created if it's missing.
+- A fixture can't have the recipe's name, or one that ends in -journal, -wal or -shm, and isn't
+  written while such a file is beside it.
+- A failed build leaves an older fixture as it was. One that's killed may leave a draft-….tmp.
+- Only its owner can read a new database, since it may hold real people's data.
