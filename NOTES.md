@@ -39,4 +39,3 @@
 - A fixture can't have the recipe's name, or one that ends in -journal, -wal or -shm, and isn't
   written while such a file is beside it.
 - A failed build leaves an older fixture as it was. One that's killed may leave a draft-….tmp.
-- Only its owner can read a new database, since it may hold real people's data.
