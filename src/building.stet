@@ -19,6 +19,7 @@ pub fn run(folder: Path, edit job: Job, may_replace: Bool) -> Text {
   claim before publish(_, draft, _, _) {
     any recheck.read_back(_, checked, _) returned fixture {
       checked == draft
+        and fixture.schema.has_links_for(old job.recipe.links)
         and references.is_whole(fixture.schema.links, fixture.rows)
         and Fixture.is_copy_of(fixture, _, _) returned true
         and any file_size(_, measured) returned bytes {

@@ -9,15 +9,21 @@ import ./selection { Selection }
 import ./values { Row }
 import ./writer { Contents, Insertion, Writer }
 
-pub data Job {
-  recipe: Recipe,
+pub type Job {
+  pub readonly recipe: Recipe,
   source: Database,
-  schema: Schema,
-  rules: List<Rule>,
-  ceiling: Ceiling,
+  pub readonly schema: Schema,
+  pub readonly rules: List<Rule>,
+  pub ceiling: Ceiling,
 }
+  claim @schema.has_links_for(@recipe.links)
 
 pub fn Job.new(take recipe: Recipe, take source: Database) -> Job {
+  claim if succeeds {
+    result.recipe == old recipe
+      and any Database.tables(_) returned tables { tables == result.schema.tables }
+  }
+
   schema = Schema.new(source.tables(), recipe.links)
   rules = rules.resolve(schema, recipe.requests)
   ceiling = Ceiling { budget: recipe.budget }

@@ -1,5 +1,5 @@
 // Reads a fixture back, and checks every link in it.
-import ./database
+import ./database { Database }
 import ./problems { Problem }
 import ./recipe { Recipe }
 import ./references
@@ -12,7 +12,20 @@ pub data Fixture { schema: Schema, rows: List<List<Row>> }
 
 // Fails unless every reference in the database leads to a row in it.
 pub fn read_back(folder: Path, name: Str, recipe: Recipe) -> Fixture {
-  claim if succeeds { references.is_whole(result.schema.links, result.rows) }
+  claim if succeeds {
+    result.schema.has_links_for(recipe.links)
+      and references.is_whole(result.schema.links, result.rows)
+  }
+
+  // What it checked is all that Python read from that file.
+  claim before database.open(opened_folder, opened) { opened_folder == folder and opened == name }
+  claim if succeeds {
+    (any Database.tables(_) returned tables { tables == result.schema.tables })
+      and result.rows.size == result.schema.tables.size
+      and every table, rows in result.rows {
+        any Database.all_rows(_, asked) returned found { asked == table and found == rows }
+      }
+  }
 
   var fixture = database.open(folder, name), rows = List<List<Row>>()
   schema = Schema.new(fixture.tables(), recipe.links)

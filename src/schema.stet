@@ -16,6 +16,13 @@ pub data Schema { tables: List<Table>, links: List<Link> }
 // Two rows are linked if they have the same key at their ends of a link. This is none if any of
 // the columns is NULL, since then the row refers to nothing.
 pub fn End.key(self, row: Row) -> Row? {
+  // No reference is overlooked, and every column of it counts.
+  claim (result is none) == any part in @parts { row.get(part.column) is some(:null) }
+  claim if result is some(key) {
+    key.size == @parts.size
+      and every at, part in @parts { key[at] == part.comparison.normalize(row[part.column]) }
+  }
+
   if @parts.any(part => row[part.column] is :null) { return none }
   @parts.map(part => part.comparison.normalize(row[part.column]))
 }
@@ -23,7 +30,85 @@ pub fn End.key(self, row: Row) -> Row? {
 // Returns what the row has in these columns, as it's stored.
 pub fn End.values(self, row: Row) -> List<Value> { @parts.map(part => row[part.column]) }
 
+// There's a link for each foreign key and each declared link, and there's no other.
+pub spec fn Schema.has_links_for(self, declared: [DeclaredLink]) -> Bool {
+  opaque
+  has_foreign_keys(@tables, @links)
+    and (every line in declared {
+      any link in @links { is_declared(@tables, link, line) }
+    })
+    and every link in @links { has_grounds(@tables, link, declared) }
+}
+
+spec fn has_foreign_keys(tables: [Table], links: [Link]) -> Bool {
+  every child, table in tables {
+    every key in table.foreign_keys {
+      any link in links { stands_for(tables, link, child, key) }
+    }
+  }
+}
+
+spec fn has_grounds(tables: [Table], link: Link, declared: [DeclaredLink]) -> Bool {
+  child = tables.get(link.from.table) else return false
+  (any key in child.foreign_keys { stands_for(tables, link, link.from.table, key) })
+    or any line in declared { is_declared(tables, link, line) }
+}
+
+spec fn is_declared(tables: [Table], link: Link, line: DeclaredLink) -> Bool {
+  table_named(tables, line.child) is some(child) and stands_for(tables, link, child, line.key)
+}
+
+// The link goes from the key's columns to its parent's, and compares as the parent does. It only
+// leads nowhere if there's no such parent.
+spec fn stands_for(tables: [Table], link: Link, child: Int, key: ForeignKey) -> Bool {
+  opaque
+  link.from.table == child and has_columns(tables, link.from, key.columns) and match link.to {
+    some(to) => is_parent(tables, to, key)
+      and to.parts.size == link.from.parts.size
+      and every at, part in to.parts { link.from.parts[at].comparison == part.comparison }
+    none => not has_parent(tables, key)
+  }
+}
+
+spec fn is_parent(tables: [Table], to: End, key: ForeignKey) -> Bool {
+  if table_named(tables, key.parent) != to.table { return false }
+  if key.parent_columns.is_empty() { return to.parts == tables[to.table].primary_key }
+  has_columns(tables, to, key.parent_columns) and compares_as_stored(tables, to)
+}
+
+spec fn has_parent(tables: [Table], key: ForeignKey) -> Bool {
+  number = table_named(tables, key.parent) else return false
+  parent = tables[number]
+  if key.parent_columns.is_empty() { return parent.primary_key.size == key.columns.size }
+  key.parent_columns.size == key.columns.size
+    and every name in key.parent_columns { column_named(parent, name) is not none }
+}
+
+pub spec fn has_columns(tables: [Table], end: End, names: [Text]) -> Bool {
+  tables.get(end.table) is some(table)
+    and end.parts.size == names.size
+    and every at, name in names { column_named(table, name) == end.parts[at].column }
+}
+
+spec fn compares_as_stored(tables: [Table], end: End) -> Bool {
+  tables.get(end.table) is some(table) and every part in end.parts {
+    table.columns.get(part.column) is some(column) and part.comparison == column.comparison
+  }
+}
+
+pub spec fn table_named(tables: [Table], name: Str) -> Int? {
+  tables.find_where(table => table.name.equals_no_case_ascii(name))
+}
+
+spec fn column_named(table: Table, name: Str) -> Int? {
+  table.columns.find_where(column => column.name.equals_no_case_ascii(name))
+}
+
 pub fn Schema.new(take tables: List<Table>, declared: [DeclaredLink]) -> Schema {
+  claim if succeeds {
+    result.tables == old tables and result.has_links_for(declared)
+  }
+
   var schema = Schema { tables, links: [] }, links = List<Link>()
   for child, table in schema.tables {
     for key in table.foreign_keys {
@@ -54,11 +139,20 @@ pub data BadName { message: Text }
 
 // SQLite ignores the case of ASCII letters in names.
 pub fn Schema.find_table(self, name: Str) -> Size {
+  claim table_named(@tables, name) == if succeeds { result } else { none }
+
   @tables.find_where(table => table.name.equals_no_case_ascii(name))
     else fail BadName { message: "there's no table named {shown(name)}" }
 }
 
 pub fn Schema.end(self, table: Size, names: [Text]) -> End {
+  claim succeeds == every name in names { column_named(@tables[table], name) is not none }
+  claim if succeeds {
+    result.table == table
+      and has_columns(@tables, result, names)
+      and compares_as_stored(@tables, result)
+  }
+
   columns = @tables[table].columns
   var parts = List<KeyPart>()
   for name in names {
@@ -76,6 +170,12 @@ pub fn Schema.primary_key(self, table: Size) -> End {
 }
 
 fn Schema.link(self, take from: End, key: ForeignKey) -> Link {
+  proved require has_columns(@tables, from, key.columns)
+  claim succeeds == has_parent(@tables, key)
+  claim if succeeds {
+    result.from.table == old from.table and stands_for(@tables, result, old from.table, key)
+  }
+
   parent = @find_table(key.parent)
   is_implicit = key.parent_columns.is_empty()
   to = if is_implicit { @primary_key(parent) } else { @end(parent, key.parent_columns) }

@@ -54,3 +54,13 @@ test "a row is named by its key, and by its rowid too if that has a NULL" {
   expect schema.row_name(1, [:text(['q']), :integer(2), :integer(9)]) == "p (2, 'q')"
   expect schema.row_name(1, [:null, :integer(2), :integer(9)]) == "p (2, NULL) (rowid 9)"
 }
+
+test "links that share their columns or their parent are all kept" {
+  script = """
+    CREATE TABLE p (id INTEGER PRIMARY KEY, code UNIQUE);
+    CREATE TABLE q (id INTEGER PRIMARY KEY);
+    CREATE TABLE c (x REFERENCES p REFERENCES q REFERENCES gone, y REFERENCES p);
+    """
+  expect schema_of(script, "link c(x) -> p(code)").described()
+    == ["c(x) p(id)", "c(x) q(id)", "c(x) nowhere", "c(y) p(id)", "c(x) p(code)"]
+}

@@ -1,5 +1,8 @@
 #!/usr/bin/env python3
 """Tries the commands on the demonstration database."""
+import sqlite3
+from contextlib import closing
+
 from harness import run_tests, same
 
 
@@ -24,6 +27,18 @@ def test_check_finds_a_broken_reference(folder):
         "fixture: shop.db has 1 broken reference:\n"
         "  line_items (13, 2) has product_id, size = (8, 'XXL'),"
         " but there's no such row in variants(product_id, size)\n",
+    )
+
+
+def test_check_finds_a_broken_reference_that_only_the_recipe_declares(folder):
+    folder.run("demo", "--orders", "1000")
+    folder.run("build", "bug.recipe")
+    with closing(sqlite3.connect(folder.path / "bug.db", isolation_level=None)) as fixture:
+        fixture.execute("DELETE FROM coupons WHERE code = 'WELCOME'")
+    same(
+        folder.run("check", "bug.recipe", code=1),
+        "fixture: bug.db has 1 broken reference:\n"
+        "  orders 555 has coupon_code = 'WELCOME', but there's no such row in coupons(code)\n",
     )
 
 
