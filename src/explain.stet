@@ -74,7 +74,7 @@ fn reason(schema: Schema, selection: Selection, step: Step) -> Text {
   match (step.reason, origin) {
     (:picked(number), _) => "is picked on line {selection.rules[number].line}"
     (:needed(number, _), some(child)) => {
-      "is referred to by {schema.column_names(selection.links[number].from)} of {child}"
+      "is referred to by {schema.column_names(schema.links[number].from)} of {child}"
     }
     (:asked(number, _), some(other)) => {
       rule = selection.rules[number]

@@ -32,7 +32,7 @@ pub fn plan(
   ceiling: Ceiling,
   left_out: [Size],
 ) -> Plan {
-  var planner = Planner { schema, ceiling, selection: Selection.new(copy rules, schema.links) }
+  var planner = Planner { schema, ceiling, selection: Selection.new(schema, copy rules) }
   var is_complete = true
   {
     planner.follow_rules(edit source, rules, left_out)
@@ -67,7 +67,7 @@ fn Planner.follow_rules(edit self, edit source: Database, rules: [Rule], left_ou
     }
 
     steps = match rule.action {
-      :pick(keys) => @pick(edit source, number, rule, keys)
+      :pick(keys) => @pick(edit source, number, rule, keys.keys())
       :follow(follow) => @follow(edit source, number, rule, follow, steps_by_rule[follow.above])
     } catch glue.LibraryError(e) {
       fail Mistake { line: rule.line, message: e.message }
@@ -84,6 +84,11 @@ fn Planner.pick(
   rule: Rule,
   keys: [Row],
 ) -> List<Size> {
+  // Only SQLite can tell which rows meet a condition, so it's always given the rule's.
+  claim before Database.fetch(_, query) {
+    query.table == rule.table and query.condition == rule.condition
+  }
+
   var steps = List<Size>()
   name = @schema.table_name(rule.table)
   if rule.condition is not none {
@@ -120,6 +125,10 @@ fn Planner.follow(
   follow: Follow,
   starts: [Size],
 ) -> List<Size> {
+  claim before Database.fetch(_, query) {
+    query.table == follow.far.table and query.condition == rule.condition
+  }
+
   // Each key is followed once, so a circle of rows ends.
   var origins = Map<Row, Size>(), steps = List<Size>(), wave = copy starts
   while not wave.is_empty() {

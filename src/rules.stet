@@ -8,7 +8,7 @@ import ./values { Row, Value }
 pub data Rule { line: Int, table: Size, action: Action, condition: Text? }
 
 // A pick has either normalized primary keys or a condition.
-pub type Action = pick(keys: List<Row>) | follow(Follow)
+pub type Action = pick(keys: Set<Row>) | follow(Follow)
 
 // Goes along one link, from the rows of the rule `above`, which are at its `near` end.
 pub data Follow { above: Size, near: End, far: End, direction: Direction, is_recursive: Bool }
@@ -30,7 +30,7 @@ pub fn resolve(schema: Schema, requests: [Request]) -> List<Rule> {
 fn resolve_one(schema: Schema, earlier: [Rule], request: Request) -> Rule {
   table = schema.find_table(request.table)
   action: Action = match request.action {
-    :pick(keys) => :pick(Set.of(keys.map(key => resolve_key(schema, table, key))).keys())
+    :pick(keys) => :pick(Set.of(keys.map(key => resolve_key(schema, table, key))))
     :follow(route) => :follow(resolve_route(schema, earlier[route.above].table, table, route))
   }
 

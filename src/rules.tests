@@ -24,7 +24,7 @@ fn last_route(lines: Str) -> (Size, Size)? {
 
 test "a bare word is read as its column would read it, and a repeated key counts once" {
   expect rules_of("pick gifts (007, 007), ('007', 7.0), (a, '7')")[0].action
-    == :pick([[:text(copy "007".bytes), :integer(7)], [:text(['a']), :text(['7'])]])
+    == :pick(Set.of([[:text(copy "007".bytes), :integer(7)], [:text(['a']), :text(['7'])]]))
 }
 
 test "`with` goes down a link, and `through` goes up it" {

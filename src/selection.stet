@@ -1,7 +1,7 @@
 // The rows that will be in a fixture, and the steps that led to each. A row can only be added with
 // a good reason, whatever the planner or Python comes up with.
 import ./rules { Rule }
-import ./schema { End, Link }
+import ./schema { End, Schema }
 import ./values { Row }
 
 // `from` is the position of an earlier step.
@@ -14,22 +14,22 @@ pub type Reason =
 pub data Step { table: Size, row: Frozen<Row>, reason: Reason }
 
 pub type Selection {
+  pub readonly schema: Schema,
   pub readonly rules: List<Rule>,
-  pub readonly links: List<Link>,
   pub readonly steps: List<Step> = [],
 
   // The first step to each row, by the row's table and identity.
   pub readonly rows: Map<(Size, Row), Size> = Map(),
 }
-  claim every at, step in @steps { is_justified(@rules, @links, @steps[..at], step) }
+  claim every at, step in @steps { is_justified(@schema, @rules, @steps[..at], step) }
 
-pub fn Selection.new(take rules: List<Rule>, take links: List<Link>) -> Selection {
-  Selection { rules, links }
+pub fn Selection.new(take schema: Schema, take rules: List<Rule>) -> Selection {
+  Selection { schema, rules }
 }
 
 // Returns the new step's position.
 pub fn Selection.add(edit self, take step: Step, take identity: Row) -> Size {
-  require is_justified(@rules, @links, @steps, step)
+  require is_justified(@schema, @rules, @steps, step)
 
   at = @steps.size
   _ = @rows.get_or_insert((step.table, identity), at)
@@ -37,10 +37,12 @@ pub fn Selection.add(edit self, take step: Step, take identity: Row) -> Size {
   at
 }
 
-pub fn is_justified(rules: [Rule], links: [Link], earlier: [Step], step: Step) -> Bool {
+pub fn is_justified(schema: Schema, rules: [Rule], earlier: [Step], step: Step) -> Bool {
   match step.reason {
-    :picked(number) =>
-      rules.get(number) is some(rule) and rule.action is :pick(_) and rule.table == step.table
+    :picked(number) => rules.get(number) is some(rule)
+      and rule.action is :pick(keys)
+      and rule.table == step.table
+      and (rule.condition is not none or has_one_of(schema, step, keys))
 
     :asked(number, from) => rules.get(number) is some(rule)
       and rule.action is :follow(follow)
@@ -49,7 +51,7 @@ pub fn is_justified(rules: [Rule], links: [Link], earlier: [Step], step: Step) -
       and (origin_rule == follow.above or (follow.is_recursive and origin_rule == number))
       and are_linked(origin, follow.near, step, follow.far)
 
-    :needed(number, from) => links.get(number) is some(link)
+    :needed(number, from) => schema.links.get(number) is some(link)
       and link.to is some(to)
       and earlier.get(from) is some(origin)
       and are_linked(origin, link.from, step, to)
@@ -71,6 +73,12 @@ pub fn Step.origin(self) -> Size? {
   }
 }
 
+fn has_one_of(schema: Schema, step: Step, keys: Set<Row>) -> Bool {
+  step.table < schema.tables.size
+    and schema.primary_key(step.table).key(step.row) is some(key)
+    and keys.has(key)
+}
+
 fn are_linked(a: Step, a_end: End, b: Step, b_end: End) -> Bool {
   a.table == a_end.table
     and b.table == b_end.table
@@ -83,11 +91,38 @@ fn are_linked(a: Step, a_end: End, b: Step, b_end: End) -> Bool {
 pub proof fn nothing_is_dragged_along(selection: Selection, at: Size, from: Size) {
   require at < selection.steps.size and selection.steps[at].origin() == from
   require from < selection.steps.size and selection.steps[from].reason is :needed(_, _)
-  claim any link in selection.links {
+  claim any link in selection.schema.links {
     link.from.table == selection.steps[from].table
       and link.to is some(to)
       and to.table == selection.steps[at].table
       and to.key(selection.steps[at].row) == link.from.key(selection.steps[from].row)
+  }
+}
+
+// If a recipe only asks for orders by their keys, then any other order in the plan is one that a
+// row before it refers to. Sharing a customer with a picked order isn't enough.
+pub proof fn no_other_order_comes(selection: Selection, order: Step) {
+  require selection.steps.has(order)
+  require every rule in selection.rules {
+    match rule.action {
+      :pick(keys) => rule.table != order.table
+        or (rule.condition is none
+          and order.table < selection.schema.tables.size
+          and every key in keys {
+            selection.schema.primary_key(order.table).key(order.row) != key
+          })
+      :follow(follow) => follow.far.table != order.table
+    }
+  }
+
+  claim any child in selection.steps {
+    any link in selection.schema.links {
+      link.from.table == child.table
+        and link.to is some(to)
+        and to.table == order.table
+        and link.from.key(child.row) is some(key)
+        and to.key(order.row) == key
+    }
   }
 }
 

@@ -21,7 +21,7 @@ fn started() -> Selection {
     """)
   schema = Schema.new(database.tables(), [])
   text = "pick orders 10\npick customers 2\n with orders\nsource a\nfixture b\nbudget 1 row"
-  var selection = Selection.new(rules.resolve(schema, recipe.parse(text).requests), schema.links)
+  var selection = Selection.new(schema, rules.resolve(schema, recipe.parse(text).requests))
   for step in [order(10, 1, :picked(0)), customer(1, :needed(0, 0)), customer(2, :picked(1))] {
     _ = selection.add(step, [step.row[0]])
   }
@@ -29,7 +29,7 @@ fn started() -> Selection {
   selection
 }
 
-fn Selection.accepts(self, step: Step) -> Bool { is_justified(@rules, @links, @steps, step) }
+fn Selection.accepts(self, step: Step) -> Bool { is_justified(@schema, @rules, @steps, step) }
 
 test "only a customer who was asked for brings her orders" {
   selection = started()
@@ -42,8 +42,15 @@ test "a row that nothing refers to isn't needed, and a pick is of one table" {
   expect not started().accepts(customer(3, each(:needed(0, 0), :picked(0), :picked(2), :picked(3))))
 }
 
+test "a pick by keys doesn't cover the table's other rows" {
+  selection = started()
+  expect selection.accepts(order(10, 1, :picked(0)))
+  expect not selection.accepts(order(11, 1, :picked(0)))
+  expect not selection.accepts(customer(1, :picked(1)))
+}
+
 test "a row that's reached twice counts once, and keeps its first reason" {
   var selection = started()
-  _ = selection.add(customer(1, :picked(1)), [:integer(1)])
+  _ = selection.add(customer(1, :needed(0, 0)), [:integer(1)])
   expect selection.rows.values() == [0, 1, 2] and selection.steps.size == 4
 }
