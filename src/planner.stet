@@ -48,7 +48,7 @@ fn Planner.add(edit self, table: Size, row: Row, reason: Reason) -> Size {
   rows_before = @selection.rows.size
 
   // allow(slow-guard): the check only loops over one key's columns.
-  at = @selection.add(Step { table, row: Frozen.of(row), reason }, @schema.identity(table, row))
+  at = @selection.add(Step { table, row: Frozen.of(row), reason })
   rows = @selection.rows.size
   if rows > rows_before {
     @least_bytes += budget.least_bytes(@schema.tables[table], row)
@@ -187,7 +187,7 @@ fn Planner.add_parents(
   if link.to is some(to) {
     each_match(edit source, to, keys, none, (key, row) => {
       lookups.found.add(key)
-      if not @selection.rows.has((to.table, @schema.identity(to.table, row))) {
+      if not @selection.has(to.table, row) {
         _ = @add(to.table, row, :needed(number, lookups.origins[key]))
       }
     })

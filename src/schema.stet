@@ -211,5 +211,13 @@ pub fn Schema.row_name(self, table: Size, row: Row) -> Text {
 }
 
 pub fn Schema.identity(self, table: Size, row: Row) -> Row {
+  claim @identifies(table, row, result)
+
   @tables[table].identity.map(column => row[column])
+}
+
+pub spec fn Schema.identifies(self, table: Int, row: Row, identity: Row) -> Bool {
+  @tables.get(table) is some(found)
+    and identity.size == found.identity.size
+    and every at, column in found.identity { row.get(column) == identity[at] }
 }

@@ -1,5 +1,6 @@
 // The rows that will be in a fixture, and the steps that led to each. A row can only be added with
 // a good reason, whatever the planner or Python comes up with.
+import ./problems { Problem }
 import ./rules { Rule }
 import ./schema { End, Schema }
 import ./values { Row }
@@ -23,18 +24,57 @@ pub type Selection {
 }
   claim every at, step in @steps { is_justified(@schema, @rules, @steps[..at], step) }
 
+  // `rows`, which is what gets written, has each step's row, and no other.
+  claim every place, at in @rows { at < @steps.size and is_at(@schema, @steps[at], place) }
+  claim every step in @steps {
+    any _, at in @rows { at < @steps.size and @steps[at].is_of(step.table, step.row) }
+  }
+
+spec fn is_at(schema: Schema, step: Step, place: (Size, Row)) -> Bool {
+  place.0 == step.table and schema.identifies(step.table, step.row, place.1)
+}
+
+pub spec fn Step.is_of(self, table: Int, row: Row) -> Bool {
+  @table == table and @row[..] == row[..]
+}
+
+pub spec fn Selection.holds(self, table: Int, row: Row) -> Bool {
+  any step in @steps { step.is_of(table, row) }
+}
+
 pub fn Selection.new(take schema: Schema, take rules: List<Rule>) -> Selection {
   Selection { schema, rules }
 }
 
 // Returns the new step's position.
-pub fn Selection.add(edit self, take step: Step, take identity: Row) -> Size {
+pub fn Selection.add(edit self, take step: Step) -> Size {
   require is_justified(@schema, @rules, @steps, step)
+  claim @schema == old @schema and @rules == old @rules
+  claim if succeeds {
+    result == old @steps.size and @steps == old @steps + [old step]
+  }
 
   at = @steps.size
-  _ = @rows.get_or_insert((step.table, identity), at)
+  if not @has(step.table, step.row) {
+    @rows[(step.table, @schema.identity(step.table, step.row))] = at
+  }
+
   @steps.push(step)
   at
+}
+
+// Fails if the row came earlier with other values, as it can if the source is read without locks.
+pub fn Selection.has(self, table: Size, row: Row) -> Bool {
+  claim if succeeds { result == @holds(table, row) }
+
+  at = @rows.get((table, @schema.identity(table, row))) else return false
+  if @steps[at].row[..] != row[..] {
+    fail Problem {
+      message: "{@schema.row_name(table, row)} changed while it was being read, so try again",
+    }
+  }
+
+  true
 }
 
 pub fn is_justified(schema: Schema, rules: [Rule], earlier: [Step], step: Step) -> Bool {

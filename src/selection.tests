@@ -23,7 +23,7 @@ fn started() -> Selection {
   text = "pick orders 10\npick customers 2\n with orders\nsource a\nfixture b\nbudget 1 row"
   var selection = Selection.new(schema, rules.resolve(schema, recipe.parse(text).requests))
   for step in [order(10, 1, :picked(0)), customer(1, :needed(0, 0)), customer(2, :picked(1))] {
-    _ = selection.add(step, [step.row[0]])
+    _ = selection.add(step)
   }
 
   selection
@@ -51,6 +51,13 @@ test "a pick by keys doesn't cover the table's other rows" {
 
 test "a row that's reached twice counts once, and keeps its first reason" {
   var selection = started()
-  _ = selection.add(customer(1, :needed(0, 0)), [:integer(1)])
+  _ = selection.add(customer(1, :needed(0, 0)))
   expect selection.rows.values() == [0, 1, 2] and selection.steps.size == 4
+}
+
+test "a row that's reached again with other values is refused" {
+  expect started().add(order(10, 2, :picked(0))) fails Problem {
+    message: "orders 10 changed while it was being read, so try again",
+    ..,
+  }
 }
