@@ -10,6 +10,8 @@ pub data Approved { selection: Selection, usage: Usage }
 
 // Plans the fixture, or fails and says why it can't be built.
 pub fn approve(edit job: Job) -> Approved {
+  claim if succeeds { result.selection.is_for(old job.schema, old job.rules) }
+
   plan = job.plan()
   if not plan.broken.is_empty() {
     message = references.describe(job.recipe.source, job.schema, plan.broken)

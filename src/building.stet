@@ -21,7 +21,10 @@ pub fn run(folder: Path, edit job: Job, may_replace: Bool) -> Text {
       checked == draft
         and fixture.schema.has_links_for(old job.recipe.links)
         and references.is_whole(fixture.schema.links, fixture.rows)
-        and Fixture.is_copy_of(fixture, _, _) returned true
+        and (any approval.approve(_) returned approved {
+          approved.selection.is_for(old job.schema, old job.rules)
+            and fixture.matches(approved.selection)
+        })
         and any file_size(_, measured) returned bytes {
           measured == draft
             and (old job.recipe.budget).allows(Usage { rows: fixture.row_count(), bytes })
@@ -42,7 +45,7 @@ pub fn run(folder: Path, edit job: Job, may_replace: Bool) -> Text {
   var report = explain.summary(job.schema, selection)
   drafts.with_draft(folder, job.contents(selection), draft => {
     fixture = recheck.read_back(folder, draft, job.recipe)
-    if not fixture.is_copy_of(job.schema, selection) {
+    if not fixture.is_copy_of(selection) {
       fail Problem { message: "SQLite didn't store the rows as they are in the source" }
     }
 

@@ -32,6 +32,8 @@ pub fn plan(
   ceiling: Ceiling,
   left_out: [Size],
 ) -> Plan {
+  claim if succeeds { result.selection.is_for(schema, rules) }
+
   var planner = Planner { schema, ceiling, selection: Selection.new(schema, copy rules) }
   var is_complete = true
   {

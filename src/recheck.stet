@@ -39,17 +39,47 @@ pub fn read_back(folder: Path, name: Str, recipe: Recipe) -> Fixture {
   Fixture { schema, rows }
 }
 
-// Returns whether it has the source's tables, and exactly the selected rows, value for value.
-pub fn Fixture.is_copy_of(self, source: Schema, selection: Selection) -> Bool {
-  if @schema != source or @row_count() != selection.rows.size { return false }
+// It has the source's tables, each step's row and no other, value for value, and none of them
+// twice.
+pub spec fn Fixture.matches(self, selection: Selection) -> Bool {
+  @schema == selection.schema
+    and (every step in selection.steps {
+      step.table < @rows.size and @rows[step.table].has(step.row)
+    })
+    and (every table, rows in @rows {
+      every row in rows { selection.holds(table, row) }
+    })
+    and @rows.sum(rows => rows.size) == selection.rows.size
+}
+
+pub fn Fixture.is_copy_of(self, selection: Selection) -> Bool {
+  claim if result { @matches(selection) }
+
+  if @schema != selection.schema or @row_count() != selection.rows.size { return false }
+  var is_seen = List.filled(selection.steps.size, false)
   for table, rows in @rows {
-    for row in rows {
-      at = selection.rows.get((table, source.identity(table, row))) else return false
+    invariant are_seen(is_seen, selection, @rows)
+    invariant every done in 0..table {
+      every row in @rows[done] { selection.holds(done, row) }
+    }
+
+    for index, row in rows {
+      invariant are_seen(is_seen, selection, @rows)
+      invariant every done in 0..index { selection.holds(table, rows[done]) }
+
+      at = selection.rows.get((table, @schema.identity(table, row))) else return false
       if selection.steps[at].row[..] != row[..] { return false }
+      is_seen[at] = true
     }
   }
 
-  true
+  selection.rows.all((_, at) => is_seen[at])
+}
+
+spec fn are_seen(is_seen: [Bool], selection: Selection, rows: [List<Row>]) -> Bool {
+  is_seen.size == selection.steps.size and every at, step in selection.steps {
+    if is_seen[at] { step.table < rows.size and rows[step.table].has(step.row) }
+  }
 }
 
 pub fn Fixture.row_count(self) -> Int { @rows.sum(table => table.size) }

@@ -42,6 +42,10 @@ pub spec fn Selection.holds(self, table: Int, row: Row) -> Bool {
   any step in @steps { step.is_of(table, row) }
 }
 
+pub spec fn Selection.is_for(self, schema: Schema, rules: [Rule]) -> Bool {
+  @schema == schema and @rules == rules
+}
+
 pub fn Selection.new(take schema: Schema, take rules: List<Rule>) -> Selection {
   Selection { schema, rules }
 }
@@ -49,7 +53,7 @@ pub fn Selection.new(take schema: Schema, take rules: List<Rule>) -> Selection {
 // Returns the new step's position.
 pub fn Selection.add(edit self, take step: Step) -> Size {
   require is_justified(@schema, @rules, @steps, step)
-  claim @schema == old @schema and @rules == old @rules
+  claim @is_for(old @schema, old @rules)
   claim if succeeds {
     result == old @steps.size and @steps == old @steps + [old step]
   }
