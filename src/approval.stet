@@ -2,6 +2,7 @@
 import ./advice
 import ./budget { Usage }
 import ./job { Job }
+import ./planner
 import ./problems { Problem }
 import ./references
 import ./selection { Selection }
@@ -11,6 +12,11 @@ pub data Approved { selection: Selection, usage: Usage }
 // Plans the fixture, or fails and says why it can't be built.
 pub fn approve(edit job: Job) -> Approved {
   claim if succeeds { result.selection.is_for(old job.schema, old job.rules) }
+
+  // An approved plan has every row that its rows refer to.
+  claim if succeeds {
+    planner.is_closed(result.selection.schema.links, result.selection.steps, [])
+  }
 
   plan = job.plan()
   if not plan.broken.is_empty() {

@@ -7,12 +7,48 @@ import ./problems { Problem }
 import ./recipe { Mistake }
 import ./references { Broken }
 import ./rules { Follow, Rule }
-import ./schema { End, Schema }
+import ./schema { End, Link, Schema }
 import ./selection { Reason, Selection, Step }
 import ./values { Row }
 
 // A plan that isn't complete has passed its ceiling, and only has the rows found until then.
 pub data Plan { selection: Selection, broken: List<Broken>, is_complete: Bool }
+
+// Each reference in the steps' rows leads to one of those rows, or is among the broken ones.
+pub spec fn is_closed(links: [Link], steps: [Step], broken: [Broken]) -> Bool {
+  every step in steps {
+    every link in links { is_settled(link, step.table, step.row, steps, broken) }
+  }
+}
+
+spec fn is_settled(link: Link, table: Int, row: Row, steps: [Step], broken: [Broken]) -> Bool {
+  opaque
+  if link.from.table != table { return true }
+  key = link.from.key(row) else return true
+  has_parent(link, key, steps) or any listed in broken { listed.link == link and listed.row == row }
+}
+
+spec fn has_parent(link: Link, key: Row, steps: [Step]) -> Bool {
+  link.to is some(to)
+    and any parent in steps { parent.table == to.table and to.key(parent.row) == key }
+}
+
+proof fn stays_settled(
+  links: [Link],
+  steps: [Step],
+  broken: [Broken],
+  more_steps: [Step],
+  more_broken: [Broken],
+) {
+  require steps.is_prefix_of(more_steps) and broken.is_prefix_of(more_broken)
+  claim every step in steps {
+    every link in links {
+      if is_settled(link, step.table, step.row, steps, broken) {
+        is_settled(link, step.table, step.row, more_steps, more_broken)
+      }
+    }
+  }
+}
 
 type Planner {
   schema: read Schema,
@@ -33,6 +69,9 @@ pub fn plan(
   left_out: [Size],
 ) -> Plan {
   claim if succeeds { result.selection.is_for(schema, rules) }
+  claim if succeeds and result.is_complete {
+    is_closed(schema.links, result.selection.steps, result.broken)
+  }
 
   var planner = Planner { schema, ceiling, selection: Selection.new(schema, copy rules) }
   var is_complete = true
@@ -47,6 +86,16 @@ pub fn plan(
 }
 
 fn Planner.add(edit self, table: Size, row: Row, reason: Reason) -> Size {
+  claim @schema == old @schema
+    and @broken == old @broken
+    and @selection.is_for(old @selection.schema, old @selection.rules)
+  claim if succeeds {
+    result == old @selection.steps.size
+      and @selection.steps.size == result + 1
+      and (old @selection.steps).is_prefix_of(@selection.steps)
+      and @selection.steps[result].is_of(table, row)
+  }
+
   rows_before = @selection.rows.size
 
   // allow(slow-guard): the check only loops over one key's columns.
@@ -162,18 +211,66 @@ fn Planner.new_keys(self, end: End, steps: [Size], edit origins: Map<Row, Size>)
 // What has been looked up by one link.
 data Lookups { origins: Map<Row, Size> = Map(), found: Set<Row> = Set() }
 
+spec fn Lookups.are_in(self, link: Link, steps: [Step]) -> Bool {
+  every key in @found { has_parent(link, key, steps) }
+}
+
 // Goes outward in waves, so that each link takes one query for a whole wave.
 fn Planner.add_referents(edit self, edit source: Database) {
+  claim if succeeds { is_closed(@schema.links, @selection.steps, @broken) }
+
   var lookups = List.filled(@schema.links.size, Lookups {}), wave = @selection.rows.values()
   while not wave.is_empty() {
+    invariant @schema == old @schema and lookups.size == @schema.links.size
+    invariant every number, link in @schema.links { lookups[number].are_in(link, @selection.steps) }
+    invariant every at in wave { at < @selection.steps.size }
+    invariant every step in @selection.steps {
+      (any at in wave { @selection.steps[at].is_of(step.table, step.row) })
+        or every link in @schema.links {
+          is_settled(link, step.table, step.row, @selection.steps, @broken)
+        }
+    }
+
     by_table = wave.group_by(at => @selection.steps[at].table)
     wave_start = @selection.steps.size
+    spec earlier = @selection.steps
+    spec listed = @broken
     for number in 0..lookups.size {
+      invariant @schema == old @schema and lookups.size == @schema.links.size
+      invariant earlier.is_prefix_of(@selection.steps) and listed.is_prefix_of(@broken)
+      invariant every each, link in @schema.links { lookups[each].are_in(link, @selection.steps) }
+      invariant every done in 0..number {
+        every at in wave {
+          is_settled(
+            @schema.links[done],
+            earlier[at].table,
+            earlier[at].row,
+            @selection.steps,
+            @broken,
+          )
+        }
+      }
+
       steps = by_table.get(@schema.links[number].from.table) else continue
+      prove every at in wave {
+        if earlier[at].table == @schema.links[number].from.table { steps.has(at) }
+      }
+
+      spec steps_before = @selection.steps
+      spec broken_before = @broken
       @add_parents(edit source, number, steps, edit lookups[number])
+      proof stays_settled(@schema.links, steps_before, broken_before, @selection.steps, @broken)
+    }
+
+    proof stays_settled(@schema.links, earlier, listed, @selection.steps, @broken)
+    prove every step in earlier {
+      every link in @schema.links {
+        is_settled(link, step.table, step.row, @selection.steps, @broken)
+      }
     }
 
     wave = List.filled_by(@selection.steps.size - wave_start, offset => wave_start + offset)
+    prove every at in wave_start..@selection.steps.size { wave[at - wave_start] == at }
   }
 }
 
@@ -184,18 +281,45 @@ fn Planner.add_parents(
   steps: [Size],
   edit lookups: Lookups,
 ) {
+  proved require number < @schema.links.size
+    and lookups.are_in(@schema.links[number], @selection.steps)
+  proved require every at in steps { at < @selection.steps.size }
+  claim @schema == old @schema
+  claim if succeeds {
+    (old @selection.steps).is_prefix_of(@selection.steps) and (old @broken).is_prefix_of(@broken)
+  }
+
+  claim if succeeds { lookups.are_in(@schema.links[number], @selection.steps) }
+  claim if succeeds {
+    every at in steps {
+      step = (old @selection.steps)[at]
+      is_settled(@schema.links[number], step.table, step.row, @selection.steps, @broken)
+    }
+  }
+
   link = @schema.links[number]
   keys = @new_keys(link.from, steps, edit lookups.origins)
   if link.to is some(to) {
     each_match(edit source, to, keys, none, (key, row) => {
-      lookups.found.add(key)
+      invariant @schema == old @schema and @broken == old @broken
+      invariant (old @selection.steps).is_prefix_of(@selection.steps)
+      invariant lookups.are_in(link, @selection.steps)
+
       if not @selection.has(to.table, row) {
         _ = @add(to.table, row, :needed(number, lookups.origins[key]))
       }
+
+      lookups.found.add(key)
     })
   }
 
-  for at in steps {
+  for index, at in steps {
+    invariant (old @broken).is_prefix_of(@broken)
+    invariant every done in steps[..index] {
+      step = @selection.steps[done]
+      is_settled(link, step.table, step.row, @selection.steps, @broken)
+    }
+
     row = @selection.steps[at].row
     if link.from.key(row) is some(key) and not lookups.found.has(key) {
       @broken.push(Broken { link, row })
