@@ -1,8 +1,8 @@
 // Decides whether a recipe's fixture can be built, before anything is written.
 import ./advice
 import ./budget { Usage }
+import ./completeness
 import ./job { Job }
-import ./planner
 import ./problems { Problem }
 import ./references
 import ./selection { Selection }
@@ -13,9 +13,15 @@ pub data Approved { selection: Selection, usage: Usage }
 pub fn approve(edit job: Job) -> Approved {
   claim if succeeds { result.selection.is_for(old job.schema, old job.rules) }
 
-  // An approved plan has every row that its rows refer to.
+  // An approved plan has every row that's picked by its key, and every row that its rows refer to.
   claim if succeeds {
-    planner.is_closed(result.selection.schema.links, result.selection.steps, [])
+    every rule in result.selection.rules {
+      completeness.has_picks(result.selection.schema, rule, result.selection.steps)
+    }
+  }
+
+  claim if succeeds {
+    completeness.is_closed(result.selection.schema.links, result.selection.steps, [])
   }
 
   plan = job.plan()

@@ -17,6 +17,7 @@ pub type Job {
   pub ceiling: Ceiling,
 }
   claim @schema.has_links_for(@recipe.links)
+  claim rules.are_for(@rules, @schema, @recipe.requests)
 
 pub fn Job.new(take recipe: Recipe, take source: Database) -> Job {
   claim if succeeds {

@@ -2,6 +2,9 @@
 // that those rows refer to. The second part only goes from a row to its parents.
 import glue
 import ./budget { Ceiling, Usage }
+import ./completeness {
+  has_parent, has_picks, has_row, is_closed, is_settled, keeps_picks, stays_settled,
+}
 import ./database { Database, Query }
 import ./problems { Problem }
 import ./recipe { Mistake }
@@ -13,42 +16,6 @@ import ./values { Row }
 
 // A plan that isn't complete has passed its ceiling, and only has the rows found until then.
 pub data Plan { selection: Selection, broken: List<Broken>, is_complete: Bool }
-
-// Each reference in the steps' rows leads to one of those rows, or is among the broken ones.
-pub spec fn is_closed(links: [Link], steps: [Step], broken: [Broken]) -> Bool {
-  every step in steps {
-    every link in links { is_settled(link, step.table, step.row, steps, broken) }
-  }
-}
-
-spec fn is_settled(link: Link, table: Int, row: Row, steps: [Step], broken: [Broken]) -> Bool {
-  opaque
-  if link.from.table != table { return true }
-  key = link.from.key(row) else return true
-  has_parent(link, key, steps) or any listed in broken { listed.link == link and listed.row == row }
-}
-
-spec fn has_parent(link: Link, key: Row, steps: [Step]) -> Bool {
-  link.to is some(to)
-    and any parent in steps { parent.table == to.table and to.key(parent.row) == key }
-}
-
-proof fn stays_settled(
-  links: [Link],
-  steps: [Step],
-  broken: [Broken],
-  more_steps: [Step],
-  more_broken: [Broken],
-) {
-  require steps.is_prefix_of(more_steps) and broken.is_prefix_of(more_broken)
-  claim every step in steps {
-    every link in links {
-      if is_settled(link, step.table, step.row, steps, broken) {
-        is_settled(link, step.table, step.row, more_steps, more_broken)
-      }
-    }
-  }
-}
 
 type Planner {
   schema: read Schema,
@@ -73,11 +40,17 @@ pub fn plan(
     is_closed(schema.links, result.selection.steps, result.broken)
   }
 
+  claim if succeeds and result.is_complete and left_out.is_empty() {
+    every rule in rules { has_picks(schema, rule, result.selection.steps) }
+  }
+
   var planner = Planner { schema, ceiling, selection: Selection.new(schema, copy rules) }
   var is_complete = true
   {
     planner.follow_rules(edit source, rules, left_out)
+    spec asked = planner.selection.steps
     planner.add_referents(edit source)
+    proof keeps_picks(schema, rules, asked, planner.selection.steps)
   } catch PassedCeiling(_) {
     is_complete = false
   }
@@ -110,13 +83,24 @@ fn Planner.add(edit self, table: Size, row: Row, reason: Reason) -> Size {
 }
 
 fn Planner.follow_rules(edit self, edit source: Database, rules: [Rule], left_out: [Size]) {
+  claim @schema == old @schema
+  claim if succeeds and left_out.is_empty() {
+    every rule in rules { has_picks(@schema, rule, @selection.steps) }
+  }
+
   var steps_by_rule = List<List<Size>>()
   for number, rule in rules {
+    invariant @schema == old @schema
+    invariant if left_out.is_empty() {
+      every done in rules[..number] { has_picks(@schema, done, @selection.steps) }
+    }
+
     if left_out.has(number) {
       steps_by_rule.push([])
       continue
     }
 
+    spec steps_before = @selection.steps
     steps = match rule.action {
       :pick(keys) => @pick(edit source, number, rule, keys.keys())
       :follow(follow) => @follow(edit source, number, rule, follow, steps_by_rule[follow.above])
@@ -124,6 +108,8 @@ fn Planner.follow_rules(edit self, edit source: Database, rules: [Rule], left_ou
       fail Mistake { line: rule.line, message: e.message }
     }
 
+    proof keeps_picks(@schema, rules, steps_before, @selection.steps)
+    prove has_picks(@schema, rule, @selection.steps)
     steps_by_rule.push(steps)
   }
 }
@@ -135,6 +121,14 @@ fn Planner.pick(
   rule: Rule,
   keys: [Row],
 ) -> List<Size> {
+  claim @schema == old @schema
+  claim if succeeds { (old @selection.steps).is_prefix_of(@selection.steps) }
+  claim if succeeds and rule.condition is none {
+    every key in keys {
+      has_row(@schema.primary_key(rule.table), key, @selection.steps)
+    }
+  }
+
   // Only SQLite can tell which rows meet a condition, so it's always given the rule's.
   claim before Database.fetch(_, query) {
     query.table == rule.table and query.condition == rule.condition
@@ -144,7 +138,13 @@ fn Planner.pick(
   name = @schema.table_name(rule.table)
   if rule.condition is not none {
     source.fetch(Query { table: rule.table, condition: rule.condition }, batch => {
-      for row in batch { steps.push(@add(rule.table, row, :picked(number))) }
+      invariant (old @selection.steps).is_prefix_of(@selection.steps)
+
+      for row in batch {
+        invariant (old @selection.steps).is_prefix_of(@selection.steps)
+
+        steps.push(@add(rule.table, row, :picked(number)))
+      }
     })
 
     if steps.is_empty() {
@@ -156,13 +156,19 @@ fn Planner.pick(
 
   var found = Set<Row>()
   each_match(edit source, @schema.primary_key(rule.table), keys, none, (key, row) => {
+    invariant @schema == old @schema and (old @selection.steps).is_prefix_of(@selection.steps)
+    invariant every each in found {
+      has_row(@schema.primary_key(rule.table), each, @selection.steps)
+    }
+
     found.add(key)
     steps.push(@add(rule.table, row, :picked(number)))
   })
 
-  absent = keys.filter(key => not found.has(key)).map(key => values.literals(key)).join(", ")
+  absent = keys.filter(key => not found.has(key))
   if not absent.is_empty() {
-    fail Mistake { line: rule.line, message: "{name} has no row {absent}" }
+    listed = absent.map(key => values.literals(key)).join(", ")
+    fail Mistake { line: rule.line, message: "{name} has no row {listed}" }
   }
 
   steps
@@ -176,6 +182,8 @@ fn Planner.follow(
   follow: Follow,
   starts: [Size],
 ) -> List<Size> {
+  claim @schema == old @schema
+  claim if succeeds { (old @selection.steps).is_prefix_of(@selection.steps) }
   claim before Database.fetch(_, query) {
     query.table == follow.far.table and query.condition == rule.condition
   }
@@ -183,9 +191,13 @@ fn Planner.follow(
   // Each key is followed once, so a circle of rows ends.
   var origins = Map<Row, Size>(), steps = List<Size>(), wave = copy starts
   while not wave.is_empty() {
+    invariant (old @selection.steps).is_prefix_of(@selection.steps)
+
     keys = @new_keys(follow.near, wave, edit origins)
     wave_start = steps.size
     each_match(edit source, follow.far, keys, rule.condition, (key, row) => {
+      invariant (old @selection.steps).is_prefix_of(@selection.steps)
+
       steps.push(@add(rule.table, row, :asked(number, origins[key])))
     })
 
@@ -217,10 +229,13 @@ spec fn Lookups.are_in(self, link: Link, steps: [Step]) -> Bool {
 
 // Goes outward in waves, so that each link takes one query for a whole wave.
 fn Planner.add_referents(edit self, edit source: Database) {
+  claim @schema == old @schema
+  claim if succeeds { (old @selection.steps).is_prefix_of(@selection.steps) }
   claim if succeeds { is_closed(@schema.links, @selection.steps, @broken) }
 
   var lookups = List.filled(@schema.links.size, Lookups {}), wave = @selection.rows.values()
   while not wave.is_empty() {
+    invariant (old @selection.steps).is_prefix_of(@selection.steps)
     invariant @schema == old @schema and lookups.size == @schema.links.size
     invariant every number, link in @schema.links { lookups[number].are_in(link, @selection.steps) }
     invariant every at in wave { at < @selection.steps.size }

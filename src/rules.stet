@@ -1,7 +1,7 @@
 // A recipe's requests, with their names looked up in the source's schema.
 import ./database { KeyPart }
 import ./recipe { Direction, Literal, Mistake, Request, Route }
-import ./schema { BadName, End, Schema }
+import ./schema { BadName, End, Schema, table_named }
 import ./values { Row, Value }
 
 // Asks for rows of one table.
@@ -13,10 +13,53 @@ pub type Action = pick(keys: Set<Row>) | follow(Follow)
 // Goes along one link, from the rows of the rule `above`, which are at its `near` end.
 pub data Follow { above: Size, near: End, far: End, direction: Direction, is_recursive: Bool }
 
-// Returns a rule for each request, in order.
+// There's a rule for each request, in order, which asks for what that request does.
+pub spec fn are_for(rules: [Rule], schema: Schema, requests: [Request]) -> Bool {
+  opaque
+  rules.size == requests.size
+    and every at, rule in rules { rule.is_for(schema, rules[..at], requests[at]) }
+}
+
+spec fn Rule.is_for(self, schema: Schema, earlier: [Rule], request: Request) -> Bool {
+  opaque
+  table_named(schema.tables, request.table) == @table
+    and @condition == request.condition
+    and match (@action, request.action) {
+      (:pick(keys), :pick(written)) => are_spelled(keys, schema, @table, written)
+      (:follow(follow), :follow(route)) =>
+        earlier.get(route.above) is some(above) and follow.takes(route, schema, above.table, @table)
+      else => false
+    }
+}
+
+spec fn are_spelled(keys: Set<Row>, schema: Schema, table: Size, written: [List<Literal>]) -> Bool {
+  (every literals in written {
+    resolve_key(schema, table, literals) returns key and keys.has(key)
+  })
+    and every key in keys {
+      any literals in written {
+        resolve_key(schema, table, literals) returns found and found == key
+      }
+    }
+}
+
+// It goes along one of the schema's links, in the direction that was asked for.
+spec fn Follow.takes(self, route: Route, schema: Schema, start: Size, table: Size) -> Bool {
+  (from, to) = if route.direction == :to_dependents { (@far, @near) } else { (@near, @far) }
+  @above == route.above
+    and @is_recursive == route.is_recursive
+    and @near.table == start
+    and @far.table == table
+    and any link in schema.links { link.from == from and link.to == to }
+}
+
 pub fn resolve(schema: Schema, requests: [Request]) -> List<Rule> {
+  claim if succeeds { are_for(result, schema, requests) }
+
   var rules = List<Rule>()
-  for request in requests {
+  for done, request in requests {
+    invariant are_for(rules, schema, requests[..done])
+
     rule = resolve_one(schema, rules, request) catch e {
       fail Mistake { line: request.line, message: e.message }
     }
@@ -28,6 +71,8 @@ pub fn resolve(schema: Schema, requests: [Request]) -> List<Rule> {
 }
 
 fn resolve_one(schema: Schema, earlier: [Rule], request: Request) -> Rule {
+  claim if succeeds { result.is_for(schema, earlier, request) }
+
   table = schema.find_table(request.table)
   action: Action = match request.action {
     :pick(keys) => :pick(Set.of(keys.map(key => resolve_key(schema, table, key))))
@@ -78,6 +123,12 @@ fn resolve_route(schema: Schema, start: Size, table: Size, route: Route) -> Foll
 // Returns the ends of the link from `child` to `parent`. It never guesses between two, since the
 // wrong one would bring rows that nobody asked for.
 fn only_link(schema: Schema, child: Size, parent: Size, by: [Text]) -> (End, End) {
+  claim if succeeds {
+    result.0.table == child
+      and result.1.table == parent
+      and any link in schema.links { link.from == result.0 and link.to == result.1 }
+  }
+
   wanted = column_set(schema.end(child, by))
   var found = List<(End, End)>()
   for link in schema.links {
