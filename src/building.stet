@@ -4,6 +4,7 @@ import ./approval
 import ./budget { Usage }
 import ./drafts
 import ./explain
+import ./folders { path_in }
 import ./job { Job }
 import ./problems { Problem }
 import ./recheck { Fixture }
@@ -14,31 +15,17 @@ import ./writer { Writer }
 const journal_endings = ["-journal", "-wal", "-shm"]
 
 pub fn run(folder: Path, edit job: Job, may_replace: Bool) -> Text {
-  // A draft only becomes the fixture once it has been read back and found to be whole, a true copy
-  // of the plan, and within the budget.
-  claim before publish(_, draft, _, _) {
-    any recheck.read_back(_, checked, _) returned fixture {
-      checked == draft
-        and fixture.schema.has_links_for(old job.recipe.links)
-        and references.is_whole(fixture.schema.links, fixture.rows)
-        and (any approval.approve(_) returned approved {
-          approved.selection.is_for(old job.schema, old job.rules)
-            and fixture.matches(approved.selection)
-        })
-        and any file_size(_, measured) returned bytes {
-          measured == draft
-            and (old job.recipe.budget).allows(Usage { rows: fixture.row_count(), bytes })
-        }
-    }
-  }
+  // It only renames a draft of its own that has passed every check. It only gives it the recipe's
+  // name for the fixture, which isn't the source's, and only replaces a file if it's asked to.
+  claim before io.rename_new(from, to, _) { may_rename(folder, old job, from, to) }
+  claim before io.rename(from, to, _) { may_rename(folder, old job, from, to) and may_replace }
+  claim before io.remove(path, _) { drafts.is_own(folder, path) }
 
-  // It never takes the place of the source.
-  claim before publish(_, _, name, _) {
-    is_same_file(_, old job.recipe.source, name) returned false
-  }
+  // It only succeeds if the fixture has been given its name.
+  claim if succeeds { io.rename returned _ or io.rename_new returned _ }
 
   // Nothing else changes a file. The Writer only creates new ones.
-  claim never uses files except [files.read, Writer, publish, drafts.discard]
+  claim never uses files except [files.read, Writer, io.rename, io.rename_new, io.remove]
 
   check_destination(folder, job.recipe.source, job.recipe.fixture, may_replace)
   selection = approval.approve(edit job).selection
@@ -50,7 +37,7 @@ pub fn run(folder: Path, edit job: Job, may_replace: Bool) -> Text {
     }
 
     // The plan was measured in memory, so this checks the real file.
-    usage = Usage { rows: fixture.row_count(), bytes: file_size(folder, draft) }
+    usage = Usage { rows: fixture.row_count(), bytes: file_size(path_in(folder, draft)) }
     if not job.recipe.budget.allows(usage) {
       fail Problem { kind: :over_budget, message: "the file came out as {usage.describe()}" }
     }
@@ -60,6 +47,29 @@ pub fn run(folder: Path, edit job: Job, may_replace: Bool) -> Text {
   })
 
   report
+}
+
+spec fn may_rename(folder: Path, job: Job, from: Path, to: Path) -> Bool {
+  drafts.is_own(folder, from)
+    and has_passed(job, from)
+    and to == path_in(folder, job.recipe.fixture)
+    and io.is_same_file(path_in(folder, job.recipe.source), to) returned false
+}
+
+// The file has been read back and found to be whole, a true copy of the plan, and within the
+// budget.
+spec fn has_passed(job: Job, path: Path) -> Bool {
+  any recheck.read_back(read_in, name, _) returned fixture {
+    path == path_in(read_in, name)
+      and fixture.schema.has_links_for(job.recipe.links)
+      and references.is_whole(fixture.schema.links, fixture.rows)
+      and (any approval.approve(_) returned approved {
+        approved.selection.is_for(job.schema, job.rules) and fixture.matches(approved.selection)
+      })
+      and any file_size(measured) returned bytes {
+        measured == path and job.recipe.budget.allows(Usage { rows: fixture.row_count(), bytes })
+      }
+  }
 }
 
 fn check_destination(folder: Path, source: Str, fixture: Str, may_replace: Bool) {
@@ -78,21 +88,26 @@ fn check_destination(folder: Path, source: Str, fixture: Str, may_replace: Bool)
     }
   }
 
-  if not may_replace and io.exists("{folder}/{fixture}") {
+  if not may_replace and io.exists(path_in(folder, fixture)) {
     fail Problem { message: "{fixture} already exists. To replace it, add --replace" }
   }
 }
 
 pub fn is_same_file(folder: Path, first: Str, second: Str) -> Bool {
-  io.is_same_file("{folder}/{first}", "{folder}/{second}")
+  io.is_same_file(path_in(folder, first), path_in(folder, second))
 }
 
-fn file_size(folder: Path, name: Str) -> Int { io.open("{folder}/{name}").size() }
+fn file_size(path: Path) -> Int {
+  claim before io.open(opened) { opened == path }
+  claim if succeeds { io.File.size returned result }
+
+  io.open(path).size()
+}
 
 fn publish(folder: Path, draft: Str, name: Str, may_replace: Bool) {
   if may_replace {
-    io.rename("{folder}/{draft}", "{folder}/{name}")
+    io.rename(path_in(folder, draft), path_in(folder, name))
   } else {
-    io.rename_new("{folder}/{draft}", "{folder}/{name}")
+    io.rename_new(path_in(folder, draft), path_in(folder, name))
   }
 }

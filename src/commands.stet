@@ -18,6 +18,15 @@ fn open_job(folder: Path, recipe_name: Str) -> Job {
 }
 
 pub fn build(folder: Path, recipe_name: Str, may_replace: Bool) -> Text {
+  claim never uses files except [files.read, building.run]
+
+  // The file that the build protects is the one that the job reads.
+  claim before building.run(built_in, job, replaces) {
+    built_in == folder
+      and replaces == may_replace
+      and database.open(folder, job.recipe.source) returned _
+  }
+
   var job = open_job(folder, recipe_name)
   if building.is_same_file(folder, recipe_name, job.recipe.fixture) {
     fail Problem { message: "the fixture can't be written over its own recipe" }

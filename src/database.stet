@@ -54,6 +54,8 @@ pub port Reader {
 }
 
 pub fn open(folder: Path, name: Str) -> Database {
+  claim before Database.open(_, opened) { opened == name }
+
   // SQLite's own message doesn't say why it can't open a file.
   _ = io.open("{folder}/{name}")
   Database.open(grants.readable(folder), name) catch e {

@@ -2,7 +2,7 @@
 import io
 import ./database { Definition }
 import ./drafts
-import ./writer { Contents }
+import ./writer { Contents, Writer }
 
 // The shop needs some orders to have customers at all.
 pub type OrderCount = Int where 1000 <= it <= 1_000_000_000, "has to be from 1,000 to a billion"
@@ -14,8 +14,12 @@ fn statements(orders: OrderCount) -> List<Text> {
   script.utf8_lossy().replace("$orders", "{orders}").split_text(";\n").map(sql => "{sql}")
 }
 
-// Never replaces a file.
 pub fn write(folder: Path, orders: OrderCount) -> Text {
+  // It never replaces a file, and only renames or removes its own draft.
+  claim never uses files except [files.read, Writer, io.rename_new, io.save_new, io.remove]
+  claim before io.rename_new(from, _, _) { drafts.is_own(folder, from) }
+  claim before io.remove(path, _) { drafts.is_own(folder, path) }
+
   for name in ["shop.db", "bug.recipe"] {
     if io.exists("{folder}/{name}") { fail io.error("{folder}/{name}", :exists) }
   }

@@ -9,6 +9,10 @@ import ./demo
 import ./problems { Problem }
 import ./recipe { Mistake }
 import ./schema { BadName }
+import ./writer { Writer }
+
+// Only `build` and `demo` change files, and each has its own claims about which.
+claim never uses files except [files.read, Writer.measure, commands.build, demo.write]
 
 // Pulls chosen rows out of a SQLite database, with all that they refer to, into a small one.
 data Options {
