@@ -1,25 +1,6 @@
 import clock { FakeRandom }
-import glue
-import system { FakeDisk }
 import ./database { Definition }
-
-type FakeWriter { has_room: Bool = true }
-
-FakeWriter is Writer {
-  fn create(self, _folder: grants.Writable, name: Str, _contents: Contents) {
-    if Fs.files.has("data/{name}") { fail glue.LibraryError { message: "the name is taken" } }
-    Fs.files["data/{name}"] = copy "draft".bytes
-    if not @has_room { fail glue.LibraryError { message: "the disk is full" } }
-  }
-
-  forward measure
-}
-
-fn disk_with_source() -> FakeDisk {
-  var disk = FakeDisk.new()
-  disk.files["data/shop.db"] = copy "source".bytes
-  disk
-}
+import ./fakes { FakeWriter, disk_with_source }
 
 with Fs, Disk, FileInfo, FileControl = disk_with_source(), Writer = FakeWriter {}
 
