@@ -2,6 +2,7 @@
 import os
 import re
 import sqlite3
+from contextlib import closing
 from pathlib import Path
 
 from sqlite_values import RawText, insert, quoted, to_value
@@ -10,6 +11,7 @@ from stet import Affinity, Collation, Column, Comparison, Definition, ForeignKey
 BATCH_ROWS = 500
 BATCH_BYTES = 1 << 20
 IS_NOT_INTERNAL = r"name NOT LIKE 'sqlite\_%' ESCAPE '\'"
+VIRTUAL_TABLES = "SELECT name, sql FROM sqlite_master WHERE type = 'table' AND rootpage = 0"
 EXTERNAL_CONTENT = re.compile(r"""\busing\W+fts[45]\b.*\bcontent\s*=\s*['"`\[]?\w""", re.IGNORECASE | re.DOTALL)
 KEY_TYPES = {Affinity.numeric: "NUMERIC", Affinity.text: "TEXT", Affinity.blob: "BLOB"}
 
@@ -85,23 +87,42 @@ def rowid_name(table, columns):
     raise sqlite3.NotSupportedError(f"the columns of {table} hide its rowid")
 
 
-def read_definition(connection):
+def read_shadow_tables(connection):
+    """Returns the names of the tables in which virtual tables keep their data.
+
+    SQLite's own list only goes by names. Beside a full-text index called docs, it has any ordinary
+    table called docs_content too. So this sees which tables each virtual table really makes.
+    """
+    listed = {name for (name,) in connection.execute("SELECT name FROM pragma_table_list WHERE type = 'shadow'")}
+    made = set()
+    for table, sql in connection.execute(VIRTUAL_TABLES).fetchall():
+        with closing(sqlite3.connect(":memory:")) as scratch:
+            try:
+                scratch.execute(sql)
+                made.update(name for (name,) in scratch.execute("SELECT name FROM sqlite_master"))
+            except sqlite3.Error:
+                # An FTS4 index may take its columns from the table that has its content.
+                made.update(name for name in listed if name.startswith(f"{table}_") and name != f"{table}_content")
+    return listed & made
+
+
+def read_definition(connection, shadows):
     setup = [
         f"PRAGMA {name} = {connection.execute(f'PRAGMA {name}').fetchone()[0]!r}"
         for name in ("encoding", "user_version", "application_id")
     ]
     finish = []
     # A virtual table makes its own shadow tables.
-    for kind, sql in connection.execute(
-        f"SELECT type, sql FROM sqlite_master WHERE {IS_NOT_INTERNAL}"
-        " AND name NOT IN (SELECT name FROM pragma_table_list WHERE type = 'shadow') ORDER BY rowid"
+    for kind, name, sql in connection.execute(
+        f"SELECT type, name, sql FROM sqlite_master WHERE {IS_NOT_INTERNAL} ORDER BY rowid"
     ).fetchall():
-        (setup if kind == "table" else finish).append(sql)
+        if kind != "table":
+            finish.append(sql)
+        elif name not in shadows:
+            setup.append(sql)
 
     # A full-text index of another table has to agree with that table's rows.
-    for name, sql in connection.execute(
-        "SELECT name, sql FROM sqlite_master WHERE type = 'table' AND rootpage = 0"
-    ).fetchall():
+    for name, sql in connection.execute(VIRTUAL_TABLES).fetchall():
         if EXTERNAL_CONTENT.search(sql):
             finish.append(f"INSERT INTO {quoted(name)} ({quoted(name)}) VALUES ('rebuild')")
 
@@ -143,11 +164,12 @@ class Database:
         connection.execute("PRAGMA automatic_index = OFF")
         connection.execute("BEGIN")
         listed = connection.execute(
-            "SELECT name, wr, strict FROM pragma_table_list WHERE schema = 'main' AND type = 'table'"
+            "SELECT name, wr, strict FROM pragma_table_list WHERE schema = 'main' AND type IN ('table', 'shadow')"
             f" AND {IS_NOT_INTERNAL} ORDER BY name"
         ).fetchall()
-        self.table_list = [read_table(connection, *entry) for entry in listed]
-        self.statements = read_definition(connection)
+        shadows = read_shadow_tables(connection)
+        self.table_list = [read_table(connection, *entry) for entry in listed if entry[0] not in shadows]
+        self.statements = read_definition(connection, shadows)
         connection.text_factory = RawText
 
     @staticmethod

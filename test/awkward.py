@@ -101,6 +101,29 @@ def test_virtual_tables_are_there_and_usable(folder):
     expect_copied(folder, "SELECT name FROM sqlite_master ORDER BY name")
 
 
+def test_an_ordinary_table_with_a_shadow_tables_name_is_kept(_):
+    for index in [
+        "fts5(body, content = '')",
+        "fts5(body, content = docs_content, content_rowid = id)",
+        "fts4(body, content=docs_content)",
+        "fts4(content=docs_content)",
+    ]:
+        # VACUUM moves a virtual table after its shadow tables.
+        for last in ["", "VACUUM"]:
+            folder = Folder()
+            script = f"""
+                CREATE TABLE docs_content (id INTEGER PRIMARY KEY, body);
+                CREATE VIRTUAL TABLE docs USING {index};
+                CREATE TABLE likes (doc REFERENCES docs_content);
+                INSERT INTO docs_content VALUES (1, 'red fox'), (2, 'red hen');
+                INSERT INTO likes VALUES (2);
+                {last}
+            """
+            build(folder, script, "pick likes 1")
+            same(folder.query("small.db", "SELECT * FROM docs_content"), [(2, "red hen")])
+            expect_copied(folder, "SELECT name FROM sqlite_master ORDER BY name")
+
+
 WAL_SOURCE = "PRAGMA journal_mode = WAL; CREATE TABLE t (id INTEGER PRIMARY KEY); INSERT INTO t VALUES (1);"
 
 
