@@ -5,7 +5,7 @@ import sqlite3
 from contextlib import closing
 from pathlib import Path
 
-from sqlite_values import RawText, insert, quoted, to_value
+from sqlite_values import RawText, exact_column, insert, quoted, read_encoding, to_value
 from stet import Affinity, Collation, Column, Comparison, Definition, ForeignKey, KeyPart, Table
 
 BATCH_ROWS = 500
@@ -170,6 +170,7 @@ class Database:
         shadows = read_shadow_tables(connection)
         self.table_list = [read_table(connection, *entry) for entry in listed if entry[0] not in shadows]
         self.statements = read_definition(connection, shadows)
+        self.encoding = read_encoding(connection)
         connection.text_factory = RawText
 
     @staticmethod
@@ -206,7 +207,7 @@ class Database:
         cursor = self.connection.execute(self.prepare(query))
         try:
             for row in cursor:
-                batch.append([to_value(cell) for cell in row])
+                batch.append([to_value(cell, self.encoding) for cell in row])
                 size += sum(len(cell) for cell in row if isinstance(cell, bytes))
                 if len(batch) == BATCH_ROWS or size >= BATCH_BYTES:
                     visit(batch)
@@ -223,7 +224,7 @@ class Database:
         table = self.table_list[query.table]
         name = quoted(table.name)
         columns = [f"{name}.{quoted(column.name)}" for column in table.columns]
-        select = f"SELECT {', '.join(columns)} FROM"
+        select = f"SELECT {', '.join(exact_column(column, self.encoding) for column in columns)} FROM"
         where = ""
         if query.condition is not None:
             # This rejects a condition such as `0) OR (1`, which would break out of its parentheses.
@@ -267,5 +268,5 @@ class Database:
             self.key_tables[comparisons] = keys
         keys = self.key_tables[comparisons]
         self.connection.execute(f"DELETE FROM {keys}")
-        insert(self.connection, keys, query.keys)
+        insert(self.connection, keys, query.keys, self.encoding)
         return keys

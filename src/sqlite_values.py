@@ -12,23 +12,44 @@ def quoted(name):
     return '"' + name.replace('"', '""') + '"'
 
 
-def to_value(cell):
+def exact_column(column, encoding):
+    """Returns the SQL that reads a column for `to_value`.
+
+    SQLite alters broken UTF-16 as it converts it, such as half of an emoji, so that's read as hex.
+    """
+    if encoding == "UTF-8":
+        return column
+    return f"iif(typeof({column}) = 'text', hex(CAST({column} AS BLOB)), {column})"
+
+
+def to_value(cell, encoding):
     if cell is None:
         return Value.null
     if type(cell) is int:
         return Value.integer(cell)
     if type(cell) is float:
         return Value.real(int.from_bytes(struct.pack(">d", cell), "big"))
-    return Value.text(bytes(cell)) if type(cell) is RawText else Value.blob(cell)
+    if type(cell) is not RawText:
+        return Value.blob(cell)
+    if encoding == "UTF-8":
+        return Value.text(bytes(cell))
+    return Value.text(recoded(bytes.fromhex(cell.decode()), encoding, "UTF-8"))
 
 
-def to_parameter(value):
+def recoded(text, before, after):
+    return text.decode(before, "surrogatepass").encode(after, "surrogatepass")
+
+
+def to_parameter(value, encoding):
     """Returns the SQL that stands for a value, and what to bind to it."""
     match value:
         case Value.integer(content) | Value.blob(content):
             return "?", content
         case Value.real(bits):
             return "?", struct.unpack(">d", bits.to_bytes(8, "big"))[0]
+        case Value.text(content) if encoding != "UTF-8":
+            # Without the ||, SQLite would take the bytes for UTF-8.
+            return "CAST(? || x'' AS TEXT)", recoded(content, "UTF-8", encoding)
         case Value.text(content):
             try:
                 return "?", content.decode()
@@ -37,7 +58,11 @@ def to_parameter(value):
     return "?", None
 
 
-def insert(connection, target, rows):
+def read_encoding(connection):
+    return connection.execute("PRAGMA encoding").fetchone()[0]
+
+
+def insert(connection, target, rows, encoding):
     for row in rows:
-        marks, parameters = zip(*map(to_parameter, row))
+        marks, parameters = zip(*(to_parameter(value, encoding) for value in row))
         connection.execute(f"INSERT INTO {target} VALUES ({', '.join(marks)})", parameters)

@@ -3,7 +3,7 @@ import os
 import sqlite3
 from contextlib import closing
 
-from sqlite_values import insert, quoted
+from sqlite_values import insert, quoted, read_encoding
 
 
 def connect(path):
@@ -25,8 +25,9 @@ def fill(connection, contents):
     connection.execute("BEGIN")
     for statement in contents.definition.setup:
         connection.execute(statement)
+    encoding = read_encoding(connection)
     for table, columns, rows in contents.insertions:
-        insert(connection, f"{quoted(table)} ({', '.join(map(quoted, columns))})", rows)
+        insert(connection, f"{quoted(table)} ({', '.join(map(quoted, columns))})", rows, encoding)
     for statement in contents.definition.finish:
         connection.execute(statement)
     connection.execute("COMMIT")

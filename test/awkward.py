@@ -38,6 +38,23 @@ def test_every_kind_of_value_is_copied_exactly(folder):
     )
 
 
+def test_broken_utf16_is_copied_exactly(_):
+    texts = ["", "é😀", "cut \ud83d...", "cut \ud83d", "\ude00\ud83d", "\ufeffa\uffff", "a\0b", "00"]
+    for encoding in ["UTF-16le", "UTF-16be"]:
+        folder = Folder()
+        cells = [f"CAST(x'{text.encode(encoding, 'surrogatepass').hex()}' AS TEXT)" for text in texts]
+        rows = ", ".join(f"({cell})" for cell in cells + ["x''", "x'3030'", "7", "0.5"])
+        script = f"""
+            PRAGMA encoding = '{encoding}';
+            CREATE TABLE p (a UNIQUE);
+            CREATE TABLE c (a REFERENCES p (a));
+            INSERT INTO p VALUES {rows};
+            INSERT INTO c VALUES {rows};
+        """
+        build(folder, script, "pick c where true")
+        expect_copied(folder, *[f"SELECT rowid, typeof(a), hex(CAST(a AS BLOB)) FROM {name} ORDER BY 1" for name in "pc"])
+
+
 def test_settings_are_kept_and_triggers_dont_fire(folder):
     script = """
         PRAGMA encoding = 'UTF-16be'; PRAGMA user_version = 12; PRAGMA application_id = -3;

@@ -59,10 +59,11 @@ def find_edges(connection):
     return edges
 
 
-def try_seed(seed):
+def try_seed(seed, encoding="UTF-8"):
     """Returns whether the recipe could be built."""
     rng, folder = random.Random(seed), Folder()
     with closing(sqlite3.connect(folder.path / "big.db")) as source:
+        source.execute(f"PRAGMA encoding = '{encoding}'")
         parents = make_source(source, rng)
         rows, edges, broken = all_rows(source), find_edges(source), violations(source)
 
@@ -91,3 +92,8 @@ for seed in range(120):
     print("seed", seed, flush=True)
     built += try_seed(seed)
 assert 40 <= built <= 110, f"{built} were built, so one of the two outcomes was barely tried"
+
+# Text takes another route through the Python code if it's in UTF-16.
+for seed in range(30):
+    print("seed", seed, "in UTF-16", flush=True)
+    try_seed(seed, "UTF-16le")
