@@ -31,6 +31,16 @@ test "reads the settings and the links" {
   ]
 }
 
+fn bytes_allowed(budget: Str) -> Int? { parse("{header}pick a 1\nbudget {budget}").budget.bytes }
+
+test bytes_allowed {
+  "3 bytes" => 3
+  "3 KB"    => 3000
+  "3 MB"    => 3_000_000
+  "3 KiB"   => 3072
+  "3 MiB"   => 3_145_728
+}
+
 test "reads the requests, and what each is indented under" {
   requests = parse(full).requests
   expect requests.map(request => request.line) == [8, 9, 10, 12, 13]

@@ -19,9 +19,18 @@ pub spec fn is_whole(links: [Link], rows: [List<Row>]) -> Bool {
   }
 }
 
+spec fn are_listed(link: Link, children: [Row], rows: [List<Row>], found: [Broken]) -> Bool {
+  every row in children {
+    if is_broken(link, row, rows) { found.has(Broken { link, row }) }
+  }
+}
+
 pub fn find_broken(links: [Link], rows: [List<Row>]) -> List<Broken> {
   // It finds nothing only if every reference leads to a row that's there.
   claim if result.is_empty() { is_whole(links, rows) }
+
+  // It lists every broken reference, and not just some.
+  claim every link in links { are_listed(link, rows[link.from.table], rows, result) }
 
   // It raises no false alarm.
   claim every broken in result { is_broken(broken.link, broken.row, rows) }
