@@ -48,9 +48,7 @@ pub fn plan(
   var is_complete = true
   {
     planner.follow_rules(edit source, rules, left_out)
-    spec asked = planner.selection.steps
     planner.add_referents(edit source)
-    proof keeps_picks(schema, rules, asked, planner.selection.steps)
   } catch PassedCeiling(_) {
     is_complete = false
   }
@@ -196,8 +194,6 @@ fn Planner.follow(
     keys = @new_keys(follow.near, wave, edit origins)
     wave_start = steps.size
     each_match(edit source, follow.far, keys, rule.condition, (key, row) => {
-      invariant (old @selection.steps).is_prefix_of(@selection.steps)
-
       steps.push(@add(rule.table, row, :asked(number, origins[key])))
     })
 
@@ -235,10 +231,10 @@ fn Planner.add_referents(edit self, edit source: Database) {
 
   var lookups = List.filled(@schema.links.size, Lookups {}), wave = @selection.rows.values()
   while not wave.is_empty() {
-    invariant (old @selection.steps).is_prefix_of(@selection.steps)
-    invariant @schema == old @schema and lookups.size == @schema.links.size
     invariant every number, link in @schema.links { lookups[number].are_in(link, @selection.steps) }
     invariant every at in wave { at < @selection.steps.size }
+
+    // A row is either waiting in the wave, or has had all of its references looked up.
     invariant every step in @selection.steps {
       (any at in wave { @selection.steps[at].is_of(step.table, step.row) })
         or every link in @schema.links {
@@ -251,7 +247,6 @@ fn Planner.add_referents(edit self, edit source: Database) {
     spec earlier = @selection.steps
     spec listed = @broken
     for number in 0..lookups.size {
-      invariant @schema == old @schema and lookups.size == @schema.links.size
       invariant earlier.is_prefix_of(@selection.steps) and listed.is_prefix_of(@broken)
       invariant every each, link in @schema.links { lookups[each].are_in(link, @selection.steps) }
       invariant every done in 0..number {
@@ -277,11 +272,13 @@ fn Planner.add_referents(edit self, edit source: Database) {
       proof stays_settled(@schema.links, steps_before, broken_before, @selection.steps, @broken)
     }
 
-    proof stays_settled(@schema.links, earlier, listed, @selection.steps, @broken)
+    // Every step from before this wave is now settled, so only the ones that it added are left.
     prove every step in earlier {
       every link in @schema.links {
         is_settled(link, step.table, step.row, @selection.steps, @broken)
       }
+    } by {
+      stays_settled(@schema.links, earlier, listed, @selection.steps, @broken)
     }
 
     wave = List.filled_by(@selection.steps.size - wave_start, offset => wave_start + offset)

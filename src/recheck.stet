@@ -64,7 +64,6 @@ pub fn Fixture.is_copy_of(self, selection: Selection) -> Bool {
     }
 
     for index, row in rows {
-      invariant are_seen(is_seen, selection, @rows)
       invariant every done in 0..index { selection.holds(table, rows[done]) }
 
       at = selection.rows.get((table, @schema.identity(table, row))) else return false

@@ -57,9 +57,7 @@ pub fn resolve(schema: Schema, requests: [Request]) -> List<Rule> {
   claim if succeeds { are_for(result, schema, requests) }
 
   var rules = List<Rule>()
-  for done, request in requests {
-    invariant are_for(rules, schema, requests[..done])
-
+  for request in requests {
     rule = resolve_one(schema, rules, request) catch e {
       fail Mistake { line: request.line, message: e.message }
     }
