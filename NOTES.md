@@ -24,7 +24,8 @@
 - A declared link is followed and rechecked, but isn't added to the fixture's schema.
 - A picked key that isn't in the source is a mistake, as is a `pick … where` that finds nothing. A
   `with` or a `through` that finds nothing is only pointed out.
-- If a recipe both reaches a broken reference and is over budget, the broken reference is reported.
+- If a recipe both reaches a broken reference and is over budget, the broken reference is reported,
+  unless planning stopped before it was looked up.
 - Planning stops once it's certainly over the budget and also past 100,000 rows or about 50 MB. The
   advice then has no total, and `why` only knows the rows found so far.
 - `why` plans again from the source and the recipe as they are now. It gives a row's first reason,
@@ -32,10 +33,13 @@
 - The fixture keeps the source's indexes, views, triggers, rowids, AUTOINCREMENT counters, text
   encoding, user_version and application_id, but not its page size, journal mode or statistics.
   Triggers don't fire on the copied rows, and a row that breaks a CHECK is copied as it is.
+- An ordinary table is kept even if it's named like a virtual table's own, as docs_content is beside
+  a full-text index called docs.
 - A schema that needs an application's own collation, function or module fails with SQLite's error.
 - The source is read as one snapshot, which holds off its writers unless it's in WAL mode. A WAL
   source that nobody has open is read without locks, and the run fails if it changes meanwhile.
 - The recipe, the source and the fixture are directly in the folder, which is created if it's missing.
 - A fixture can't have the recipe's name, or one that ends in -journal, -wal or -shm, and isn't
   written while such a file is beside it.
-- A failed build leaves an older fixture as it was. One that's killed may leave a draft-….tmp.
+- A failed build leaves an older fixture as it was, unless it only failed to sync the new one's name
+  or to print its report. One that's killed may leave a draft-….tmp.

@@ -54,25 +54,50 @@ budget can't be met. Then it says what the recipe needs, and what leaving out ea
 - Put an unusual name in "double quotes". A key's value is a bare word, 'text' or x'00ff'.
 
 ## What's proved
-- The recheck passes only if every reference among the rows that it read leads to one of those rows,
-  and each reference that it calls broken is.
-- `build` gives a draft the fixture's name only after that recheck has passed on it, a comparison
-  with the plan has passed, and its row count and file size are within the budget.
-- It does so only after finding that the name doesn't lead to the source. Apart from that rename,
-  removing its draft, and the Python code that writes the draft, a build changes no file.
-- Every row in a plan leads back to a `pick`, and a row that only came because it's referred to
-  brings nothing but rows that it refers to. This rests on a check of each row's reason, which runs
-  as the row is added.
+The proofs are about the tables and rows that Python reports, and the recipe as it was parsed. They
+assume that a row has all of its table's columns, and take as given when two values match. They say
+what a run may do, and not that a good recipe is ever built, which is only tested.
+
+- **Links.** The planner and the recheck each have a link for every foreign key and every `link`
+  line, between the columns that it names, and they have no other. A reference is only passed over
+  if it has a NULL.
+- **The recheck** finds exactly the broken references among the rows that it read, and only passes
+  if there's none.
+- **Nothing is dragged along.** Each row in a plan is one that a `pick` names by its key, one that
+  SQLite gave for a `pick … where`, one that a `with` or a `through` leads to from the line above
+  it, or one that an earlier row refers to. A row of the last kind brings nothing but rows that it
+  refers to. This is checked as each row is added, and the proof is that no row gets round the
+  check. SQLite is given each line's own condition, and what it makes of that is only tested.
+- **Nothing is left out.** A plan that wasn't stopped at its size limit has a row for each picked
+  key. Each reference in it either leads to a row in it, or is listed as broken. One that lists any
+  is never built. Finding *all* the rows for a `with`, a `through` or a `where` is only tested.
+- **The fixture.** `build` only gives a draft the fixture's name once it has read that file back, and
+  found that the recheck passes, that it has the source's tables and exactly the plan's rows, value
+  for value, and that its rows and bytes are within the budget. These checks run in every build.
+- **The source.** Only `build` and `demo` change files. Each only renames or removes its own draft,
+  whose name it found to be free. `build` only renames it to the recipe's name for the fixture, which
+  it found not to lead to the source, and only replaces a file with `--replace`. `demo` replaces
+  nothing. The proof stops at the Python code, and at other programs that move files meanwhile.
+
+## What's enforced as it runs
+- The source is read by a process that the kernel doesn't let write. Neither that nor the writer can
+  write outside the folder, or follow a link to a database outside it.
+- A row that's read twice has to have the same values, and one that SQLite finds by a key has to
+  match it by this program's rules too. Otherwise the run fails.
 
 ## What's only tested
-- Everything in Python: reading schemas and rows, evaluating picks and conditions, and writing. The
-  source is read by a process that the kernel doesn't let write, and the writer only opens a new
-  file. Neither can write outside the folder, or follow a link to a database outside it.
-- Working out the links, and when two keys match, which the proofs take as given. Matching follows
-  SQLite's affinities and collations, and is compared with SQLite on odd values and random sources.
-- That a plan has all the rows that were asked for, and lists the source's broken references. It's
-  compared with a slow model. The comparison of a draft with its plan is tested by examples.
-- Recipes, explanations and advice.
+- Everything in Python: reading schemas and rows, evaluating conditions, and writing, which only
+  opens a new file. A draft is read by the same code as the source, so the comparison can't see a
+  mistake there. The scripts in test/ look at both files with SQLite itself, and also compare their
+  indexes, views, triggers and settings.
+- When two values match, and what value a recipe's key spells. Matching follows SQLite's affinities
+  and collations, and is compared with SQLite on odd values and random sources.
+- That a plan has all the rows for each line, every parent if a key has several, and no false alarm
+  among its broken references. It's compared with a slow model, and with SQLite's foreign keys.
+- That a failing disk or a power cut leaves the old fixture or all of the new one. This is simulated
+  with a stand-in for Python.
+- That the fixture doesn't take the name of the recipe or of a journal.
+- Parsing recipes, choosing a link by `by`, the wording of reports, explanations and advice.
 
 Three orders out of five million take under 0.1 s. A fixture is held in memory, and one of 600,000
 rows took 30 s and 500 MB. A link whose columns have no index, or have another type than their
