@@ -33,6 +33,13 @@ test "a pick that finds nothing is a mistake, as is bad SQL" {
   expect chosen("pick orders 10\n with items where nope") fails Mistake { line: some(2), .. }
 }
 
+test "a mistyped column in double quotes is a mistake, and doesn't match every row" {
+  expect chosen("pick orders 10\n with items where \"nte\" != 'a'") fails Mistake {
+    line: some(2),
+    ..,
+  }
+}
+
 test "planning stops once it's past both the budget and the survey" {
   (budget, surveyed, rows) = each(("2 rows", 3, 4), ("3 rows", 1, 4), ("9 bytes", 1, 2))
   var job = samples.shop("pick orders where id < 30", budget)
