@@ -39,6 +39,33 @@ test "a condition can't break out of its parentheses" {
   expect database.fetch(Query { table: 0, condition: "0) OR (1" }, _ => {}) fails _
 }
 
+test "a name in a condition has to be a column's, however it's quoted and whatever is around it" {
+  (left, right) = each(("\"", "\""), ("`", "`"), ("[", "]"))
+  name = each("a b", "it's", "q\"q", "t`t", "--", "/*")
+  (before, after) = each(
+    ("", ""),
+    ("'\"' != '''' AND ", " AND '\"x\"' != ''"),
+    ("/* \" ' ` */ ", " -- \"x\""),
+    ("[q\"q] AND `it's` AND \"t`t\" AND ", ""),
+    ("EXISTS (SELECT 1 FROM loose WHERE word = 'x' AND ", ")"),
+  )
+
+  // The source's own SQL may still have text in double quotes.
+  script = """
+    CREATE TABLE t ("a b", "it's", "q""q", "t`t", "--", "/*");
+    CREATE VIEW loose AS SELECT "x" AS word;
+    INSERT INTO t VALUES (1, 1, 1, 1, 1, 1), (2, 2, 2, 2, 2, 2);
+    """
+  var database = Database.of_script(script), found = List<Row>()
+  start = "{before}{left}{name.replace(right, right.repeat(2))}"
+  correct = Query { table: 0, condition: "{start}{right} != 1{after}" }
+  database.fetch(correct, batch => found.extend(batch))
+  expect found.map(row => row[0]) == [:integer(2)]
+
+  mistyped = Query { table: 0, condition: "{start}z{right} != 1{after}" }
+  expect database.fetch(mistyped, _ => {}) fails _
+}
+
 const awkward_values = """
   (1), (1.0), ('1'), ('1.0'), (' 1 '), ('01'), (x'31'), (1.5), ('1.5'), ('15e-1'), (0), (-0.0),
   ('a'), ('A'), ('a '), (''), (x''), (1e15), ('1.0e+15'), (1e999), ('1e999'), ('Inf'), (0.1),
