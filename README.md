@@ -52,6 +52,7 @@ budget can't be met. Then it says what the recipe needs, and what leaving out ea
   keeps following a link from a table to itself. They come in that order, before any `where`.
 - A `link` may have several columns, and leaves out the parent's to mean its primary key.
 - Put an unusual name in "double quotes". A key's value is a bare word, 'text' or x'00ff'.
+  In a `where` too, double quotes only make a name, and text needs single ones.
 
 ## What's proved
 The proofs are about the tables and rows that Python reports, and the recipe as it was parsed. They

@@ -13,6 +13,7 @@ BATCH_BYTES = 1 << 20
 IS_NOT_INTERNAL = r"name NOT LIKE 'sqlite\_%' ESCAPE '\'"
 VIRTUAL_TABLES = "SELECT name, sql FROM sqlite_master WHERE type = 'table' AND rootpage = 0"
 EXTERNAL_CONTENT = re.compile(r"""\busing\W+fts[45]\b.*\bcontent\s*=\s*['"`\[]?\w""", re.IGNORECASE | re.DOTALL)
+QUOTES_AND_COMMENTS = re.compile(r"""(?:"[^"]*")+|'[^']*'|`[^`]*`|\[[^]]*]|--.*|/\*(?s:.*?)\*/""")
 KEY_TYPES = {Affinity.numeric: "NUMERIC", Affinity.text: "TEXT", Affinity.blob: "BLOB"}
 
 
@@ -134,6 +135,18 @@ def read_definition(connection, shadows):
     return Definition(setup, finish)
 
 
+def with_strict_names(sql):
+    """Puts each "name" in backticks. In double quotes, SQLite takes one that it doesn't know as text."""
+
+    def requote(match):
+        if not match[0].startswith('"'):
+            return match[0]
+        name = match[0][1:-1].replace('""', '"')
+        return f" `{name.replace('`', '``')}` "
+
+    return QUOTES_AND_COMMENTS.sub(requote, sql)
+
+
 def connect_read_only(path, options=""):
     uri = f"{Path(path).as_uri()}?mode=ro{options}"
     return sqlite3.connect(uri, uri=True, isolation_level=None, check_same_thread=False)
@@ -227,9 +240,10 @@ class Database:
         select = f"SELECT {', '.join(exact_column(column, self.encoding) for column in columns)} FROM"
         where = ""
         if query.condition is not None:
+            condition = with_strict_names(query.condition)
             # This rejects a condition such as `0) OR (1`, which would break out of its parentheses.
-            self.connection.execute(f"EXPLAIN SELECT 1 FROM main.{name} WHERE {query.condition}\n").close()
-            where = f"WHERE ({query.condition}\n)"
+            self.connection.execute(f"EXPLAIN SELECT 1 FROM main.{name} WHERE {condition}\n").close()
+            where = f"WHERE ({condition}\n)"
         if not query.parts:
             return f"{select} main.{name} {where}"
 
