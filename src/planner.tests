@@ -40,6 +40,21 @@ test "a mistyped column in double quotes is a mistake, and doesn't match every r
   }
 }
 
+test "a `with … where` finds a row whose key has trailing spaces, in a source that has statistics" {
+  script = """
+    CREATE TABLE p (code TEXT COLLATE RTRIM PRIMARY KEY);
+    CREATE TABLE c (code TEXT COLLATE RTRIM REFERENCES p, is_open);
+    CREATE INDEX by_code ON c (code);
+    WITH RECURSIVE up(n) AS (SELECT 1000 UNION ALL SELECT n + 1 FROM up WHERE n < 2000)
+      INSERT INTO p SELECT n FROM up;
+    INSERT INTO c SELECT code || '   ', 1 FROM p;
+    ANALYZE;
+    """
+  var job = samples.job_of(script, "pick p 1000\n with c where is_open")
+  selection = job.plan().selection
+  expect row_names(job.schema, selection) == ["c 1", "p '1000'"]
+}
+
 test "planning stops once it's past both the budget and the survey" {
   (budget, surveyed, rows) = each(("2 rows", 3, 4), ("3 rows", 1, 4), ("9 bytes", 1, 2))
   var job = samples.shop("pick orders where id < 30", budget)
