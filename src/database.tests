@@ -70,22 +70,27 @@ const awkward_values = """
   (1), (1.0), ('1'), ('1.0'), (' 1 '), ('01'), (x'31'), (1.5), ('1.5'), ('15e-1'), (0), (-0.0),
   ('a'), ('A'), ('a '), (''), (x''), (1e15), ('1.0e+15'), (1e999), ('1e999'), ('Inf'), (0.1),
   ('0.1'), (9223372036854775807), ('9223372036854775808'), (-9223372036854775808.0),
-  (CAST(x'ff' AS TEXT)), (x'ff'), (CAST(x'610062' AS TEXT)), (CAST(x'410063' AS TEXT))
+  (CAST(x'ff' AS TEXT)), (x'ff'), (CAST(x'610062' AS TEXT)), (CAST(x'410063' AS TEXT)),
+  ('only padded  '), ('ONLY IN CAPITALS')
   """
 
 test "SQLite fetches just the rows that `normalize` says match" {
   column_type = each("INT", "REAL", "TEXT", "", "TEXT COLLATE NOCASE", "COLLATE RTRIM")
-  index = each("", "CREATE INDEX i ON t (a)")
+  index = each("", "CREATE INDEX i ON t (a);")
+
+  // These change how SQLite goes about it. Every row meets the condition.
+  statistics = each("", "ANALYZE")
+  condition: Text? = each(none, "typeof(a) != 'null'")
   comparison = Comparison { affinity: each(Affinity.all), collation: each(Collation.all) }
   var database = Database.of_script(
-    "CREATE TABLE t (a {column_type}); INSERT INTO t VALUES {awkward_values}; {index}"
+    "CREATE TABLE t (a {column_type}); INSERT INTO t VALUES {awkward_values}; {index} {statistics}"
   )
 
   rows = database.all_rows(0)
   for row in rows {
     key = comparison.normalize(row[0])
     var found = Set<Value>()
-    query = Query { table: 0, parts: [KeyPart { column: 0, comparison }], keys: [[key]] }
+    query = Query { table: 0, parts: [KeyPart { column: 0, comparison }], keys: [[key]], condition }
     database.fetch(query, batch => found.extend(batch.map(each => each[1])))
     expected = rows.filter(other => comparison.normalize(other[0]) == key)
     expect found == Set.of(expected.map(other => other[1]))
