@@ -147,6 +147,14 @@ def with_strict_names(sql):
     return QUOTES_AND_COMMENTS.sub(requote, sql)
 
 
+def are_few(keys):
+    """Returns a term that's always true, and tells SQLite to plan as if for one key.
+
+    For many, it may first read the whole table into a Bloom filter, which also loses RTRIM matches.
+    """
+    return f"""likelihood(typeof({keys}."key 0") != 'null', 0.0)"""
+
+
 def connect_read_only(path, options=""):
     uri = f"{Path(path).as_uri()}?mode=ro{options}"
     return sqlite3.connect(uri, uri=True, isolation_level=None, check_same_thread=False)
@@ -261,7 +269,7 @@ class Database:
             return part.comparison.affinity != table.columns[part.column].comparison.affinity
 
         # Look each key up if an index helps with that. Otherwise read the table once for all of them.
-        by_index = f"{select} {keys} CROSS JOIN main.{name} ON {matches(is_converted)}"
+        by_index = f"{select} {keys} CROSS JOIN main.{name} ON {matches(is_converted)} AND {are_few(keys)}"
         if self.connection.execute(f"EXPLAIN QUERY PLAN {by_index}").fetchall()[-1][3].startswith(b"SEARCH"):
             return f"{by_index} {where}"
         return f"{select} main.{name} CROSS JOIN {keys} ON {matches(lambda _: True)} {where}"
