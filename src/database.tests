@@ -96,3 +96,34 @@ test "SQLite fetches just the rows that `normalize` says match" {
     expect found == Set.of(expected.map(other => other[1]))
   }
 }
+
+test "each row that has one of several composite keys is fetched once, whatever the indexes" {
+  index = each("c", "a", "b", "b, a", "a, c", "a COLLATE NOCASE", "a COLLATE NOCASE, c, b")
+  statistics = each("", "ANALYZE")
+  first = Comparison { affinity: :text, collation: each(:binary, :nocase) }
+  second = Comparison { affinity: each(:numeric, :text), collation: :binary }
+  (condition, least) = each((none, 0), ("c = 1", 1), ("c > 0 AND a IN ('x', 'X', 'y')", 1))
+  script = """
+    CREATE TABLE t (a TEXT, b INT, c INT);
+    INSERT INTO t SELECT * FROM (VALUES ('x'), ('X'), ('y')), (VALUES (1), (2), (3)), (VALUES (0), (1));
+    CREATE INDEX i ON t ({index});
+    {statistics}
+    """
+  var database = Database.of_script(script), found = List<Row>()
+  parts: List<KeyPart> = [
+    KeyPart { column: 0, comparison: first },
+    KeyPart { column: 1, comparison: second },
+  ]
+  keys: List<Row> = [('x', 1), ('x', 2), ('y', 2), ('z', 3)].map(((a, b)) => {
+    [:text([u8(a)]), second.normalize(:integer(b))]
+  })
+
+  database.fetch(Query { table: 0, parts, keys, condition }, batch => found.extend(batch))
+  expected = database.all_rows(0).filter(row => {
+    keys.has([first.normalize(row[0]), second.normalize(row[1])])
+      and row[2] is :integer(c)
+      and c >= least
+  })
+
+  expect found.size == expected.size and Set.of(found) == Set.of(expected)
+}

@@ -3,7 +3,10 @@
 
 Each build here takes about a second or less. One that reads the table for each key takes minutes.
 """
-from harness import run_tests, same
+import itertools
+import shutil
+
+from harness import Folder, run_tests, same
 
 SECONDS = 15
 
@@ -24,6 +27,28 @@ def test_an_index_on_just_the_tenant(folder):
     folder.write_recipe("pick orders where id <= 3000\n with items", budget="9000 rows")
     folder.run("build", "r", seconds=SECONDS)
     same(folder.query("small.db", "SELECT count(*) FROM items"), [(6000,)])
+
+
+def test_any_indexes_with_any_condition(_):
+    plain = Folder()
+    plain.write_source(f"""
+        CREATE TABLE orders (a INT, b TEXT COLLATE NOCASE, PRIMARY KEY (a, b));
+        CREATE TABLE items (a INT, b TEXT, status TEXT, day INT, FOREIGN KEY (a, b) REFERENCES orders);
+        {numbers(100000)} INSERT INTO orders SELECT n % 2, 'k' || n FROM up;
+        {numbers(200000)} INSERT INTO items SELECT n / 2 % 2, 'K' || (n / 2), 'open', n FROM up;
+    """)
+    for indexes, statistics in itertools.product(
+        [[], ["a"], ["a, b"], ["a, day"], ["b COLLATE NOCASE"], ["status, a"], ["a", "status, day"]], ["", "ANALYZE"]
+    ):
+        folder = Folder()
+        shutil.copy(plain.path / "big.db", folder.path)
+        folder.write_source("".join(f"CREATE INDEX i{at} ON items ({on});" for at, on in enumerate(indexes)) + statistics)
+        for condition, first in [("", 2), ("where status = 'open' AND day > 10", 11)]:
+            print(indexes, statistics, condition, flush=True)
+            folder.write_recipe(f"pick orders where rowid <= 6000\n with items {condition}", budget="18000 rows")
+            folder.run("build", "r", "--replace", seconds=SECONDS)
+            same(folder.query("small.db", "SELECT day FROM items ORDER BY day"), [(day,) for day in range(first, 12002)])
+        shutil.rmtree(folder.path)
 
 
 run_tests(globals())
