@@ -14,6 +14,7 @@ IS_NOT_INTERNAL = r"name NOT LIKE 'sqlite\_%' ESCAPE '\'"
 VIRTUAL_TABLES = "SELECT name, sql FROM sqlite_master WHERE type = 'table' AND rootpage = 0"
 EXTERNAL_CONTENT = re.compile(r"""\busing\W+fts[45]\b.*\bcontent\s*=\s*['"`\[]?\w""", re.IGNORECASE | re.DOTALL)
 QUOTES_AND_COMMENTS = re.compile(r"""(?:"[^"]*")+|'[^']*'|`[^`]*`|\[[^]]*]|--.*|/\*(?s:.*?)\*/""")
+SEARCHES = '"fixture searches"'
 KEY_TYPES = {Affinity.numeric: "NUMERIC", Affinity.text: "TEXT", Affinity.blob: "BLOB"}
 
 
@@ -147,12 +148,33 @@ def with_strict_names(sql):
     return QUOTES_AND_COMMENTS.sub(requote, sql)
 
 
-def are_few(keys):
-    """Returns a term that's always true, and tells SQLite to plan as if for one key.
+def join_keys(table, columns, keys, parts, searched):
+    """Returns a join that finds the rows that have one of the keys.
 
-    For many, it may first read the whole table into a Bloom filter, which also loses RTRIM matches.
+    The table is searched once for each distinct value of the parts whose numbers are in `searched`,
+    or just once if there are none. Each row that's found is then looked up among the keys.
     """
-    return f"""likelihood(typeof({keys}."key 0") != 'null', 0.0)"""
+    values = ['1 AS "key search"', *(f'"key {number}"' for number in searched)]
+
+    # The hint has SQLite plan as if for one search. For many, it may first read the whole table into a
+    # Bloom filter, which also loses RTRIM matches.
+    is_found = [f'likelihood({SEARCHES}."key search", 0.0)']
+
+    # The key is on the left, so that its collation counts. A + makes its affinity count too, but
+    # keeps SQLite from using an index on the column.
+    is_found += [f'{SEARCHES}."key {number}" = {columns[parts[number].column]}' for number in searched]
+    has_key = [f'{keys}."key {number}" = +{columns[part.column]}' for number, part in enumerate(parts)]
+    return (
+        f"(SELECT DISTINCT {', '.join(values)} FROM {keys}) AS {SEARCHES}"
+        f" CROSS JOIN main.{table} ON {' AND '.join(is_found)} CROSS JOIN {keys} ON {' AND '.join(has_key)}"
+    )
+
+
+def is_searched_by(plan, table, column):
+    """Looks for a step such as `SEARCH main.items USING INDEX i (tenant=? AND id=?)`. Only speed depends on it."""
+    name = re.escape(table.columns[column].name) + ("|rowid" if table.identity == [column] else "")
+    search = rf"SEARCH (main\.)?{re.escape(table.name)} .*(\(| AND )({name})=\?"
+    return any(re.match(search, step) for step in plan)
 
 
 def connect_read_only(path, options=""):
@@ -257,22 +279,20 @@ class Database:
 
         keys = self.store_keys(query)
 
-        # The key is on the left, so that its collation counts. A + makes its affinity count too, but
-        # keeps SQLite from using an index on the column.
-        def matches(needs_plus):
-            return " AND ".join(
-                f'{keys}."key {number}" = {"+" if needs_plus(part) else ""}{columns[part.column]}'
-                for number, part in enumerate(query.parts)
-            )
-
-        def is_converted(part):
-            return part.comparison.affinity != table.columns[part.column].comparison.affinity
-
-        # Look each key up if an index helps with that. Otherwise read the table once for all of them.
-        by_index = f"{select} {keys} CROSS JOIN main.{name} ON {matches(is_converted)} AND {are_few(keys)}"
-        if self.connection.execute(f"EXPLAIN QUERY PLAN {by_index}").fetchall()[-1][3].startswith(b"SEARCH"):
-            return f"{by_index} {where}"
-        return f"{select} main.{name} CROSS JOIN {keys} ON {matches(lambda _: True)} {where}"
+        # An index only helps with a part that isn't converted. Of those, leave out any that SQLite
+        # doesn't search by, or it would read the same rows again for each of that part's values.
+        searched = [
+            number
+            for number, part in enumerate(query.parts)
+            if part.comparison.affinity == table.columns[part.column].comparison.affinity
+        ]
+        while True:
+            sql = f"{select} {join_keys(name, columns, keys, query.parts, searched)} {where}"
+            plan = [step[3].decode() for step in self.connection.execute(f"EXPLAIN QUERY PLAN {sql}")]
+            used = [number for number in searched if is_searched_by(plan, table, query.parts[number].column)]
+            if used == searched:
+                return sql
+            searched = used
 
     def store_keys(self, query):
         """Puts the keys in a temporary table whose columns compare as the query's parts do."""

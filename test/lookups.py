@@ -1,5 +1,5 @@
 #!/usr/bin/env python3
-"""Following a link reads a table once at most, whichever indexes it has.
+"""Following a link reads a table once at most, and uses an index if there is one.
 
 Each build here takes about a second or less. One that reads the table for each key takes minutes.
 """
@@ -49,6 +49,19 @@ def test_any_indexes_with_any_condition(_):
             folder.run("build", "r", "--replace", seconds=SECONDS)
             same(folder.query("small.db", "SELECT day FROM items ORDER BY day"), [(day,) for day in range(first, 12002)])
         shutil.rmtree(folder.path)
+
+
+def test_an_index_is_used_at_every_level_of_a_chain(_):
+    for layout, statistics in itertools.product(["", "WITHOUT ROWID"], ["", "ANALYZE"]):
+        folder = Folder()
+        folder.write_source(f"""
+            CREATE TABLE "a (b" (Id INTEGER PRIMARY KEY, "c.d" INT REFERENCES "a (b", is_open) {layout};
+            CREATE INDEX earlier ON "a (b" ("c.d") WHERE "c.d" IS NOT NULL;
+            {numbers(300000)} INSERT INTO "a (b" SELECT n, iif(n % 8000 = 1, NULL, n - 1), 1 FROM up;
+            {statistics}
+        """)
+        folder.write_recipe('pick "a (b" 4000\n with "a (b" recursively where is_open', budget="8000 rows")
+        assert "with 8,000 rows" in folder.run("build", "r", seconds=SECONDS)
 
 
 run_tests(globals())
