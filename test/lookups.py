@@ -64,4 +64,18 @@ def test_an_index_is_used_at_every_level_of_a_chain(_):
         assert "with 8,000 rows" in folder.run("build", "r", seconds=SECONDS)
 
 
+def test_a_condition_with_a_join_is_as_quick_as_in_sqlite(folder):
+    folder.write_source(f"""
+        CREATE TABLE customers (id INTEGER PRIMARY KEY);
+        CREATE TABLE orders (id INTEGER PRIMARY KEY, customer INT REFERENCES customers, email TEXT);
+        CREATE TABLE bounces (email TEXT);
+        INSERT INTO customers VALUES (1);
+        {numbers(200000)} INSERT INTO orders SELECT n, 1, 'e' || n FROM up;
+        {numbers(10000)} INSERT INTO bounces SELECT 'e' || (n * 20) FROM up;
+    """)
+    for start in ["pick orders", "pick customers 1\n with orders"]:
+        folder.write_recipe(f"{start} where id IN (SELECT id FROM orders JOIN bounces USING (email))", budget="1 MB")
+        assert "with 10,001 rows" in folder.run("build", "r", "--replace", seconds=SECONDS)
+
+
 run_tests(globals())
