@@ -156,8 +156,8 @@ def join_keys(table, columns, keys, parts, searched):
     """
     values = ['1 AS "key search"', *(f'"key {number}"' for number in searched)]
 
-    # The hint has SQLite plan as if for one search. For many, it may first read the whole table into a
-    # Bloom filter, which also loses RTRIM matches.
+    # The hint has SQLite plan as if for one search. For many, it may first read the whole table into an
+    # automatic index in memory, or into a Bloom filter, which also loses RTRIM matches.
     is_found = [f'likelihood({SEARCHES}."key search", 0.0)']
 
     # The key is on the left, so that its collation counts. A + makes its affinity count too, but
@@ -203,8 +203,6 @@ class Database:
         self.stamps = stamps or {}
         self.key_tables = {}
         connection.execute("PRAGMA temp_store = MEMORY")
-        # An automatic index would copy a huge table's keys into memory.
-        connection.execute("PRAGMA automatic_index = OFF")
         connection.execute("BEGIN")
         listed = connection.execute(
             "SELECT name, wr, strict FROM pragma_table_list WHERE schema = 'main' AND type IN ('table', 'shadow')"
