@@ -118,6 +118,29 @@ def test_virtual_tables_are_there_and_usable(folder):
     expect_copied(folder, "SELECT name FROM sqlite_master ORDER BY name")
 
 
+def test_a_full_text_index_may_be_older_than_its_content(folder):
+    script = """
+        CREATE TABLE notes (id INTEGER PRIMARY KEY, body);
+        CREATE VIRTUAL TABLE search USING fts4(content=notes);
+        CREATE TABLE migrated (id INTEGER PRIMARY KEY, body NOT NULL);
+        DROP TABLE notes;
+        ALTER TABLE migrated RENAME TO notes;
+        INSERT INTO notes VALUES (1, 'red fox'), (2, 'red hen');
+    """
+    build(folder, script, "pick notes 2")
+    same(folder.query("small.db", "SELECT docid FROM search WHERE search MATCH 'red'"), [(2,)])
+
+
+def test_a_full_text_index_is_rebuilt_if_its_content_has_an_odd_name(folder):
+    script = """
+        CREATE TABLE "$notes" (id INTEGER PRIMARY KEY, body);
+        CREATE VIRTUAL TABLE search USING fts5(body, content = '$notes');
+        INSERT INTO "$notes" VALUES (1, 'red fox'), (2, 'red hen');
+    """
+    build(folder, script, "pick $notes 2")
+    same(folder.query("small.db", "SELECT rowid FROM search('red')"), [(2,)])
+
+
 def test_an_ordinary_table_with_a_shadow_tables_name_is_kept(_):
     for index in [
         "fts5(body, content = '')",
