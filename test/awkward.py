@@ -1,5 +1,6 @@
 #!/usr/bin/env python3
 """Sources that use SQLite's odd corners."""
+import itertools
 import os
 import shutil
 import sqlite3
@@ -139,6 +140,32 @@ def test_a_full_text_index_is_rebuilt_if_its_content_has_an_odd_name(folder):
     """
     build(folder, script, "pick $notes 2")
     same(folder.query("small.db", "SELECT rowid FROM search('red')"), [(2,)])
+
+
+def test_any_full_text_index_of_other_content_finds_the_fixtures_rows(_):
+    for index, written, is_view, is_remade in itertools.product(
+        ["fts4(content={})", "fts4(body, content={})", "fts5(body, content = {})"],
+        ["docs", "'é docs'", '"$docs"', "[#docs]", "`(docs)`"],
+        [False, True],
+        [False, True],
+    ):
+        print(index, written, is_view, is_remade, flush=True)
+        folder, name = Folder(), '"' + written.strip("'\"[]`") + '"'
+        table = "notes" if is_view else name
+        content = f"CREATE TABLE {table} (body);"
+        if is_view:
+            content += f"CREATE VIEW {name} AS SELECT rowid AS rowid, body FROM notes;"
+        remake = f"DROP TABLE {table}; DROP VIEW IF EXISTS {name}; {content}"
+        script = f"""
+            {content}
+            CREATE VIRTUAL TABLE search USING {index.format(written)};
+            CREATE VIRTUAL TABLE blind USING {index.format("''").replace("(content", "(body, content")};
+            {remake if is_remade else ""}
+            INSERT INTO {table} VALUES ('red fox'), ('red hen');
+        """
+        build(folder, script, f"pick {table} 2")
+        same(folder.query("small.db", "SELECT rowid FROM search WHERE search MATCH 'red'"), [(2,)])
+        expect_copied(folder, "SELECT type, name, sql FROM sqlite_master ORDER BY name")
 
 
 def test_an_ordinary_table_with_a_shadow_tables_name_is_kept(_):
