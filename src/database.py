@@ -11,8 +11,9 @@ from stet import Affinity, Collation, Column, Comparison, Definition, ForeignKey
 BATCH_ROWS = 500
 BATCH_BYTES = 1 << 20
 IS_NOT_INTERNAL = r"name NOT LIKE 'sqlite\_%' ESCAPE '\'"
-VIRTUAL_TABLES = "SELECT name, sql FROM sqlite_master WHERE type = 'table' AND rootpage = 0"
-EXTERNAL_CONTENT = re.compile(r"""\busing\W+fts[45]\b.*\bcontent\s*=\s*['"`\[]?\w""", re.IGNORECASE | re.DOTALL)
+IS_VIRTUAL = "type = 'table' AND rootpage = 0"
+VIRTUAL_TABLES = f"SELECT name, sql FROM sqlite_master WHERE {IS_VIRTUAL}"
+EXTERNAL_CONTENT = re.compile(r"""(?is)\busing\W+fts[45]\b.*\bcontent\s*=\s*(\w|'[^']|"[^"]|`[^`]|\[[^]])""")
 QUOTES_AND_COMMENTS = re.compile(r"""(?:"[^"]*")+|'[^']*'|`[^`]*`|\[[^]]*]|--.*|/\*(?s:.*?)\*/""")
 SEARCHES = '"fixture searches"'
 KEY_TYPES = {Affinity.numeric: "NUMERIC", Affinity.text: "TEXT", Affinity.blob: "BLOB"}
@@ -114,11 +115,12 @@ def read_definition(connection, shadows):
         for name in ("encoding", "user_version", "application_id")
     ]
     finish = []
-    # A virtual table makes its own shadow tables.
+    # A virtual table makes its own shadow tables. It comes last, since it may take its columns from a
+    # table or a view.
     for kind, name, sql in connection.execute(
-        f"SELECT type, name, sql FROM sqlite_master WHERE {IS_NOT_INTERNAL} ORDER BY rowid"
+        f"SELECT type, name, sql FROM sqlite_master WHERE {IS_NOT_INTERNAL} ORDER BY {IS_VIRTUAL}, rowid"
     ).fetchall():
-        if kind != "table":
+        if kind in ("index", "trigger"):
             finish.append(sql)
         elif name not in shadows:
             setup.append(sql)
