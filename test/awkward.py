@@ -79,6 +79,18 @@ def test_settings_are_kept_and_triggers_dont_fire(folder):
     )
 
 
+def test_sqlite_sequence_outlives_the_last_autoincrement_table(folder):
+    script = """
+        CREATE TABLE dropped (id INTEGER PRIMARY KEY AUTOINCREMENT);
+        DROP TABLE dropped;
+        CREATE TABLE t (id INTEGER PRIMARY KEY);
+        INSERT INTO t VALUES (1);
+        INSERT INTO sqlite_sequence VALUES ('t', 1000);
+    """
+    build(folder, script, "pick t 1")
+    expect_copied(folder, "SELECT * FROM sqlite_sequence")
+
+
 def test_twins_and_null_keys_stay_apart(folder):
     script = """
         CREATE TABLE p (code TEXT PRIMARY KEY, tag);
