@@ -91,6 +91,30 @@ def test_sqlite_sequence_outlives_the_last_autoincrement_table(folder):
     expect_copied(folder, "SELECT * FROM sqlite_sequence")
 
 
+def test_the_counters_are_the_sources_whatever_was_done_to_them(_):
+    for key, change in itertools.product(
+        ["AUTOINCREMENT", ""],
+        [
+            "",
+            "DROP TABLE other",
+            "DELETE FROM sqlite_sequence",
+            "UPDATE sqlite_sequence SET seq = 1000",
+            "INSERT INTO sqlite_sequence VALUES ('gone', 5), ('t', 7)",
+        ],
+    ):
+        print(key, change, flush=True)
+        folder = Folder()
+        script = f"""
+            CREATE TABLE t (id INTEGER PRIMARY KEY {key});
+            CREATE TABLE other (id INTEGER PRIMARY KEY AUTOINCREMENT);
+            INSERT INTO t VALUES (1), (9);
+            INSERT INTO other VALUES (3);
+            {change}
+        """
+        build(folder, script, "pick t 1")
+        expect_copied(folder, "SELECT * FROM sqlite_sequence", "SELECT name, sql FROM sqlite_master ORDER BY name")
+
+
 def test_twins_and_null_keys_stay_apart(folder):
     script = """
         CREATE TABLE p (code TEXT PRIMARY KEY, tag);
