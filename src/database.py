@@ -115,6 +115,12 @@ def read_definition(connection, shadows):
         for name in ("encoding", "user_version", "application_id")
     ]
     finish = []
+
+    # Only AUTOINCREMENT makes the table of counters, which stays when no table has that any more.
+    has_counters = connection.execute("SELECT 1 FROM sqlite_master WHERE name = 'sqlite_sequence'").fetchall()
+    if has_counters:
+        setup += ["CREATE TABLE counted (id INTEGER PRIMARY KEY AUTOINCREMENT)", "DROP TABLE counted"]
+
     # A virtual table makes its own shadow tables. It comes last, since it may take its columns from a
     # table or a view.
     for kind, name, sql in connection.execute(
@@ -131,9 +137,9 @@ def read_definition(connection, shadows):
             finish.append(f"INSERT INTO {quoted(name)} ({quoted(name)}) VALUES ('rebuild')")
 
     # With the source's counters, a row that a test adds gets the id that it would get there.
-    if connection.execute("SELECT 1 FROM sqlite_master WHERE name = 'sqlite_sequence'").fetchall():
+    if has_counters:
+        finish.append("DELETE FROM sqlite_sequence")
         for name, counter in connection.execute("SELECT quote(name), quote(seq) FROM sqlite_sequence"):
-            finish.append(f"DELETE FROM sqlite_sequence WHERE name = {name}")
             finish.append(f"INSERT INTO sqlite_sequence VALUES ({name}, {counter})")
     return Definition(setup, finish)
 
