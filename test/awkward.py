@@ -115,6 +115,11 @@ def test_the_counters_are_the_sources_whatever_was_done_to_them(_):
         expect_copied(folder, "SELECT * FROM sqlite_sequence", "SELECT name, sql FROM sqlite_master ORDER BY name")
 
 
+def test_a_table_may_be_called_pragma_table_list(folder):
+    build(folder, "CREATE TABLE pragma_table_list (a); INSERT INTO pragma_table_list VALUES (7)", "pick pragma_table_list 1")
+    expect_copied(folder, "SELECT * FROM pragma_table_list")
+
+
 def test_twins_and_null_keys_stay_apart(folder):
     script = """
         CREATE TABLE p (code TEXT PRIMARY KEY, tag);
