@@ -120,6 +120,18 @@ def test_a_table_may_be_called_pragma_table_list(folder):
     expect_copied(folder, "SELECT * FROM pragma_table_list")
 
 
+def test_tables_may_have_any_names_that_sqlite_or_this_program_uses(folder):
+    with closing(sqlite3.connect(":memory:")) as connection:
+        names = [f"pragma_{name}" for (name,) in connection.execute("PRAGMA pragma_list")]
+        names += [name for (name,) in connection.execute("PRAGMA module_list") if not name.startswith("sqlite_")]
+    names += ["main", "temp", "counted", "fixture keys 0", "fixture searches"]
+    script = "CREATE TABLE parent (id INTEGER PRIMARY KEY AUTOINCREMENT); INSERT INTO parent VALUES (1);"
+    for name in names:
+        script += f'CREATE TABLE "{name}" (a INT PRIMARY KEY REFERENCES parent); INSERT INTO "{name}" VALUES (1);'
+    build(folder, f"BEGIN; {script} COMMIT", "pick parent 1" + "".join(f'\n with "{name}"' for name in names))
+    expect_copied(folder, *[f'SELECT * FROM "{name}"' for name in names])
+
+
 def test_twins_and_null_keys_stay_apart(folder):
     script = """
         CREATE TABLE p (code TEXT PRIMARY KEY, tag);
