@@ -15,8 +15,15 @@ IS_VIRTUAL = "type = 'table' AND rootpage = 0"
 VIRTUAL_TABLES = f"SELECT name, sql FROM sqlite_master WHERE {IS_VIRTUAL}"
 EXTERNAL_CONTENT = re.compile(r"""(?is)\busing\W+fts[45]\b.*\bcontent\s*=\s*(\w|'[^']|"[^"]|`[^`]|\[[^]])""")
 QUOTES_AND_COMMENTS = re.compile(r"""(?:"[^"]*")+|'[^']*'|`[^`]*`|\[[^]]*]|--.*|/\*(?s:.*?)\*/""")
-SEARCHES = '"fixture searches"'
+SEARCHES = "sqlite_searches"  # No table can have a name like this.
 KEY_TYPES = {Affinity.numeric: "NUMERIC", Affinity.text: "TEXT", Affinity.blob: "BLOB"}
+
+
+def pragma(connection, name, argument=None):
+    """Returns a pragma's rows. A table in the source could hide a function such as pragma_table_list."""
+    cursor = connection.execute(f"PRAGMA main.{name}" + ("" if argument is None else f"({quoted(argument)})"))
+    cursor.row_factory = sqlite3.Row
+    return cursor.fetchall()
 
 
 def affinity_of(declared_type, is_strict):
@@ -42,34 +49,29 @@ def collation_of(connection, table, column):
 
 def read_foreign_keys(connection, table):
     keys = {}
-    for number, column, parent, parent_column in connection.execute(
-        'SELECT id, "from", "table", "to" FROM pragma_foreign_key_list(?) ORDER BY id DESC, seq', [table]
-    ):
-        key = keys.setdefault(number, ForeignKey([], parent, []))
-        key.columns.append(column)
-        if parent_column is not None:
-            key.parent_columns.append(parent_column)
+    for part in sorted(pragma(connection, "foreign_key_list", table), key=lambda part: (-part["id"], part["seq"])):
+        key = keys.setdefault(part["id"], ForeignKey([], part["table"], []))
+        key.columns.append(part["from"])
+        if part["to"] is not None:
+            key.parent_columns.append(part["to"])
     return list(keys.values())
 
 
 def read_table(connection, name, is_without_rowid, is_strict):
     columns, rowid = [], None
-    for position, column, declared_type, is_in_key, hidden in connection.execute(
-        "SELECT cid, name, type, pk, hidden FROM pragma_table_xinfo(?)", [name]
-    ).fetchall():
-        comparison = Comparison(affinity_of(declared_type, is_strict), collation_of(connection, name, column))
-        columns.append(Column(column, comparison, hidden != 0))
-        if is_in_key:
-            rowid = position
+    for column in pragma(connection, "table_xinfo", name):
+        comparison = Comparison(affinity_of(column["type"], is_strict), collation_of(connection, name, column["name"]))
+        columns.append(Column(column["name"], comparison, column["hidden"] != 0))
+        if column["pk"]:
+            rowid = column["cid"]
 
     # A primary key has an index, which may have its own collations, unless it stands for the rowid.
     primary_key = [
-        KeyPart(position, Comparison(columns[position].comparison.affinity, Collation(collation.lower())))
-        for position, collation in connection.execute(
-            "SELECT part.cid, part.coll FROM pragma_index_list(?) AS list, pragma_index_xinfo(list.name) AS part"
-            " WHERE list.origin = 'pk' AND part.key ORDER BY part.seqno",
-            [name],
-        )
+        KeyPart(part["cid"], Comparison(columns[part["cid"]].comparison.affinity, Collation(part["coll"].lower())))
+        for index in pragma(connection, "index_list", name)
+        if index["origin"] == "pk"
+        for part in pragma(connection, "index_xinfo", index["name"])
+        if part["key"]
     ]
     if is_without_rowid:
         identity = [part.column for part in primary_key]
@@ -96,7 +98,7 @@ def read_shadow_tables(connection):
     SQLite's own list only goes by names. Beside a full-text index called docs, it has any ordinary
     table called docs_content too. So this sees which tables each virtual table really makes.
     """
-    listed = {name for (name,) in connection.execute("SELECT name FROM pragma_table_list WHERE type = 'shadow'")}
+    listed = {table["name"] for table in pragma(connection, "table_list") if table["type"] == "shadow"}
     made = set()
     for table, sql in connection.execute(VIRTUAL_TABLES).fetchall():
         with closing(sqlite3.connect(":memory:")) as scratch:
@@ -212,12 +214,16 @@ class Database:
         self.key_tables = {}
         connection.execute("PRAGMA temp_store = MEMORY")
         connection.execute("BEGIN")
-        listed = connection.execute(
-            "SELECT name, wr, strict FROM pragma_table_list WHERE schema = 'main' AND type IN ('table', 'shadow')"
-            f" AND {IS_NOT_INTERNAL} ORDER BY name"
+        names = connection.execute(
+            f"SELECT name FROM sqlite_master WHERE type = 'table' AND rootpage != 0 AND {IS_NOT_INTERNAL} ORDER BY name"
         ).fetchall()
+        listed = {table["name"]: table for table in pragma(connection, "table_list")}
         shadows = read_shadow_tables(connection)
-        self.table_list = [read_table(connection, *entry) for entry in listed if entry[0] not in shadows]
+        self.table_list = [
+            read_table(connection, name, listed[name]["wr"], listed[name]["strict"])
+            for (name,) in names
+            if name not in shadows
+        ]
         self.statements = read_definition(connection, shadows)
         self.encoding = read_encoding(connection)
         connection.text_factory = RawText

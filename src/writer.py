@@ -43,4 +43,6 @@ def create(folder, name, contents):
 def measure(contents):
     with closing(connect(":memory:")) as connection:
         fill(connection, contents)
-        return connection.execute("SELECT page_count * page_size FROM pragma_page_count, pragma_page_size").fetchone()[0]
+        (pages,) = connection.execute("PRAGMA page_count").fetchone()
+        (page_size,) = connection.execute("PRAGMA page_size").fetchone()
+        return pages * page_size

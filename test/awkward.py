@@ -124,7 +124,7 @@ def test_tables_may_have_any_names_that_sqlite_or_this_program_uses(folder):
     with closing(sqlite3.connect(":memory:")) as connection:
         names = [f"pragma_{name}" for (name,) in connection.execute("PRAGMA pragma_list")]
         names += [name for (name,) in connection.execute("PRAGMA module_list") if not name.startswith("sqlite_")]
-    names += ["main", "temp", "counted", "fixture keys 0", "fixture searches"]
+    names += ["main", "temp", "counted", "fixture keys 0"]
     script = "CREATE TABLE parent (id INTEGER PRIMARY KEY AUTOINCREMENT); INSERT INTO parent VALUES (1);"
     for name in names:
         script += f'CREATE TABLE "{name}" (a INT PRIMARY KEY REFERENCES parent); INSERT INTO "{name}" VALUES (1);'
