@@ -33,6 +33,12 @@ test "a pick that finds nothing is a mistake, as is bad SQL" {
   expect chosen("pick orders 10\n with items where nope") fails Mistake { line: some(2), .. }
 }
 
+test "a condition on a `with` may use the rowid by any of its names" {
+  name = each("rowid", "oid", "_rowid_", "items.rowid")
+  expect chosen("pick orders 10\n with items where {name} = 101")
+    == "customers 1, items 101, orders 10"
+}
+
 test "a mistyped column in double quotes is a mistake, and doesn't match every row" {
   expect chosen("pick orders 10\n with items where \"nte\" != 'a'") fails Mistake {
     line: some(2),
