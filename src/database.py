@@ -158,8 +158,8 @@ def with_strict_names(sql):
     return QUOTES_AND_COMMENTS.sub(requote, sql)
 
 
-def join_keys(table, columns, keys, parts, searched):
-    """Returns a join that finds the rows that have one of the keys.
+def select_by_keys(select, table, columns, keys, parts, searched):
+    """Returns a query for the rows that have one of the keys, which a WHERE may follow.
 
     The table is searched once for each distinct value of the parts whose numbers are in `searched`,
     or just once if there are none. Each row that's found is then looked up among the keys.
@@ -174,8 +174,10 @@ def join_keys(table, columns, keys, parts, searched):
     # keeps SQLite from using an index on the column.
     is_found += [f'{SEARCHES}."key {number}" = {columns[parts[number].column]}' for number in searched]
     has_key = [f'{keys}."key {number}" = +{columns[part.column]}' for number, part in enumerate(parts)]
+
+    # Unlike a subquery, a WITH has no rowid, so a condition's `rowid` is the table's.
     return (
-        f"(SELECT DISTINCT {', '.join(values)} FROM {keys}) AS {SEARCHES}"
+        f"WITH {SEARCHES} AS (SELECT DISTINCT {', '.join(values)} FROM {keys}) {select} {SEARCHES}"
         f" CROSS JOIN main.{table} ON {' AND '.join(is_found)} CROSS JOIN {keys} ON {' AND '.join(has_key)}"
     )
 
@@ -299,7 +301,7 @@ class Database:
             if part.comparison.affinity == table.columns[part.column].comparison.affinity
         ]
         while True:
-            sql = f"{select} {join_keys(name, columns, keys, query.parts, searched)} {where}"
+            sql = f"{select_by_keys(select, name, columns, keys, query.parts, searched)} {where}"
             plan = [step[3].decode() for step in self.connection.execute(f"EXPLAIN QUERY PLAN {sql}")]
             used = [number for number in searched if is_searched_by(plan, table, query.parts[number].column)]
             if used == searched:
