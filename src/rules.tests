@@ -7,8 +7,8 @@ const script = """
   """
 
 fn rules_of(lines: Str) -> List<Rule> {
-  requests = recipe.parse("{lines}\nsource a\nfixture b\nbudget 1 row").requests
-  resolve(Schema.new(Database.of_script(script).tables(), []), requests)
+  parsed = recipe.parse("{lines}\nsource a\nfixture b\nbudget 1 row")
+  resolve(Schema.new(Database.of_script(script).tables(), parsed.links), parsed.requests)
 }
 
 fn mistake(lines: Str) -> Text {
@@ -40,6 +40,12 @@ test "a line that doesn't name just one link is refused" {
   expect mistake("pick people 1\n with gifts by n").starts_with("2: gifts(n) has no link to people")
   expect mistake("pick gifts (a, 1)\n with people").starts_with("2: people has no link to gifts")
   expect mistake("pick people 1\n with gifts by giver recursively").starts_with("2: `recursively`")
+}
+
+test "`by` tells two links apart by the order of their columns" {
+  links = "link gifts(giver, taker) -> gifts\nlink gifts(taker, giver) -> gifts"
+  expect last_route("{links}\npick gifts (a, 1)\n with gifts by giver, taker") == (0, 2)
+  expect last_route("{links}\npick gifts (a, 1)\n with gifts by taker, giver") == (0, 3)
 }
 
 test "a pick has to name a table, and whole keys" {
