@@ -48,6 +48,33 @@ test "`by` tells two links apart by the order of their columns" {
   expect last_route("{links}\npick gifts (a, 1)\n with gifts by taker, giver") == (0, 3)
 }
 
+test "each `by` that a mistake offers works, and one is offered for each link that it can name" {
+  ends = [
+    ("giver, taker", "code, n"),
+    ("giver, taker", "n, code"),
+    ("taker, giver", "code, n"),
+    ("giver", "n"),
+  ]
+  chosen = [ends[each(0..4)], ends[each(0..4)], ends[each(0..4)]]
+  links = Set.of(chosen).keys()
+  if links.size == 1 { return }
+
+  lines = links.map(((from, to)) => "link gifts({from}) -> gifts({to})\n").join("")
+    + "pick gifts (a, 1)\n with gifts"
+  message = mistake(lines)
+  for (from, _) in links {
+    is_only = links.count(other => other.0 == from) == 1
+    expect message.contains("`by {from}`") == is_only
+    if is_only {
+      :follow(follow) = rules_of("{lines} by {from}")[1].action else panic("it's a `with`")
+      names = follow.far.parts.map(part => if part.column == 2 { "giver" } else { "taker" })
+      expect names.join(", ") == from
+    } else {
+      expect mistake("{lines} by {from}").contains("several links")
+    }
+  }
+}
+
 test "a pick has to name a table, and whole keys" {
   expect mistake("pick pets 1") == "1: there's no table named pets"
   expect mistake("pick gifts a") == "1: a key of gifts(code, n) has 2 values"
