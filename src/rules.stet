@@ -121,21 +121,24 @@ fn resolve_route(schema: Schema, start: Size, table: Size, route: Route) -> Foll
 // Returns the ends of the link from `child` to `parent`. It never guesses between two, since the
 // wrong one would bring rows that nobody asked for.
 fn only_link(schema: Schema, child: Size, parent: Size, by: [Text]) -> (End, End) {
-  claim if succeeds {
-    result.0.table == child
-      and result.1.table == parent
-      and any link in schema.links { link.from == result.0 and link.to == result.1 }
-  }
+  claim if succeeds { are_ends(schema, child, parent, result) }
 
-  wanted = column_set(schema.end(child, by))
+  wanted = columns(schema.end(child, by))
   var found = List<(End, End)>()
   for link in schema.links {
+    invariant every ends in found { are_ends(schema, child, parent, ends) }
+
     to = link.to else continue
     if link.from.table != child or to.table != parent { continue }
-    if by.is_empty() or column_set(link.from) == wanted { found.push((link.from, to)) }
+    if by.is_empty() or Set.of(columns(link.from)) == Set.of(wanted) { found.push((link.from, to)) }
   }
 
   if found is [only] { return only }
+
+  // The order of the columns only matters if there's nothing else to choose by.
+  for ends in found {
+    if columns(ends.0) == wanted and can_name(ends.0, found) { return ends }
+  }
 
   (child_name, parent_name) = (schema.table_name(child), schema.table_name(parent))
   if found.is_empty() {
@@ -146,8 +149,27 @@ fn only_link(schema: Schema, child: Size, parent: Size, by: [Text]) -> (End, End
     }
   }
 
-  choices = found.map(((from, _)) => "`by {schema.column_names(from)}`").join(" or ")
+  nameable = found.filter(((from, _)) => can_name(from, found))
+  if nameable.is_empty() {
+    fail BadName {
+      message: "{child_name} has several links to {parent_name} from the same columns,"
+        + " so ask for these rows with a `pick … where`",
+    }
+  }
+
+  choices = nameable.map(((from, _)) => "`by {schema.column_names(from)}`").join(" or ")
   fail BadName { message: "{child_name} has several links to {parent_name}, so add {choices}" }
 }
 
-fn column_set(end: End) -> Set<Size> { Set.of(end.parts.map(part => part.column)) }
+spec fn are_ends(schema: Schema, child: Size, parent: Size, ends: (End, End)) -> Bool {
+  ends.0.table == child
+    and ends.1.table == parent
+    and any link in schema.links { link.from == ends.0 and link.to == ends.1 }
+}
+
+// A `by` can't tell a link from another that has the same columns in the same order.
+fn can_name(from: End, links: [(End, End)]) -> Bool {
+  links.count(((other, _)) => columns(other) == columns(from)) == 1
+}
+
+fn columns(end: End) -> List<Size> { end.parts.map(part => part.column) }
