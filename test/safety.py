@@ -65,6 +65,17 @@ def test_a_link_cant_lead_out_of_the_folder(folder):
     same(folder.names(), ["big.db", "r"])
 
 
+def test_the_folder_may_be_named_through_a_link_and_its_parent(folder):
+    folder.write_source(SOURCE)
+    folder.write_recipe("pick orders 10")
+    (folder.path / "inner").mkdir()
+    elsewhere = Folder()
+    os.symlink(folder.path.resolve() / "inner", elsewhere.path / "link")
+    elsewhere.path = elsewhere.path / "link" / ".."
+    elsewhere.run("build", "r")
+    same(folder.names(), ["big.db", "inner", "r", "small.db"])
+
+
 def test_a_source_that_is_missing_or_no_database_is_reported(folder):
     folder.write_recipe("pick orders 10")
     assert "no such file" in folder.run("build", "r", code=2)
