@@ -34,7 +34,7 @@ def fill(connection, contents):
 
 
 def create(folder, name, contents):
-    path = os.path.abspath(os.path.join(folder, name))
+    path = os.path.join(os.path.realpath(folder), name)
     open(path, "x").close()
     with closing(connect(path)) as connection:
         fill(connection, contents)
