@@ -6,7 +6,22 @@
   reference. Nothing is invented, dropped or set to NULL, and the rest of the source isn't searched.
 - **Is the size budget in rows or in bytes?** Either or both. A recipe has to give at least one.
 - **What about virtual tables?** They're created, but their rows aren't copied and can't be picked
-  or referred to. A full-text index of another table's content is rebuilt from the fixture's rows.
+  or referred to. A full-text index of another table's content is rebuilt from the fixture's rows,
+  and the build fails if that table or its columns are gone. Any other is left empty with no warning,
+  so a search finds nothing, and a trigger that deletes from a contentless one fails as "malformed".
+  An index's settings, such as its rank, aren't kept. The alternative is to copy rows by their rowids.
+- **Who decides whether a real matches?** This program does, since it rechecks every link itself. It
+  rounds correctly between reals and text, and SQLite 3.40 doesn't always. So the text '-59.722607'
+  may be called broken where SQLite finds a REAL parent, or the reverse, as may a real with 16 digits
+  and a TEXT parent. And the real -9223372036854775808.0 matches that rowid, which SQLite calls
+  broken. The alternative is to have SQLite convert each key.
+- **What if the source has a value that its own table wouldn't store?** The build fails. Old rows
+  have one after `ADD COLUMN flag TEXT DEFAULT TRUE`, as does a NULL whose column was made NOT NULL
+  by editing the schema. The alternative is a fixture that differs from the source there.
+- **May a run index the source in memory?** Not for a link, since the source may be huge. So
+  `recursively` over 1,000 levels of a million rows with no index takes 45 s.
+- **Should a private source give a private fixture?** It doesn't. A new fixture's permissions follow
+  the umask, though it has real rows.
 
 ## Rules that must always hold
 1. Every reference in a finished fixture leads to a row that's there.
@@ -21,6 +36,8 @@
 - A reference with a NULL in any column refers to nothing, as in SQLite.
 - A foreign key to a table or a column that doesn't exist makes each of its references broken.
 - If a link's parent columns aren't unique, every matching row comes along.
+- `by` may list a link's columns in any order, unless another link has the same ones. If two have them
+  in the same order, no `with` or `through` can choose between them.
 - A declared link is followed and rechecked, but isn't added to the fixture's schema.
 - A picked key that isn't in the source is a mistake, as is a `pick … where` that finds nothing. A
   `with` or a `through` that finds nothing is only pointed out.
@@ -30,6 +47,7 @@
   advice then has no total, and `why` only knows the rows found so far.
 - `why` plans again from the source and the recipe as they are now. It gives a row's first reason,
   and works even if the fixture can't be built.
+- `check` only looks at links. It passes a database that has none, even an empty file.
 - The fixture keeps the source's indexes, views, triggers, rowids, AUTOINCREMENT counters, text
   encoding, user_version and application_id, but not its page size, journal mode or statistics.
   Triggers don't fire on the copied rows, and a row that breaks a CHECK is copied as it is.

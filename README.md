@@ -57,7 +57,8 @@ budget can't be met. Then it says what the recipe needs, and what leaving out ea
 ## What's proved
 The proofs are about the tables and rows that Python reports, and the recipe as it was parsed. They
 assume that a row has all of its table's columns, and take as given when two values match. They say
-what a run may do, and not that a good recipe is ever built, which is only tested.
+what a run may do, and not that a good recipe is ever built, which is only tested. They don't cover
+virtual tables, such as full-text indexes, whose rows aren't copied.
 
 - **Links.** The planner and the recheck each have a link for every foreign key and every `link`
   line, between the columns that it names, and they have no other. A reference is only passed over
@@ -75,10 +76,11 @@ what a run may do, and not that a good recipe is ever built, which is only teste
 - **The fixture.** `build` only gives a draft the fixture's name once it has read that file back, and
   found that the recheck passes, that it has the source's tables and exactly the plan's rows, value
   for value, and that its rows and bytes are within the budget. These checks run in every build.
-- **The source.** Only `build` and `demo` change files. Each only renames or removes its own draft,
-  whose name it found to be free. `build` only renames it to the recipe's name for the fixture, which
-  it found not to lead to the source, and only replaces a file with `--replace`. `demo` replaces
-  nothing. The proof stops at the Python code, and at other programs that move files meanwhile.
+- **The source.** Only `build` and `demo` change files, though any command creates a missing folder.
+  Each only renames or removes its own draft, whose name it found to be free. `build` only renames it
+  to the recipe's name for the fixture, which it found not to lead to the source, and only replaces a
+  file with `--replace`. `demo` replaces nothing. The proof stops at the Python code, and at other
+  programs that move files meanwhile.
 
 ## What's enforced as it runs
 - The source is read by a process that the kernel doesn't let write. Neither that nor the writer can
@@ -92,14 +94,17 @@ what a run may do, and not that a good recipe is ever built, which is only teste
   mistake there. The scripts in test/ look at both files with SQLite itself, and also compare their
   indexes, views, triggers and settings.
 - When two values match, and what value a recipe's key spells. Matching follows SQLite's affinities
-  and collations, and is compared with SQLite on odd values and random sources.
+  and collations, and is compared with SQLite on odd values and random sources. NOTES.md lists the
+  rare numbers on which the two differ.
 - That a plan has all the rows for each line, every parent if a key has several, and no false alarm
   among its broken references. It's compared with a slow model, and with SQLite's foreign keys.
 - That a failing disk or a power cut leaves the old fixture or all of the new one. This is simulated
   with a stand-in for Python.
+- That following a link reads its table once at most, whichever indexes it has.
 - That the fixture doesn't take the name of the recipe or of a journal.
 - Parsing recipes, choosing a link by `by`, the wording of reports, explanations and advice.
 
 Three orders out of five million take under 0.1 s. A fixture is held in memory, and one of 600,000
 rows took 30 s and 500 MB. A link whose columns have no index, or have another type than their
-parent's, costs a scan of the table each time that it's followed.
+parent's, costs a scan of the table each time that it's followed, and so one for each level of
+`recursively`. So may a `where` that SQLite would rather use another index for.
