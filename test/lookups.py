@@ -78,4 +78,21 @@ def test_a_condition_with_a_join_is_as_quick_as_in_sqlite(folder):
         assert "with 10,001 rows" in folder.run("build", "r", "--replace", seconds=SECONDS)
 
 
+UNINDEXED_ITEMS = f"""
+    CREATE TABLE orders (id INTEGER PRIMARY KEY);
+    CREATE TABLE items (order_id INT REFERENCES orders, price INT);
+    CREATE TABLE disputes (disputed INT);
+    {numbers(100000)} INSERT INTO orders SELECT n FROM up;
+    {numbers(200000)} INSERT INTO items SELECT (n + 1) / 2, n FROM up;
+    {numbers(5000)} INSERT INTO disputes SELECT n FROM up;
+"""
+
+
+def test_a_condition_that_joins_on_the_links_own_column(folder):
+    folder.write_source(UNINDEXED_ITEMS)
+    condition = "price IN (SELECT price FROM disputes CROSS JOIN items ON order_id = disputed)"
+    folder.write_recipe(f"pick orders where id <= 6000\n with items where {condition}", budget="1 MB")
+    assert "with 16,000 rows" in folder.run("build", "r", seconds=SECONDS)
+
+
 run_tests(globals())
