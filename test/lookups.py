@@ -95,4 +95,19 @@ def test_a_condition_that_joins_on_the_links_own_column(folder):
     assert "with 16,000 rows" in folder.run("build", "r", seconds=SECONDS)
 
 
+def test_a_table_is_read_once_wherever_a_condition_searches_it_too(folder):
+    search = "SELECT price FROM disputes CROSS JOIN main.items ON order_id = disputed"
+    folder.write_source(f"{UNINDEXED_ITEMS} CREATE VIEW disputed_prices AS {search}")
+    for condition in [
+        f"price <= (SELECT max(price) FROM ({search}))",
+        f"price <= 10000 AND EXISTS ({search})",
+        f"price IN (WITH found AS MATERIALIZED ({search}) SELECT * FROM found)",
+        f"price IN (SELECT 1 UNION {search})",
+        "price IN disputed_prices",
+    ]:
+        print(condition, flush=True)
+        folder.write_recipe(f"pick orders where id <= 6000\n with items where {condition}", budget="1 MB")
+        assert "with 16,000 rows" in folder.run("build", "r", "--replace", seconds=SECONDS)
+
+
 run_tests(globals())
