@@ -182,6 +182,11 @@ def select_by_keys(select, table, columns, keys, parts, searched):
     )
 
 
+def outer_plan(connection, sql):
+    """Returns the steps of a query's plan, without those of its subqueries."""
+    return [step.decode() for _, parent, _, step in connection.execute(f"EXPLAIN QUERY PLAN {sql}") if parent == 0]
+
+
 def is_searched_by(plan, table, column):
     """Looks for a step such as `SEARCH main.items USING INDEX i (tenant=? AND id=?)`. Only speed depends on it."""
     name = re.escape(table.columns[column].name) + ("|rowid" if table.identity == [column] else "")
@@ -302,7 +307,7 @@ class Database:
         ]
         while True:
             sql = f"{select_by_keys(select, name, columns, keys, query.parts, searched)} {where}"
-            plan = [step[3].decode() for step in self.connection.execute(f"EXPLAIN QUERY PLAN {sql}")]
+            plan = outer_plan(self.connection, sql)
             used = [number for number in searched if is_searched_by(plan, table, query.parts[number].column)]
             if used == searched:
                 return sql
