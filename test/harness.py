@@ -11,6 +11,10 @@ def same(actual, expected):
     assert actual == expected, f"expected:\n{expected}\nbut got:\n{actual}"
 
 
+def numbers(count):
+    return f"WITH RECURSIVE up(n) AS (SELECT 1 UNION ALL SELECT n + 1 FROM up WHERE n < {count})"
+
+
 class Folder:
     """A new, empty folder for the program to work in."""
 

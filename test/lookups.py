@@ -6,13 +6,9 @@ Each build here takes about a second or less. One that reads the table for each 
 import itertools
 import shutil
 
-from harness import Folder, run_tests, same
+from harness import Folder, numbers, run_tests, same
 
 SECONDS = 15
-
-
-def numbers(count):
-    return f"WITH RECURSIVE up(n) AS (SELECT 1 UNION ALL SELECT n + 1 FROM up WHERE n < {count})"
 
 
 def test_an_index_on_just_the_tenant(folder):
@@ -62,52 +58,6 @@ def test_an_index_is_used_at_every_level_of_a_chain(_):
         """)
         folder.write_recipe('pick "a (b" 4000\n with "a (b" recursively where is_open', budget="8000 rows")
         assert "with 8,000 rows" in folder.run("build", "r", seconds=SECONDS)
-
-
-def test_a_condition_with_a_join_is_as_quick_as_in_sqlite(folder):
-    folder.write_source(f"""
-        CREATE TABLE customers (id INTEGER PRIMARY KEY);
-        CREATE TABLE orders (id INTEGER PRIMARY KEY, customer INT REFERENCES customers, email TEXT);
-        CREATE TABLE bounces (email TEXT);
-        INSERT INTO customers VALUES (1);
-        {numbers(200000)} INSERT INTO orders SELECT n, 1, 'e' || n FROM up;
-        {numbers(10000)} INSERT INTO bounces SELECT 'e' || (n * 20) FROM up;
-    """)
-    for start in ["pick orders", "pick customers 1\n with orders"]:
-        folder.write_recipe(f"{start} where id IN (SELECT id FROM orders JOIN bounces USING (email))", budget="1 MB")
-        assert "with 10,001 rows" in folder.run("build", "r", "--replace", seconds=SECONDS)
-
-
-UNINDEXED_ITEMS = f"""
-    CREATE TABLE orders (id INTEGER PRIMARY KEY);
-    CREATE TABLE items (order_id INT REFERENCES orders, price INT);
-    CREATE TABLE disputes (disputed INT);
-    {numbers(100000)} INSERT INTO orders SELECT n FROM up;
-    {numbers(200000)} INSERT INTO items SELECT (n + 1) / 2, n FROM up;
-    {numbers(5000)} INSERT INTO disputes SELECT n FROM up;
-"""
-
-
-def test_a_condition_that_joins_on_the_links_own_column(folder):
-    folder.write_source(UNINDEXED_ITEMS)
-    condition = "price IN (SELECT price FROM disputes CROSS JOIN items ON order_id = disputed)"
-    folder.write_recipe(f"pick orders where id <= 6000\n with items where {condition}", budget="1 MB")
-    assert "with 16,000 rows" in folder.run("build", "r", seconds=SECONDS)
-
-
-def test_a_table_is_read_once_wherever_a_condition_searches_it_too(folder):
-    search = "SELECT price FROM disputes CROSS JOIN main.items ON order_id = disputed"
-    folder.write_source(f"{UNINDEXED_ITEMS} CREATE VIEW disputed_prices AS {search}")
-    for condition in [
-        f"price <= (SELECT max(price) FROM ({search}))",
-        f"price <= 10000 AND EXISTS ({search})",
-        f"price IN (WITH found AS MATERIALIZED ({search}) SELECT * FROM found)",
-        f"price IN (SELECT 1 UNION {search})",
-        "price IN disputed_prices",
-    ]:
-        print(condition, flush=True)
-        folder.write_recipe(f"pick orders where id <= 6000\n with items where {condition}", budget="1 MB")
-        assert "with 16,000 rows" in folder.run("build", "r", "--replace", seconds=SECONDS)
 
 
 run_tests(globals())
