@@ -61,6 +61,19 @@ test "a `with … where` finds a row whose key has trailing spaces, in a source 
   expect row_names(job.schema, selection) == ["c 1", "p '1000'"]
 }
 
+test "a condition on a `with` isn't upset by bad JSON in another order's item" {
+  script = """
+    CREATE TABLE orders (id INTEGER PRIMARY KEY);
+    CREATE TABLE items (order_id INT REFERENCES orders, tags);
+    INSERT INTO orders VALUES (1), (2);
+    INSERT INTO items VALUES (1, '[7]'), (1, '[8]'), (2, 'oops');
+    """
+  var job =
+    samples.job_of(script, "pick orders 1\n with items where json_extract(tags, '$[0]') = 7")
+  selection = job.plan().selection
+  expect row_names(job.schema, selection) == ["items 1", "orders 1"]
+}
+
 test "planning stops once it's past both the budget and the survey" {
   (budget, surveyed, rows) = each(("2 rows", 3, 4), ("3 rows", 1, 4), ("9 bytes", 1, 2))
   var job = samples.shop("pick orders where id < 30", budget)

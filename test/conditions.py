@@ -3,7 +3,7 @@
 
 Each build here takes about a second or less. One that repeats its work takes minutes.
 """
-from harness import numbers, run_tests
+from harness import numbers, run_tests, same
 
 SECONDS = 15
 
@@ -52,6 +52,14 @@ def test_a_table_is_read_once_wherever_a_condition_searches_it_too(folder):
         print(condition, flush=True)
         folder.write_recipe(f"pick orders where id <= 6000\n with items where {condition}", budget="1 MB")
         assert "with 16,000 rows" in folder.run("build", "r", "--replace", seconds=SECONDS)
+
+
+def test_the_dearest_item_of_three_orders(folder):
+    folder.write_source(UNINDEXED_ITEMS)
+    condition = "price = (SELECT max(price) FROM items AS others WHERE others.order_id = items.order_id)"
+    folder.write_recipe(f"pick orders 1, 2, 3\n with items where {condition}")
+    folder.run("build", "r", seconds=SECONDS)
+    same(folder.query("small.db", "SELECT price FROM items ORDER BY price"), [(2,), (4,), (6,)])
 
 
 run_tests(globals())
