@@ -127,3 +127,30 @@ test "each row that has one of several composite keys is fetched once, whatever 
 
   expect found.size == expected.size and Set.of(found) == Set.of(expected)
 }
+
+test "a condition is only tried on the rows that have one of the keys, whatever the indexes" {
+  index = each("c", "a", "b", "a, b", "a, c", "c, b, a", "a, body", "a COLLATE NOCASE, b")
+  statistics = each("", "ANALYZE")
+  first = Comparison { affinity: :text, collation: each(:binary, :nocase) }
+  second = Comparison { affinity: each(:numeric, :text), collation: :binary }
+
+  // Each of these fails on any other row.
+  condition: Text = each("json(body)", "c = 1 AND json(body)", "(c = 1 AND json(body)) OR c = 2")
+  script = """
+    CREATE TABLE t (a TEXT, b INT, c INT, body);
+    INSERT INTO t VALUES ('x', 1, 1, '1'), ('y', 2, 1, '2'), ('y', 2, 1, '0'),
+      ('x', 2, 1, 'oops'), ('y', 1, 1, 'oops'), ('z', 3, 1, 'oops'), ('x', NULL, 1, 'oops');
+    CREATE INDEX i ON t ({index});
+    {statistics}
+    """
+  var database = Database.of_script(script), found = List<Row>()
+  parts: List<KeyPart> = [
+    KeyPart { column: 0, comparison: first },
+    KeyPart { column: 1, comparison: second },
+  ]
+  keys: List<Row> =
+    [('x', 1), ('y', 2)].map(((a, b)) => { [:text([u8(a)]), second.normalize(:integer(b))] })
+
+  database.fetch(Query { table: 0, parts, keys, condition }, batch => found.extend(batch))
+  expect found.size == 2 and Set.of(found) == Set.of(database.all_rows(0)[..2])
+}

@@ -1,9 +1,9 @@
 #!/usr/bin/env python3
-"""A condition with a subquery costs about what it would in SQLite itself.
+"""A condition costs about what it would in SQLite itself.
 
 Each build here takes about a second or less. One that repeats its work takes minutes.
 """
-from harness import numbers, run_tests, same
+from harness import Folder, numbers, run_tests, same
 
 SECONDS = 15
 
@@ -60,6 +60,18 @@ def test_the_dearest_item_of_three_orders(folder):
     folder.write_recipe(f"pick orders 1, 2, 3\n with items where {condition}")
     folder.run("build", "r", seconds=SECONDS)
     same(folder.query("small.db", "SELECT price FROM items ORDER BY price"), [(2,), (4,), (6,)])
+
+
+def test_an_index_that_needs_the_condition_is_used_at_every_level_of_a_chain(_):
+    for index in ["(earlier) WHERE status = 'open'", "(status, earlier)"]:
+        folder = Folder()
+        folder.write_source(f"""
+            CREATE TABLE t (id INTEGER PRIMARY KEY, earlier INT REFERENCES t, status TEXT);
+            CREATE INDEX i ON t {index};
+            {numbers(300000)} INSERT INTO t SELECT n, iif(n % 2000 = 1, NULL, n - 1), 'open' FROM up;
+        """)
+        folder.write_recipe("pick t 1\n with t recursively where status = 'open'", budget="2000 rows")
+        assert "with 2,000 rows" in folder.run("build", "r", seconds=SECONDS)
 
 
 run_tests(globals())
