@@ -100,11 +100,12 @@ virtual tables, such as full-text indexes, whose rows aren't copied.
   among its broken references. It's compared with a slow model, and with SQLite's foreign keys.
 - That a failing disk or a power cut leaves the old fixture or all of the new one. This is simulated
   with a stand-in for Python.
-- That following a link reads its table once at most, whichever indexes it has.
+- That following a link reads its table once at most, whichever indexes it has, and only tries a
+  `where` on the rows that are linked.
 - That the fixture doesn't take the name of the recipe or of a journal.
 - Parsing recipes, choosing a link by `by`, the wording of reports, explanations and advice.
 
 Three orders out of five million take under 0.1 s. A fixture is held in memory, and one of 600,000
 rows took 30 s and 500 MB. A link whose columns have no index, or have another type than their
 parent's, costs a scan of the table each time that it's followed, and so one for each level of
-`recursively`. So may a `where` that SQLite would rather use another index for.
+`recursively`. An index that only suits the line's `where` doesn't save that scan.

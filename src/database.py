@@ -158,6 +158,15 @@ def with_strict_names(sql):
     return QUOTES_AND_COMMENTS.sub(requote, sql)
 
 
+def has_key(columns, keys, parts):
+    """Returns the SQL that compares a row with a key.
+
+    The key is on the left, so that its collation counts. A + makes its affinity count too, but keeps
+    SQLite from using an index on the column.
+    """
+    return " AND ".join(f'{keys}."key {number}" = +{columns[part.column]}' for number, part in enumerate(parts))
+
+
 def select_by_keys(select, table, columns, keys, parts, searched):
     """Returns a query for the rows that have one of the keys, which a WHERE may follow.
 
@@ -169,16 +178,12 @@ def select_by_keys(select, table, columns, keys, parts, searched):
     # The hint has SQLite plan as if for one search. For many, it may first read the whole table into an
     # automatic index in memory, or into a Bloom filter, which also loses RTRIM matches.
     is_found = [f'likelihood({SEARCHES}."key search", 0.0)']
-
-    # The key is on the left, so that its collation counts. A + makes its affinity count too, but
-    # keeps SQLite from using an index on the column.
     is_found += [f'{SEARCHES}."key {number}" = {columns[parts[number].column]}' for number in searched]
-    has_key = [f'{keys}."key {number}" = +{columns[part.column]}' for number, part in enumerate(parts)]
 
     # Unlike a subquery, a WITH has no rowid, so a condition's `rowid` is the table's.
     return (
         f"WITH {SEARCHES} AS (SELECT DISTINCT {', '.join(values)} FROM {keys}) {select} {SEARCHES}"
-        f" CROSS JOIN main.{table} ON {' AND '.join(is_found)} CROSS JOIN {keys} ON {' AND '.join(has_key)}"
+        f" CROSS JOIN main.{table} ON {' AND '.join(is_found)} CROSS JOIN {keys} ON {has_key(columns, keys, parts)}"
     )
 
 
@@ -287,28 +292,42 @@ class Database:
         name = quoted(table.name)
         columns = [f"{name}.{quoted(column.name)}" for column in table.columns]
         select = f"SELECT {', '.join(exact_column(column, self.encoding) for column in columns)} FROM"
-        where = ""
+        condition = "1"
         if query.condition is not None:
             condition = with_strict_names(query.condition)
             # This rejects a condition such as `0) OR (1`, which would break out of its parentheses.
             self.connection.execute(f"EXPLAIN SELECT 1 FROM main.{name} WHERE {condition}\n").close()
-            where = f"WHERE ({condition}\n)"
+            condition = f"({condition}\n)"
         if not query.parts:
-            return f"{select} main.{name} {where}"
+            return f"{select} main.{name} WHERE {condition}"
 
         keys = self.store_keys(query)
 
-        # An index only helps with a part that isn't converted. Of those, leave out any that SQLite
-        # doesn't search by, or it would read the same rows again for each of that part's values.
+        def attempt(searched, where):
+            """Returns the SQL, and which of the parts in `searched` SQLite would really search by."""
+            sql = f"{select_by_keys(select, name, columns, keys, query.parts, searched)} WHERE {where}"
+            plan = outer_plan(self.connection, sql)
+            return sql, [number for number in searched if is_searched_by(plan, table, query.parts[number].column)]
+
+        # An index only helps with a part that isn't converted.
         searched = [
             number
             for number, part in enumerate(query.parts)
             if part.comparison.affinity == table.columns[part.column].comparison.affinity
         ]
+
+        # A search by the whole key finds no other rows, and its index may need the condition.
+        sql, used = attempt(searched, condition)
+        if len(used) == len(query.parts):
+            return sql
+
+        # Any other search does find some, on which the condition might be slow or fail.
+        if_linked = f"CASE WHEN {has_key(columns, keys, query.parts)} THEN {condition} END"
+
+        # Leave out any part that SQLite doesn't search by, or it would read the same rows again for
+        # each of that part's values.
         while True:
-            sql = f"{select_by_keys(select, name, columns, keys, query.parts, searched)} {where}"
-            plan = outer_plan(self.connection, sql)
-            used = [number for number in searched if is_searched_by(plan, table, query.parts[number].column)]
+            sql, used = attempt(searched, if_linked)
             if used == searched:
                 return sql
             searched = used
