@@ -74,6 +74,19 @@ test "a condition on a `with` isn't upset by bad JSON in another order's item" {
   expect row_names(job.schema, selection) == ["items 1", "orders 1"]
 }
 
+test "a `with … where` finds a row by its column's own collation, and not its parent's" {
+  script = """
+    CREATE TABLE users (name TEXT PRIMARY KEY);
+    CREATE TABLE posts (author TEXT COLLATE NOCASE REFERENCES users);
+    INSERT INTO users VALUES ('Ann'), ('Bo');
+    INSERT INTO posts VALUES ('Ann'), ('Bo');
+    CREATE INDEX by_author ON posts (author);
+    """
+  var job = samples.job_of(script, "pick users Ann, Bo\n with posts where author = 'ann'")
+  selection = job.plan().selection
+  expect row_names(job.schema, selection) == ["posts 1", "users 'Ann'", "users 'Bo'"]
+}
+
 test "planning stops once it's past both the budget and the survey" {
   (budget, surveyed, rows) = each(("2 rows", 3, 4), ("3 rows", 1, 4), ("9 bytes", 1, 2))
   var job = samples.shop("pick orders where id < 30", budget)
