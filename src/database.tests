@@ -154,3 +154,26 @@ test "a condition is only tried on the rows that have one of the keys, whatever 
   database.fetch(Query { table: 0, parts, keys, condition }, batch => found.extend(batch))
   expect found.size == 2 and Set.of(found) == Set.of(database.all_rows(0)[..2])
 }
+
+test "a condition on a key's column means the same with the keys as without them" {
+  column_type = each("TEXT", "TEXT COLLATE NOCASE", "COLLATE RTRIM", "REAL COLLATE NOCASE")
+  index = each("a", "a COLLATE BINARY")
+  comparison = Comparison { affinity: each(Affinity.all), collation: each(Collation.all) }
+  var database = Database.of_script(
+    "CREATE TABLE t (a {column_type}); INSERT INTO t VALUES {awkward_values}; CREATE INDEX i ON t ({index})"
+  )
+
+  // Every row has one of these keys.
+  keys: List<Row> =
+    Set.of(database.all_rows(0).map(row => comparison.normalize(row[0]))).map(key => [key])
+  parts: List<KeyPart> = [KeyPart { column: 0, comparison }]
+  for sql in [
+    "a = 'a'", "a IS 'a'", "a IN ('a', 1)", "a >= 'a'", "a <= 'a'", "a = 1", "a = '1.0'",
+  ] {
+    var alone = List<Row>(), found = List<Row>()
+    query = Query { table: 0, condition: sql }
+    database.fetch(query, batch => alone.extend(batch))
+    database.fetch(Query { ..query, parts, keys }, batch => found.extend(batch))
+    expect found.size == alone.size and Set.of(found) == Set.of(alone)
+  }
+}
