@@ -178,7 +178,9 @@ def select_by_keys(select, table, columns, keys, parts, searched):
     # The hint has SQLite plan as if for one search. For many, it may first read the whole table into an
     # automatic index in memory, or into a Bloom filter, which also loses RTRIM matches.
     is_found = [f'likelihood({SEARCHES}."key search", 0.0)']
-    is_found += [f'{SEARCHES}."key {number}" = {columns[parts[number].column]}' for number in searched]
+
+    # The + keeps SQLite from taking the key for the column, and trying her condition on the key.
+    is_found += [f'+{SEARCHES}."key {number}" = {columns[parts[number].column]}' for number in searched]
 
     # Unlike a subquery, a WITH has no rowid, so a condition's `rowid` is the table's.
     return (

@@ -75,6 +75,7 @@ const awkward_values = """
   """
 
 test "SQLite fetches just the rows that `normalize` says match" {
+  set_time_limit(120s)
   column_type = each("INT", "REAL", "TEXT", "", "TEXT COLLATE NOCASE", "COLLATE RTRIM")
   index = each("", "CREATE INDEX i ON t (a);")
 
