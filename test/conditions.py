@@ -74,4 +74,18 @@ def test_an_index_that_needs_the_condition_is_used_at_every_level_of_a_chain(_):
         assert "with 2,000 rows" in folder.run("build", "r", seconds=SECONDS)
 
 
+def test_an_index_on_the_links_column_that_only_suits_the_condition(folder):
+    folder.write_source(f"""
+        CREATE TABLE users (email TEXT COLLATE NOCASE PRIMARY KEY);
+        CREATE TABLE letters (email TEXT REFERENCES users);
+        CREATE INDEX by_email ON letters (email);
+        CREATE TABLE bounces (address TEXT);
+        {numbers(200000)} INSERT INTO users SELECT 'e' || n FROM up;
+        INSERT INTO letters SELECT email FROM users;
+        INSERT INTO bounces SELECT email FROM users WHERE rowid % 2 = 0;
+    """)
+    folder.write_recipe("pick users where rowid <= 6000\n with letters where email IN bounces", budget="1 MB")
+    assert "with 9,000 rows" in folder.run("build", "r", seconds=SECONDS)
+
+
 run_tests(globals())
