@@ -130,17 +130,35 @@ test "each row that has one of several composite keys is fetched once, whatever 
 }
 
 test "a condition is only tried on the rows that have one of the keys, whatever the indexes" {
-  index = each("c", "a", "b", "a, b", "a, c", "c, b, a", "a, body", "a COLLATE NOCASE, b")
+  index = each(
+    "c",
+    "a",
+    "b",
+    "a, b",
+    "a, c",
+    "c, b, a",
+    "a, body",
+    "a COLLATE NOCASE, b",
+    "a COLLATE RTRIM, b, body",
+    "b, a COLLATE RTRIM, body",
+  )
   statistics = each("", "ANALYZE")
   first = Comparison { affinity: :text, collation: each(:binary, :nocase) }
   second = Comparison { affinity: each(:numeric, :text), collation: :binary }
 
   // Each of these fails on any other row.
-  condition: Text = each("json(body)", "c = 1 AND json(body)", "(c = 1 AND json(body)) OR c = 2")
+  condition: Text = each(
+    "json(body)",
+    "c = 1 AND json(body)",
+    "(c = 1 AND json(body)) OR c = 2",
+    "json(body) AND a COLLATE NOCASE IN ('x', 'y')",
+    "json(body) AND a COLLATE RTRIM IN ('x', 'y') AND b IN (1, 2)",
+  )
   script = """
     CREATE TABLE t (a TEXT, b INT, c INT, body);
     INSERT INTO t VALUES ('x', 1, 1, '1'), ('y', 2, 1, '2'), ('y', 2, 1, '0'),
-      ('x', 2, 1, 'oops'), ('y', 1, 1, 'oops'), ('z', 3, 1, 'oops'), ('x', NULL, 1, 'oops');
+      ('x', 2, 1, 'oops'), ('y', 1, 1, 'oops'), ('z', 3, 1, 'oops'), ('x', NULL, 1, 'oops'),
+      ('x ', 1, 1, 'oops');
     CREATE INDEX i ON t ({index});
     {statistics}
     """
