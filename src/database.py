@@ -158,6 +158,23 @@ def with_strict_names(sql):
     return QUOTES_AND_COMMENTS.sub(requote, sql)
 
 
+def columns_read(connection, sql):
+    """Compiles a query without running it, and returns a (table, column) pair for all that it reads."""
+    read = set()
+
+    def note(action, table, column, *_):
+        if action == sqlite3.SQLITE_READ:
+            read.add((table, column))
+        return sqlite3.SQLITE_OK
+
+    connection.set_authorizer(note)
+    try:
+        connection.execute(f"EXPLAIN {sql}").close()
+    finally:
+        connection.set_authorizer(None)
+    return read
+
+
 def has_key(columns, keys, parts):
     """Returns the SQL that compares a row with a key.
 
@@ -178,9 +195,7 @@ def select_by_keys(select, table, columns, keys, parts, searched):
     # The hint has SQLite plan as if for one search. For many, it may first read the whole table into an
     # automatic index in memory, or into a Bloom filter, which also loses RTRIM matches.
     is_found = [f'likelihood({SEARCHES}."key search", 0.0)']
-
-    # The + keeps SQLite from taking the key for the column, and trying her condition on the key.
-    is_found += [f'+{SEARCHES}."key {number}" = {columns[parts[number].column]}' for number in searched]
+    is_found += [f'{SEARCHES}."key {number}" = {columns[parts[number].column]}' for number in searched]
 
     # Unlike a subquery, a WITH has no rowid, so a condition's `rowid` is the table's.
     return (
@@ -294,11 +309,11 @@ class Database:
         name = quoted(table.name)
         columns = [f"{name}.{quoted(column.name)}" for column in table.columns]
         select = f"SELECT {', '.join(exact_column(column, self.encoding) for column in columns)} FROM"
-        condition = "1"
+        condition, read = "1", set()
         if query.condition is not None:
             condition = with_strict_names(query.condition)
             # This rejects a condition such as `0) OR (1`, which would break out of its parentheses.
-            self.connection.execute(f"EXPLAIN SELECT 1 FROM main.{name} WHERE {condition}\n").close()
+            read = columns_read(self.connection, f"SELECT 1 FROM main.{name} WHERE {condition}\n")
             condition = f"({condition}\n)"
         if not query.parts:
             return f"{select} main.{name} WHERE {condition}"
@@ -318,10 +333,12 @@ class Database:
             if part.comparison.affinity == table.columns[part.column].comparison.affinity
         ]
 
-        # A search by the whole key finds no other rows, and its index may need the condition.
-        sql, used = attempt(searched, condition)
-        if len(used) == len(query.parts):
-            return sql
+        # A search by the whole key finds no other rows, and its index may need the condition. But if
+        # that reads one of the key's columns, SQLite may search by the condition's values instead.
+        if not any((table.name, table.columns[part.column].name) in read for part in query.parts):
+            sql, used = attempt(searched, condition)
+            if len(used) == len(query.parts):
+                return sql
 
         # Any other search does find some, on which the condition might be slow or fail.
         if_linked = f"CASE WHEN {has_key(columns, keys, query.parts)} THEN {condition} END"
