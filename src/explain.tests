@@ -31,3 +31,12 @@ test "the summary counts rows, and points out a line that finds none" {
     "Line 2 finds no rows.",
   ]
 }
+
+test "a row whose key is a huge real is found by the name that it's listed under" {
+  script = "CREATE TABLE t (id REAL PRIMARY KEY); INSERT INTO t VALUES (1700000000123456789)"
+  var job = samples.job_of(script, "pick t where true")
+  selection = job.plan().selection
+  listed = list(job.schema, selection, none)
+  key = listed.words().get(1) else panic("the key follows the table's name")
+  expect find(job.schema, selection, 0, [recipe.parse_literal(key)]) == 0
+}
