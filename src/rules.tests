@@ -79,3 +79,17 @@ test "a pick has to name a table, and whole keys" {
   expect mistake("pick pets 1") == "1: there's no table named pets"
   expect mistake("pick gifts a") == "1: a key of gifts(code, n) has 2 values"
 }
+
+fn is_read_back(value: Value, affinity: values.Affinity) -> Bool {
+  part = KeyPart { column: 0, comparison: values.Comparison { affinity, collation: :binary } }
+  resolve_literal(recipe.parse_literal(value.literal()), part) == part.comparison.normalize(value)
+}
+
+test "any number that's printed in a key is read back as that key" (integer: Int, bits: u64) {
+  affinity: values.Affinity = each(:numeric, :blob)
+  expect is_read_back(:integer(integer), affinity)
+  for real in [F64(integer), F64.from_bits(bits), F64.infinity(), -F64.infinity()] {
+    // SQLite stores a NaN as NULL.
+    expect real.is_nan() or is_read_back(:real(real.bits()), affinity)
+  }
+}
