@@ -85,10 +85,20 @@ pub fn Value.literal(self) -> Text {
   match self {
     :null => "NULL"
     :integer(integer) => "{integer}"
-    :real(bits) => "{F64.from_bits(bits)}"
+    :real(bits) => real_literal(F64.from_bits(bits))
     :text(bytes) => "'{printf.replace_control_chars(bytes.utf8_lossy()).replace("'", "''")}'"
     :blob(bytes) => "x'{codec.hex(bytes)}'"
   }
+}
+
+// Without a point or an exponent, a large real's rounded digits would spell another number.
+fn real_literal(real: F64) -> Text {
+  if real.abs() == F64.infinity() {
+    return if real > 0.0 { "1e999" } else { "-1e999" }
+  }
+
+  text = "{real}"
+  if text.has('.') or text.has('e') { text } else { "{text}.0" }
 }
 
 // Writes `7` for one value, and `(7, 'M')` for several.
