@@ -221,6 +221,16 @@ def test_any_full_text_index_of_other_content_finds_the_fixtures_rows(_):
         expect_copied(folder, "SELECT type, name, sql FROM sqlite_master ORDER BY name")
 
 
+def test_a_comment_doesnt_keep_a_full_text_index_from_being_rebuilt(folder):
+    script = """
+        CREATE TABLE notes (body);
+        CREATE VIRTUAL TABLE search USING /* since March */ fts5(body, content = notes);
+        INSERT INTO notes VALUES ('red fox'), ('red hen');
+    """
+    build(folder, script, "pick notes 2")
+    same(folder.query("small.db", "SELECT rowid FROM search('red')"), [(2,)])
+
+
 def test_an_ordinary_table_with_a_shadow_tables_name_is_kept(_):
     for index in [
         "fts5(body, content = '')",
