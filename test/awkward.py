@@ -231,6 +231,22 @@ def test_a_comment_doesnt_keep_a_full_text_index_from_being_rebuilt(folder):
     same(folder.query("small.db", "SELECT rowid FROM search('red')"), [(2,)])
 
 
+def test_no_comment_changes_whether_a_full_text_index_is_rebuilt(_):
+    for place, comment in itertools.product(range(5), ["/* it's content = old */", "-- was content=notes\n"]):
+        print(place, comment, flush=True)
+        gaps = [comment if at == place else " " for at in range(5)]
+        index = "{}USING{}fts5({}body,{}content = CONTENT{})".format(*gaps)
+        folder = Folder()
+        script = f"""
+            CREATE TABLE "--" (body);
+            CREATE VIRTUAL TABLE search {index.replace("CONTENT", "'--'")};
+            CREATE VIRTUAL TABLE blind {index.replace("CONTENT", "''")};
+            INSERT INTO "--" VALUES ('red fox'), ('red hen');
+        """
+        build(folder, script, 'pick "--" 2')
+        same(folder.query("small.db", "SELECT rowid FROM search('red')"), [(2,)])
+
+
 def test_an_ordinary_table_with_a_shadow_tables_name_is_kept(_):
     for index in [
         "fts5(body, content = '')",
