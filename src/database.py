@@ -135,7 +135,7 @@ def read_definition(connection, shadows):
 
     # A full-text index of another table has to agree with that table's rows.
     for name, sql in connection.execute(VIRTUAL_TABLES).fetchall():
-        if EXTERNAL_CONTENT.search(sql):
+        if EXTERNAL_CONTENT.search(without_comments(sql)):
             finish.append(f"INSERT INTO {quoted(name)} ({quoted(name)}) VALUES ('rebuild')")
 
     # With the source's counters, a row that a test adds gets the id that it would get there.
@@ -144,6 +144,10 @@ def read_definition(connection, shadows):
         for name, counter in connection.execute("SELECT quote(name), quote(seq) FROM sqlite_sequence"):
             finish.append(f"INSERT INTO sqlite_sequence VALUES ({name}, {counter})")
     return Definition(setup, finish)
+
+
+def without_comments(sql):
+    return QUOTES_AND_COMMENTS.sub(lambda match: " " if match[0].startswith(("--", "/*")) else match[0], sql)
 
 
 def with_strict_names(sql):
