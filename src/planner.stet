@@ -247,8 +247,9 @@ fn Planner.add_referents(edit self, edit source: Database) {
     spec earlier = @selection.steps
     spec listed = @broken
     for number in 0..lookups.size {
-      invariant earlier.is_prefix_of(@selection.steps) and listed.is_prefix_of(@broken)
       invariant every each, link in @schema.links { lookups[each].are_in(link, @selection.steps) }
+
+      // The wave's references by each link so far have been looked up.
       invariant every done in 0..number {
         every at in wave {
           is_settled(
