@@ -20,6 +20,9 @@
   by editing the schema. The alternative is a fixture that differs from the source there.
 - **May a run index the source in memory?** Not for a link, since the source may be huge. So
   `recursively` over 1,000 levels of a million rows with no index takes 45 s.
+- **How long may advice take?** It plans the recipe again without each line, so that its sizes are
+  exact. That takes about 15 s for 400 lines, and four times as long for twice as many. The
+  alternative is to try only the lines that bring the most rows.
 - **Should a private source give a private fixture?** It doesn't. A new fixture's permissions follow
   the umask, though it has real rows.
 
@@ -46,7 +49,8 @@
 - Planning stops once it's certainly over the budget and also past 100,000 rows or about 50 MB. The
   advice then has no total, and `why` only knows the rows found so far.
 - `why` plans again from the source and the recipe as they are now. It gives a row's first reason,
-  and works even if the fixture can't be built.
+  and works even if the fixture can't be built. A row whose key has a NULL or text that can't be
+  printed isn't found by its printed name, but `why RECIPE TABLE` lists it.
 - `check` only looks at links. It passes a database that has none, even an empty file.
 - The fixture keeps the source's indexes, views, triggers, rowids, AUTOINCREMENT counters, text
   encoding, user_version and application_id, but not its page size, journal mode or statistics.
@@ -54,6 +58,11 @@
 - An ordinary table is kept even if it's named like a virtual table's own, as docs_content is beside
   a full-text index called docs.
 - A schema that needs an application's own collation, function or module fails with SQLite's error.
+- A source is refused if its schema isn't valid UTF-8, even in a comment, or if a table's columns hide
+  all three names of its rowid. Rows of 2,000 columns can't be read unless one of those is the rowid
+  or there's none.
+- A source that a crash left with a rollback journal is refused, since recovering it would change it.
+  SQLite's message is "attempt to write a readonly database".
 - The source is read as one snapshot, which holds off its writers unless it's in WAL mode. A WAL
   source that nobody has open is read without locks, and the run fails if it changes meanwhile.
 - The recipe, the source and the fixture are directly in the folder, which is created if it's missing.
