@@ -24,9 +24,9 @@ class Folder:
     def command(self, *arguments):
         return [os.environ["PROGRAM"], "--folder", str(self.path), *arguments]
 
-    def run(self, *arguments, code=0, seconds=None):
+    def run(self, *arguments, code=0, seconds=None, umask=-1):
         """Returns the standard output of a run that succeeds, or the standard error of one that fails."""
-        done = subprocess.run(self.command(*arguments), capture_output=True, text=True, timeout=seconds)
+        done = subprocess.run(self.command(*arguments), capture_output=True, text=True, timeout=seconds, umask=umask)
         assert done.returncode == code, f"{arguments} exited with {done.returncode}:\n{done.stdout}{done.stderr}"
         same(done.stdout if code else done.stderr, "")
         return done.stderr if code else done.stdout
