@@ -23,8 +23,6 @@
 - **How long may advice take?** It plans the recipe again without each line, so that its sizes are
   exact. That takes about 15 s for 400 lines, and four times as long for twice as many. The
   alternative is to try only the lines that bring the most rows.
-- **Should a private source give a private fixture?** It doesn't. A new fixture's permissions follow
-  the umask, though it has real rows.
 
 ## Rules that must always hold
 1. Every reference in a finished fixture leads to a row that's there.
@@ -34,6 +32,7 @@
 4. A finished fixture is never larger than my budget.
 5. The source database is never changed, and nothing outside the folder is touched.
 6. The fixture has the source's tables, and every row that I asked for, exactly as the source has it.
+7. A fixture's permissions, and its draft's, never give group or others more than the source's do.
 
 ## Other rules
 - A reference with a NULL in any column refers to nothing, as in SQLite.
@@ -66,6 +65,8 @@
 - The source is read as one snapshot, which holds off its writers unless it's in WAL mode. A WAL
   source that nobody has open is read without locks, and the run fails if it changes meanwhile.
 - The recipe, the source and the fixture are directly in the folder, which is created if it's missing.
+- A fixture's owner may read and write it, whatever the umask. Group and others get whichever of those
+  they have on the source's file as the build starts, less the umask. A replaced fixture's don't count.
 - A fixture can't have the recipe's name, or one that ends in -journal, -wal or -shm, and isn't
   written while such a file is beside it.
 - A failed build leaves an older fixture as it was, unless it only failed to sync the new one's name

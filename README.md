@@ -28,6 +28,12 @@ has 47 rows. The third prints:
 It exits with 1 for a broken reference, 2 for a mistake or a file that it can't use, and 3 if the
 budget can't be met. Then it says what the recipe needs, and what leaving out each line would give.
 
+A fixture has real rows, so its permissions follow the source's, or those of the file that a symbolic
+link leads to. Its owner may read and write it. Group and others get whichever of those two they have
+on the source, less the umask. Only these bits are carried over, and not the source's group or access
+lists. So the group that may read a fixture is the one that any new file in the folder gets, which
+may not be the source's.
+
 ## Recipes
     source shop.db
     fixture bug.db
@@ -81,6 +87,8 @@ virtual tables, such as full-text indexes, whose rows aren't copied.
   to the recipe's name for the fixture, which it found not to lead to the source, and only replaces a
   file with `--replace`. `demo` replaces nothing. The proof stops at the Python code, and at other
   programs that move files meanwhile.
+- **Permissions.** `build` only asks Python for a draft whose mode gives group and others nothing that
+  it found them to lack on the source. That the file gets this mode, less the umask, is only tested.
 
 ## What's enforced as it runs
 - The source is read by a process that the kernel doesn't let write. Neither that nor the writer can

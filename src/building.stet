@@ -1,4 +1,5 @@
 // Writes a fixture as a draft, reads it back, and only then gives it its name.
+import file_details
 import io
 import ./approval
 import ./budget { Usage }
@@ -21,6 +22,11 @@ pub fn run(folder: Path, edit job: Job, may_replace: Bool) -> Text {
   claim before io.rename(from, to, _) { may_rename(folder, old job, from, to) and may_replace }
   claim before io.remove(path, _) { drafts.is_own(folder, path) }
 
+  // It asks for a draft that gives group and others nothing that the source's file doesn't.
+  claim before Writer.create(_, _, _, asked) {
+    asked is some(mode) and is_as_private(mode, path_in(folder, (old job).recipe.source))
+  }
+
   // It only succeeds if the fixture has been given its name.
   claim if succeeds { io.rename returned _ or io.rename_new returned _ }
 
@@ -28,9 +34,10 @@ pub fn run(folder: Path, edit job: Job, may_replace: Bool) -> Text {
   claim never uses files except [files.read, Writer, io.rename, io.rename_new, io.remove]
 
   check_destination(folder, job.recipe.source, job.recipe.fixture, may_replace)
+  mode = fixture_mode(path_in(folder, job.recipe.source))
   selection = approval.approve(edit job).selection
   var report = explain.summary(job.schema, selection)
-  drafts.with_draft(folder, job.contents(selection), draft => {
+  drafts.with_draft(folder, job.contents(selection), mode, draft => {
     fixture = recheck.read_back(folder, draft, job.recipe)
     if not fixture.is_copy_of(selection) {
       fail Problem { message: "SQLite didn't store the rows as they are in the source" }
@@ -70,6 +77,18 @@ spec fn has_passed(job: Job, path: Path) -> Bool {
         measured == path and job.recipe.budget.allows(Usage { rows: fixture.row_count(), bytes })
       }
   }
+}
+
+spec fn is_as_private(mode: Int, source: Path) -> Bool {
+  any file_details.metadata(path, follows) returned found {
+    path == source and follows and found is some(file) and (mode & 0o077 & ~file.mode) == 0
+  }
+}
+
+// The owner may read and write. Group and others may do whichever of those they can to the source.
+fn fixture_mode(source: Path) -> Int {
+  file = file_details.metadata(source, follow: true) else fail io.error(source, :missing)
+  0o600 | (file.mode & 0o066)
 }
 
 fn check_destination(folder: Path, source: Str, fixture: Str, may_replace: Bool) {

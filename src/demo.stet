@@ -25,7 +25,7 @@ pub fn write(folder: Path, orders: OrderCount) -> Text {
   }
 
   contents = Contents { definition: Definition { setup: statements(orders) } }
-  drafts.with_draft(folder, contents, draft => {
+  drafts.with_draft(folder, contents, none, draft => {
     io.rename_new("{folder}/{draft}", "{folder}/shop.db")
   })
 

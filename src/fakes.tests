@@ -9,7 +9,7 @@ import ./writer { Contents, Writer }
 pub data FakeWriter { size: Size = 5, has_room: Bool = true }
 
 pub FakeWriter is Writer {
-  fn create(self, _folder: grants.Writable, name: Str, _contents: Contents) {
+  fn create(self, _folder: grants.Writable, name: Str, _contents: Contents, _mode: Int?) {
     {
       io.create_new("data/{name}", replacing: none).add("x".repeat(@size))
     } catch e {

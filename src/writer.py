@@ -33,9 +33,21 @@ def fill(connection, contents):
     connection.execute("COMMIT")
 
 
-def create(folder, name, contents):
+def create_empty(path, mode):
+    """Applies the umask itself, since the kernel would apply it to the owner, and not at all under a default ACL."""
+    umask = os.umask(0)
+    try:
+        os.close(os.open(path, os.O_WRONLY | os.O_CREAT | os.O_EXCL, mode & ~(umask & 0o077)))
+    finally:
+        os.umask(umask)
+
+
+def create(folder, name, contents, mode):
     path = os.path.join(os.path.realpath(folder), name)
-    open(path, "x").close()
+    if mode is None:
+        open(path, "x").close()
+    else:
+        create_empty(path, mode)
     with closing(connect(path)) as connection:
         fill(connection, contents)
 

@@ -8,8 +8,10 @@ pub data Insertion { table: Text, columns: List<Text>, rows: List<Row> }
 pub data Contents { definition: Definition, insertions: List<Insertion> = [] }
 
 pub port Writer {
-  // Fails if the name is taken, so it can't change a database that's already there.
-  create(folder: grants.Writable, name: Str, contents: Contents) fails glue.LibraryError
+  // Fails if the name is taken, so it can't change a database that's already there. The file
+  // has `mode` from the start, less what the umask takes from group and others. With no mode, it's
+  // like any new file.
+  create(folder: grants.Writable, name: Str, contents: Contents, mode: Int?) fails glue.LibraryError
 
   // Makes the database in memory, and returns the size that its file would have.
   measure(contents: Contents) readonly -> Size fails glue.LibraryError
