@@ -1,6 +1,6 @@
 #!/usr/bin/env python3
 """A virtual table's rows aren't copied, and she's told so."""
-from harness import run_tests, same
+from harness import Folder, run_tests, same
 
 CUSTOMERS = """
     CREATE TABLE customers (id INTEGER PRIMARY KEY, name, boss REFERENCES customers);
@@ -16,6 +16,67 @@ def test_plan_and_build_say_that_the_rows_arent_copied(folder):
         lines = folder.run(command, "r").splitlines()
         same(lines[2:4], ["Line 2 finds no rows.", "The rows of the virtual table search aren't copied."])
         assert lines[4].startswith(next_line), lines
+
+
+def told(report):
+    start, end = "The rows of the virtual table ", " aren't copied."
+    return [line.removeprefix(start).removesuffix(end) for line in report.splitlines() if line.startswith(start)]
+
+
+def test_a_search_either_finds_the_fixtures_rows_or_she_is_told(_):
+    for name, index in [
+        ("search", "fts3(name)"),
+        ("search", "fts4(name)"),
+        ("search", "fts5(name)"),
+        ("search", "fts4(name, content='')"),
+        ("search", "fts5(name, content = '')"),
+        ("search", "fts4(content=customers)"),
+        ("search", "FTS5(name, CONTENT = 'customers', content_rowid = id)"),
+        ("search", '"fts5"(name,content=[customers])'),
+        ("search", "fts5(name, cont = customers)"),
+        # These only look as if another table had their content.
+        ("search", "fts3(name, content=customers)"),
+        ("search", "fts5(name, content)"),
+        ("search", "fts5(name /* , content = customers */)"),
+        ("search", 'fts5(name, "content=customers")'),
+        ("search", "fts5(name, [a, content=customers])"),
+        ("search", "fts5(name, [a, content=customers], content = '')"),
+        ("search", "fts4(name, tokenize=simple content=customers)"),
+        ("search", "fts5(name, tokenize = \"ascii tokenchars ',content=x'\")"),
+        ("using fts5(content=customers)", "fts5(name)"),
+    ]:
+        print(name, index, flush=True)
+        folder, table = Folder(), f'"{name}"'
+        fill = f"INSERT INTO {table} (rowid, name) SELECT id, name FROM customers"
+        folder.write_source(f"{CUSTOMERS} CREATE VIRTUAL TABLE {table} USING {index}; {fill}")
+        folder.write_recipe("pick customers 1")
+        report = folder.run("build", "r")
+        search = f"SELECT rowid FROM {table} WHERE {table} MATCH 'Ada OR Bo'"
+        same(folder.query("big.db", search), [(1,), (2,)])
+        found = folder.query("small.db", search)
+        assert (found, told(report)) in [([(1,)], []), ([], [name])], (found, report)
+
+
+def test_each_kind_of_virtual_table_gets_one_line_in_order_of_name(_):
+    for encoding in ["UTF-8", "UTF-16le"]:
+        folder = Folder()
+        folder.write_source(f"""
+            PRAGMA encoding = '{encoding}';
+            {CUSTOMERS} {SEARCH}
+            CREATE VIRTUAL TABLE words USING fts5vocab(search, row);
+            CREATE VIRTUAL TABLE rebuilt USING fts5(name, content = customers);
+            CREATE VIRTUAL TABLE "\u0100" USING fts4(name);
+            CREATE VIRTUAL TABLE boxes USING rtree(id, low, high);
+        """)
+        folder.write_recipe("pick customers 1")
+        for command in ["plan", "build"]:
+            same(told(folder.run(command, "r")), ["boxes", "search", "words", "\u0100"])
+
+
+def test_advice_on_the_budget_has_no_such_line(folder):
+    folder.write_source(CUSTOMERS + SEARCH)
+    folder.write_recipe("pick customers 1, 2", budget="1 row")
+    same(told(folder.run("build", "r", code=3)), [])
 
 
 run_tests(globals())
