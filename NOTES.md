@@ -5,11 +5,6 @@
   is, and that a finished fixture has none. So it does, if the fixture would hold the row with that
   reference. Nothing is invented, dropped or set to NULL, and the rest of the source isn't searched.
 - **Is the size budget in rows or in bytes?** Either or both. A recipe has to give at least one.
-- **What about virtual tables?** They're created, but their rows aren't copied and can't be picked
-  or referred to. A full-text index of another table's content is rebuilt from the fixture's rows,
-  and the build fails if that table or its columns are gone. Any other is left empty with no warning,
-  so a search finds nothing, and a trigger that deletes from a contentless one fails as "malformed".
-  An index's settings, such as its rank, aren't kept. The alternative is to copy rows by their rowids.
 - **Who decides whether a real matches?** This program does, since it rechecks every link itself. It
   rounds correctly between reals and text, and SQLite 3.40 doesn't always. So the text '-59.722607'
   may be called broken where SQLite finds a REAL parent, or the reverse, as may a real with 16 digits
@@ -33,6 +28,7 @@
 5. The source database is never changed, and nothing outside the folder is touched.
 6. The fixture has the source's tables, and every row that I asked for, exactly as the source has it.
 7. A fixture's permissions, and its draft's, never give group or others more than the source's do.
+8. If a table's rows can't be copied, a successful build tells me which table.
 
 ## Other rules
 - A reference with a NULL in any column refers to nothing, as in SQLite.
@@ -54,6 +50,12 @@
 - The fixture keeps the source's indexes, views, triggers, rowids, AUTOINCREMENT counters, text
   encoding, user_version and application_id, but not its page size, journal mode or statistics.
   Triggers don't fire on the copied rows, and a row that breaks a CHECK is copied as it is.
+- A virtual table is created, but its rows aren't copied, and an index's settings, such as its rank,
+  aren't kept. A full-text index of another table's content is rebuilt from the fixture's rows, and the
+  build fails if that table or its columns are gone. Any other is left empty, so a search finds nothing,
+  and a trigger that deletes from a contentless one fails as "malformed".
+- After the counts and any "finds no rows" lines, a successful `plan` or `build` has a line for each
+  virtual table that isn't rebuilt, in order of name, with capitals first. It still exits with 0.
 - An ordinary table is kept even if it's named like a virtual table's own, as docs_content is beside
   a full-text index called docs.
 - A schema that needs an application's own collation, function or module fails with SQLite's error.

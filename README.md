@@ -28,6 +28,9 @@ has 47 rows. The third prints:
 It exits with 1 for a broken reference, 2 for a mistake or a file that it can't use, and 3 if the
 budget can't be met. Then it says what the recipe needs, and what leaving out each line would give.
 
+A virtual table's rows aren't copied, and `plan` and `build` print a line for each to say so. A
+full-text index of another table's content gets no line, since it's rebuilt from the fixture's rows.
+
 A fixture has real rows, so its permissions follow the source's, or those of the file that a symbolic
 link leads to. Its owner may read and write it. Group and others get whichever of those two they have
 on the source, less the umask. Only these bits are carried over, and not the source's group or access
@@ -110,6 +113,7 @@ virtual tables, such as full-text indexes, whose rows aren't copied.
   with a stand-in for Python.
 - That following a link reads its table once at most, whichever indexes it has, and only tries a
   `where` on the rows that are linked.
+- That each virtual table is either rebuilt or pointed out.
 - That the fixture doesn't take the name of the recipe or of a journal.
 - Parsing recipes, choosing a link by `by`, the wording of reports, explanations and advice.
 

@@ -36,7 +36,7 @@ pub fn run(folder: Path, edit job: Job, may_replace: Bool) -> Text {
   check_destination(folder, job.recipe.source, job.recipe.fixture, may_replace)
   mode = fixture_mode(path_in(folder, job.recipe.source))
   selection = approval.approve(edit job).selection
-  var report = explain.summary(job.schema, selection)
+  var report = explain.summary(job.schema, selection) + explain.uncopied_tables(job.schema)
   drafts.with_draft(folder, job.contents(selection), mode, draft => {
     fixture = recheck.read_back(folder, draft, job.recipe)
     if not fixture.is_copy_of(selection) {

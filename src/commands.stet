@@ -39,6 +39,7 @@ pub fn plan(folder: Path, recipe_name: Str) -> Text {
   var job = open_job(folder, recipe_name)
   approved = approval.approve(edit job)
   explain.summary(job.schema, approved.selection)
+    + explain.uncopied_tables(job.schema)
     + "{job.recipe.fixture} would have {approved.usage.describe()}.\n"
 }
 

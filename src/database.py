@@ -6,14 +6,14 @@ from contextlib import closing
 from pathlib import Path
 
 from sqlite_values import RawText, exact_column, insert, quoted, read_encoding, to_value
-from stet import Affinity, Collation, Column, Comparison, Definition, ForeignKey, KeyPart, Table
+from stet import Affinity, Collation, Column, Comparison, Definition, ForeignKey, KeyPart, Table, VirtualTable
 
 BATCH_ROWS = 500
 BATCH_BYTES = 1 << 20
 IS_NOT_INTERNAL = r"name NOT LIKE 'sqlite\_%' ESCAPE '\'"
 IS_VIRTUAL = "type = 'table' AND rootpage = 0"
 VIRTUAL_TABLES = f"SELECT name, sql FROM sqlite_master WHERE {IS_VIRTUAL}"
-EXTERNAL_CONTENT = re.compile(r"""(?is)\busing\W+fts[45]\b.*\bcontent\s*=\s*(\w|'[^']|"[^"]|`[^`]|\[[^]])""")
+EXTERNAL_CONTENT = re.compile(r"(?is)\busing\s+fts[45]\b.*[(,]\s*content\s*=\s*\w")
 QUOTES_AND_COMMENTS = re.compile(r"""(?:"[^"]*")+|'[^']*'|`[^`]*`|\[[^]]*]|--.*|/\*(?s:.*?)\*/""")
 SEARCHES = "sqlite_searches"  # No table can have a name like this.
 KEY_TYPES = {Affinity.numeric: "NUMERIC", Affinity.text: "TEXT", Affinity.blob: "BLOB"}
@@ -111,7 +111,14 @@ def read_shadow_tables(connection):
     return listed & made
 
 
-def read_definition(connection, shadows):
+def read_virtual_tables(connection):
+    return [
+        VirtualTable(name, EXTERNAL_CONTENT.search(with_plain_words(sql)) is not None)
+        for name, sql in connection.execute(VIRTUAL_TABLES)
+    ]
+
+
+def read_definition(connection, shadows, virtual_tables):
     setup = [
         f"PRAGMA {name} = {connection.execute(f'PRAGMA {name}').fetchone()[0]!r}"
         for name in ("encoding", "user_version", "application_id")
@@ -134,9 +141,8 @@ def read_definition(connection, shadows):
             setup.append(sql)
 
     # A full-text index of another table has to agree with that table's rows.
-    for name, sql in connection.execute(VIRTUAL_TABLES).fetchall():
-        if EXTERNAL_CONTENT.search(without_comments(sql)):
-            finish.append(f"INSERT INTO {quoted(name)} ({quoted(name)}) VALUES ('rebuild')")
+    for name in [quoted(table.name) for table in virtual_tables if table.is_rebuilt]:
+        finish.append(f"INSERT INTO {name} ({name}) VALUES ('rebuild')")
 
     # With the source's counters, a row that a test adds gets the id that it would get there.
     if has_counters:
@@ -146,8 +152,14 @@ def read_definition(connection, shadows):
     return Definition(setup, finish)
 
 
-def without_comments(sql):
-    return QUOTES_AND_COMMENTS.sub(lambda match: " " if match[0].startswith(("--", "/*")) else match[0], sql)
+def with_plain_words(sql):
+    """Drops the comments, and turns what's in each pair of quotes into one word, so that neither reads as SQL."""
+
+    def plain(match):
+        inside = "" if match[0].startswith(("--", "/*")) else match[0][1:-1]
+        return " " + re.sub(r"\W", "_", inside) + " "
+
+    return QUOTES_AND_COMMENTS.sub(plain, sql)
 
 
 def with_strict_names(sql):
@@ -257,7 +269,8 @@ class Database:
             for (name,) in names
             if name not in shadows
         ]
-        self.statements = read_definition(connection, shadows)
+        self.virtual_table_list = read_virtual_tables(connection)
+        self.statements = read_definition(connection, shadows, self.virtual_table_list)
         self.encoding = read_encoding(connection)
         connection.text_factory = RawText
 
@@ -286,6 +299,9 @@ class Database:
 
     def tables(self):
         return self.table_list
+
+    def virtual_tables(self):
+        return sorted(self.virtual_table_list, key=lambda table: table.name)
 
     def definition(self):
         return self.statements

@@ -23,6 +23,10 @@ pub data Table {
   foreign_keys: List<ForeignKey>,
 }
 
+// Its rows are never read or copied. But if it's a full-text index of another table's content, it's
+// rebuilt from the fixture's rows.
+pub data VirtualTable { name: Text, is_rebuilt: Bool }
+
 // Asks for the rows whose `parts` match one of the `keys`, or all rows if there are no parts, and
 // that meet the SQL `condition`. The keys have to be distinct.
 pub data Query {
@@ -45,7 +49,10 @@ pub port Reader {
   // Makes a database in memory from SQL, for tests.
   Database.of_script(script: Str) -> Database fails glue.LibraryError
 
+  // Each of these lists is in order of name, and no table is in both.
   Database.tables(self) readonly -> List<Table>
+  Database.virtual_tables(self) readonly -> List<VirtualTable>
+
   Database.definition(self) readonly -> Definition
 
   // Passes the rows on a few at a time, so that the caller can stop before there are too many.

@@ -2,7 +2,7 @@
 import unicode
 import ./recipe { Literal }
 import ./rules
-import ./schema { Schema }
+import ./schema { Schema, shown }
 import ./selection { Selection, Step }
 
 pub fn table_counts(schema: Schema, selection: Selection) -> Text {
@@ -30,6 +30,14 @@ pub fn summary(schema: Schema, selection: Selection) -> Text {
   }
 
   text
+}
+
+// Points out the tables whose rows a fixture can't have.
+pub fn uncopied_tables(schema: Schema) -> Text {
+  uncopied = schema.virtual_tables.filter(table => not table.is_rebuilt)
+  uncopied
+    .map(table => "The rows of the virtual table {shown(table.name)} aren't copied.\n")
+    .join("")
 }
 
 // Gives one line for each row, or for each of one table's, with the last step to it.

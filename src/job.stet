@@ -25,7 +25,7 @@ pub fn Job.new(take recipe: Recipe, take source: Database) -> Job {
       and any Database.tables(_) returned tables { tables == result.schema.tables }
   }
 
-  schema = Schema.new(source.tables(), recipe.links)
+  schema = Schema.new(source.tables(), source.virtual_tables(), recipe.links)
   rules = rules.resolve(schema, recipe.requests)
   ceiling = Ceiling { budget: recipe.budget }
   Job { recipe, source, schema, rules, ceiling }

@@ -28,7 +28,7 @@ pub fn read_back(folder: Path, name: Str, recipe: Recipe) -> Fixture {
   }
 
   var fixture = database.open(folder, name), rows = List<List<Row>>()
-  schema = Schema.new(fixture.tables(), recipe.links)
+  schema = Schema.new(fixture.tables(), fixture.virtual_tables(), recipe.links)
   for table in 0..schema.tables.size { rows.push(fixture.all_rows(table)) }
 
   broken = references.find_broken(schema.links, rows)

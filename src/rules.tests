@@ -8,7 +8,8 @@ const script = """
 
 fn rules_of(lines: Str) -> List<Rule> {
   parsed = recipe.parse("{lines}\nsource a\nfixture b\nbudget 1 row")
-  resolve(Schema.new(Database.of_script(script).tables(), parsed.links), parsed.requests)
+  database = Database.of_script(script)
+  resolve(Schema.new(database.tables(), database.virtual_tables(), parsed.links), parsed.requests)
 }
 
 fn mistake(lines: Str) -> Text {

@@ -1,6 +1,6 @@
 // A database's tables, and the links between them: its own foreign keys, and a recipe's.
 import printf
-import ./database { ForeignKey, KeyPart, Table }
+import ./database { ForeignKey, KeyPart, Table, VirtualTable }
 import ./recipe { DeclaredLink, Mistake }
 import ./values { Row, Value }
 
@@ -11,7 +11,7 @@ pub data End { table: Size, parts: List<KeyPart> }
 // a column that doesn't exist. Then `to` is none, and every reference by this link is broken.
 pub data Link { from: End, to: End?, parent_name: Text }
 
-pub data Schema { tables: List<Table>, links: List<Link> }
+pub data Schema { tables: List<Table>, virtual_tables: List<VirtualTable>, links: List<Link> }
 
 // Two rows are linked if they have the same key at their ends of a link. This is none if any of
 // the columns is NULL, since then the row refers to nothing.
@@ -104,12 +104,16 @@ spec fn column_named(table: Table, name: Str) -> Int? {
   table.columns.find_where(column => column.name.equals_no_case_ascii(name))
 }
 
-pub fn Schema.new(take tables: List<Table>, declared: [DeclaredLink]) -> Schema {
+pub fn Schema.new(
+  take tables: List<Table>,
+  take virtual_tables: List<VirtualTable>,
+  declared: [DeclaredLink],
+) -> Schema {
   claim if succeeds {
     result.tables == old tables and result.has_links_for(declared)
   }
 
-  var schema = Schema { tables, links: [] }, links = List<Link>()
+  var schema = Schema { tables, virtual_tables, links: [] }, links = List<Link>()
   for child, table in schema.tables {
     for key in table.foreign_keys {
       from = schema.end(child, key.columns) catch _ { panic("SQLite checks a child's columns") }

@@ -2,7 +2,8 @@ import ./database { Database }
 
 fn schema_of(script: Str, link_lines: Str = "") -> Schema {
   text = "source a\nfixture b\nbudget 1 row\npick t 1\n{link_lines}"
-  Schema.new(Database.of_script(script).tables(), recipe.parse(text).links)
+  database = Database.of_script(script)
+  Schema.new(database.tables(), database.virtual_tables(), recipe.parse(text).links)
 }
 
 fn Schema.described(self) -> List<Text> {

@@ -19,7 +19,7 @@ fn started() -> Selection {
     CREATE TABLE customers (id INTEGER PRIMARY KEY);
     CREATE TABLE orders (id INTEGER PRIMARY KEY, customer REFERENCES customers);
     """)
-  schema = Schema.new(database.tables(), [])
+  schema = Schema.new(database.tables(), database.virtual_tables(), [])
   text = "pick orders 10\npick customers 2\n with orders\nsource a\nfixture b\nbudget 1 row"
   var selection = Selection.new(schema, rules.resolve(schema, recipe.parse(text).requests))
   for step in [order(10, 1, :picked(0)), customer(1, :needed(0, 0)), customer(2, :picked(1))] {

@@ -41,7 +41,7 @@ def test_a_search_either_finds_the_fixtures_rows_or_she_is_told(_):
         ("search", 'fts5(name, "content=customers")'),
         ("search", "fts5(name, [a, content=customers])"),
         ("search", "fts5(name, [a, content=customers], content = '')"),
-        ("search", "fts4(name, tokenize=simple content=customers)"),
+        ("search", "fts4(name, tokenize=porter content=customers)"),
         ("search", "fts5(name, tokenize = \"ascii tokenchars ',content=x'\")"),
         ("using fts5(content=customers)", "fts5(name)"),
     ]:
