@@ -79,4 +79,15 @@ def test_advice_on_the_budget_has_no_such_line(folder):
     same(told(folder.run("build", "r", code=3)), [])
 
 
+def test_a_pick_or_a_reference_is_told_that_its_virtual(folder):
+    folder.write_source(f"{CUSTOMERS} {SEARCH} CREATE TABLE hits (found REFERENCES search); INSERT INTO hits VALUES (1)")
+    folder.write_recipe("pick search 1")
+    same(folder.run("build", "r", code=2), "fixture: line 1 of the recipe: search is a virtual table, whose rows aren't copied\n")
+    folder.write_recipe("pick hits 1")
+    same(
+        folder.run("build", "r", code=1).splitlines()[1],
+        "  hits 1 has found = 1, but search is a virtual table, whose rows aren't copied",
+    )
+
+
 run_tests(globals())
