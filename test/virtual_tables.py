@@ -1,5 +1,8 @@
 #!/usr/bin/env python3
 """A virtual table's rows aren't copied, and she's told so."""
+import itertools
+import shutil
+
 from harness import Folder, run_tests, same
 
 CUSTOMERS = """
@@ -88,6 +91,38 @@ def test_a_pick_or_a_reference_is_told_that_its_virtual(folder):
         folder.run("build", "r", code=1).splitlines()[1],
         "  hits 1 has found = 1, but search is a virtual table, whose rows aren't copied",
     )
+
+
+def test_wherever_a_table_is_named_its_called_virtual_just_if_it_is(_):
+    for index, name in itertools.product(
+        ["fts5(name)", "fts5(name, content = customers)", "rtree(id, name, high)"], ["search", "SEARCH", "searches"]
+    ):
+        folder = Folder()
+        folder.write_source(f"""
+            {CUSTOMERS}
+            CREATE VIRTUAL TABLE search USING {index};
+            CREATE TABLE hits (a REFERENCES {name}, b REFERENCES {name} (name));
+            INSERT INTO hits VALUES (1, NULL), (NULL, 'Ada');
+        """)
+        shutil.copy(folder.path / "big.db", folder.path / "small.db")
+        for lines, command, code in [
+            (f"pick {name} 1", "plan r", 2),
+            (f"pick {name} where true", "build r --replace", 2),
+            (f"pick customers 1\n with {name}", "plan r", 2),
+            (f"pick customers 1\n through {name}", "why r", 2),
+            (f"pick customers 1\nlink {name}(name) -> customers", "plan r", 2),
+            (f"pick customers 1\nlink customers(name) -> {name}(name)", "check r", 2),
+            ("pick customers 1", f"why r {name} 1", 2),
+            ("pick hits 1", "plan r", 1),
+            ("pick hits 2", "build r --replace", 1),
+            ("pick customers 1", "check r", 1),
+        ]:
+            print(index, repr(lines), command, flush=True)
+            folder.write_recipe(lines)
+            message = folder.run(*command.split(), code=code)
+            is_virtual = name != "searches"
+            assert ("search is a virtual table" in message) == is_virtual, message
+            assert ("no table named" in message or "doesn't exist" in message) != is_virtual, message
 
 
 run_tests(globals())
