@@ -56,6 +56,8 @@
   and a trigger that deletes from a contentless one fails as "malformed".
 - After the counts and any "finds no rows" lines, a successful `plan` or `build` has a line for each
   virtual table that isn't rebuilt, in order of name, with capitals first. It still exits with 0.
+- A recipe line that names a virtual table is a mistake, and a reference to one is broken, even if it's
+  an index that's rebuilt. Each message says that it's a virtual table.
 - An ordinary table is kept even if it's named like a virtual table's own, as docs_content is beside
   a full-text index called docs.
 - A schema that needs an application's own collation, function or module fails with SQLite's error.

@@ -30,6 +30,7 @@ budget can't be met. Then it says what the recipe needs, and what leaving out ea
 
 A virtual table's rows aren't copied, and `plan` and `build` print a line for each to say so. A
 full-text index of another table's content gets no line, since it's rebuilt from the fixture's rows.
+A recipe can't name either kind, and a reference to one counts as broken.
 
 A fixture has real rows, so its permissions follow the source's, or those of the file that a symbolic
 link leads to. Its owner may read and write it. Group and others get whichever of those two they have

@@ -70,7 +70,8 @@ pub fn describe(database_name: Str, schema: Schema, all: [Broken]) -> Text {
     missing = if broken.link.to is some(to) {
       "there's no such row in {schema.end_name(to)}"
     } else {
-      "the table {shown(broken.link.parent_name)} doesn't exist, or lacks that key"
+      parent = broken.link.parent_name
+      schema.virtual_note(parent) else "the table {shown(parent)} doesn't exist, or lacks that key"
     }
 
     text.add("  {schema.row_name(from.table, broken.row)} has {schema.column_names(from)}")

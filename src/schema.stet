@@ -8,7 +8,8 @@ import ./values { Row, Value }
 pub data End { table: Size, parts: List<KeyPart> }
 
 // Both ends compare by the parent's rules, as in SQLite. SQLite lets a foreign key name a table or
-// a column that doesn't exist. Then `to` is none, and every reference by this link is broken.
+// a column that doesn't exist, or a virtual table. Then `to` is none, and every reference by this
+// link is broken.
 pub data Link { from: End, to: End?, parent_name: Text }
 
 pub data Schema { tables: List<Table>, virtual_tables: List<VirtualTable>, links: List<Link> }
@@ -146,7 +147,13 @@ pub fn Schema.find_table(self, name: Str) -> Size {
   claim table_named(@tables, name) == if succeeds { result } else { none }
 
   @tables.find_where(table => table.name.equals_no_case_ascii(name))
-    else fail BadName { message: "there's no table named {shown(name)}" }
+    else fail BadName { message: @virtual_note(name) else "there's no table named {shown(name)}" }
+}
+
+// Says why a table can't be used, if that's because it's virtual.
+pub fn Schema.virtual_note(self, name: Str) -> Text? {
+  table = try @virtual_tables.first_where(each => each.name.equals_no_case_ascii(name))
+  "{shown(table.name)} is a virtual table, whose rows aren't copied"
 }
 
 pub fn Schema.end(self, table: Size, names: [Text]) -> End {
