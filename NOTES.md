@@ -10,9 +10,6 @@
   may be called broken where SQLite finds a REAL parent, or the reverse, as may a real with 16 digits
   and a TEXT parent. And the real -9223372036854775808.0 matches that rowid, which SQLite calls
   broken. The alternative is to have SQLite convert each key.
-- **What if the source has a value that its own table wouldn't store?** The build fails. Old rows
-  have one after `ADD COLUMN flag TEXT DEFAULT TRUE`, as does a NULL whose column was made NOT NULL
-  by editing the schema. The alternative is a fixture that differs from the source there.
 - **May a run index the source in memory?** Not for a link, since the source may be huge. So
   `recursively` over 1,000 levels of a million rows with no index takes 45 s.
 - **How long may advice take?** It plans the recipe again without each line, so that its sizes are
@@ -50,6 +47,9 @@
 - The fixture keeps the source's indexes, views, triggers, rowids, AUTOINCREMENT counters, text
   encoding, user_version and application_id, but not its page size, journal mode or statistics.
   Triggers don't fire on the copied rows, and a row that breaks a CHECK is copied as it is.
+- If a row that's needed has a value that its own table wouldn't store, the build exits with 2, and names
+  one such value by its row and column. Old rows have one after `ADD COLUMN flag TEXT DEFAULT TRUE`.
+  Only `build` sees that SQLite converts a value. If that breaks a reference, it's reported as that, with 1.
 - A virtual table is created, but its rows aren't copied, and an index's settings, such as its rank,
   aren't kept. A full-text index of another table's content is rebuilt from the fixture's rows, and the
   build fails if that table or its columns are gone. Any other is left empty, so a search finds nothing,

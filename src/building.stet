@@ -7,6 +7,7 @@ import ./drafts
 import ./explain
 import ./folders { path_in }
 import ./job { Job }
+import ./mismatch
 import ./problems { Problem }
 import ./recheck { Fixture }
 import ./references
@@ -40,7 +41,8 @@ pub fn run(folder: Path, edit job: Job, may_replace: Bool) -> Text {
   drafts.with_draft(folder, job.contents(selection), mode, draft => {
     fixture = recheck.read_back(folder, draft, job.recipe)
     if not fixture.is_copy_of(selection) {
-      fail Problem { message: "SQLite didn't store the rows as they are in the source" }
+      detail = mismatch.changed_value(fixture, selection).map(value => ": {value}") else ""
+      fail Problem { message: "SQLite didn't store the rows as they are in the source{detail}" }
     }
 
     // The plan was measured in memory, so this checks the real file.

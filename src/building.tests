@@ -45,12 +45,21 @@ test "a draft that differs from the plan is refused" {
     "DELETE FROM orders",
     "INSERT INTO orders VALUES (11, 1)",
     "UPDATE orders SET id = 11",
-    "UPDATE customers SET name = CAST(name AS BLOB)",
     "CREATE TABLE other (a)",
   )
 
   expect build(damage) fails Problem {
     message: "SQLite didn't store the rows as they are in the source",
+    ..,
+  }
+
+  expect_just("old")
+}
+
+test "a draft with a changed value is refused, and the value is named" {
+  io.save("data/bug.db", "old")
+  expect build("UPDATE customers SET name = CAST(name AS BLOB)") fails Problem {
+    message: "SQLite didn't store the rows as they are in the source: customers 1 has name = 'Ada', which came out as x'416461'",
     ..,
   }
 
