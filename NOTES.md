@@ -48,8 +48,10 @@
   encoding, user_version and application_id, but not its page size, journal mode or statistics.
   Triggers don't fire on the copied rows, and a row that breaks a CHECK is copied as it is.
 - If a row that's needed has a value that its own table wouldn't store, the build exits with 2, and names
-  one such value by its row and column. Old rows have one after `ADD COLUMN flag TEXT DEFAULT TRUE`.
-  Only `build` sees that SQLite converts a value. If that breaks a reference, it's reported as that, with 1.
+  one such value by its row and column. Old rows have one after `ADD COLUMN flag TEXT DEFAULT TRUE`, as does
+  a NULL whose column was made NOT NULL by editing the schema. `plan` fails too if SQLite would refuse the
+  value, whatever the ON CONFLICT clause, but not if it would convert it. A conversion that breaks a
+  reference is reported as a broken reference in the fixture, with 1.
 - A virtual table is created, but its rows aren't copied, and an index's settings, such as its rank,
   aren't kept. A full-text index of another table's content is rebuilt from the fixture's rows, and the
   build fails if that table or its columns are gone. Any other is left empty, so a search finds nothing,

@@ -2,12 +2,13 @@
 import ./budget { Ceiling, Usage }
 import ./database { Database, Table }
 import ./planner { Plan }
+import ./problems { Problem }
 import ./recipe { Recipe }
 import ./rules { Rule }
 import ./schema { Schema }
 import ./selection { Selection }
 import ./values { Row }
-import ./writer { Contents, Insertion, Writer }
+import ./writer { Contents, Insertion, Refused, Writer }
 
 pub type Job {
   pub readonly recipe: Recipe,
@@ -38,14 +39,29 @@ pub fn Job.plan(edit self, left_out: [Size] = []) -> Plan {
 // Returns the exact size of a plan's fixture, or none if planning stopped before it was known.
 pub fn Job.usage(self, plan: Plan) -> Usage? {
   if not plan.is_complete { return none }
-  Usage { rows: plan.selection.rows.size, bytes: Writer.measure(@contents(plan.selection)) }
+  bytes = Writer.measure(@contents(plan.selection)) catch Refused(e) {
+    row = @schema.row_name(e.table, @rows_in_order(plan.selection)[e.table][e.row])
+    fail Problem { message: "SQLite won't store {row} as it is in the source: {e.message}" }
+  }
+
+  Usage { rows: plan.selection.rows.size, bytes }
 }
 
 pub fn Job.contents(self, selection: Selection) -> Contents {
-  var rows = List.filled(@schema.tables.size, List<Row>())
-  for (table, _), at in selection.rows { rows[table].push(selection.steps[at].row) }
+  rows = @rows_in_order(selection)
   insertions = List.filled_by(rows.size, table => insertion(@schema.tables[table], rows[table]))
   Contents { definition: @source.definition(), insertions }
+}
+
+// Returns each table's rows. Those that go in by their rowids fill the file's pages best.
+fn Job.rows_in_order(self, selection: Selection) -> List<List<Row>> {
+  var rows = List.filled(@schema.tables.size, List<Row>())
+  for (table, _), at in selection.rows { rows[table].push(selection.steps[at].row) }
+  for number, table in @schema.tables {
+    rows[number].sort_by(row => if row[table.identity[0]] is :integer(id) { id } else { 0 })
+  }
+
+  rows
 }
 
 fn insertion(table: Table, rows: [Row]) -> Insertion {
@@ -55,11 +71,9 @@ fn insertion(table: Table, rows: [Row]) -> Insertion {
     if not column.is_generated { stored.push(at) }
   }
 
-  // Rows that go in by their rowids fill the file's pages best.
-  in_order = rows.sorted_by(row => if row[table.identity[0]] is :integer(id) { id } else { 0 })
   Insertion {
     table: table.name,
     columns: stored.map(at => table.columns[at].name),
-    rows: in_order.map(row => stored.map(at => row[at])),
+    rows: rows.map(row => stored.map(at => row[at])),
   }
 }

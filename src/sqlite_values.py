@@ -65,4 +65,5 @@ def read_encoding(connection):
 def insert(connection, target, rows, encoding):
     for row in rows:
         marks, parameters = zip(*(to_parameter(value, encoding) for value in row))
-        connection.execute(f"INSERT INTO {target} VALUES ({', '.join(marks)})", parameters)
+        # With its own ON CONFLICT clause, a table could skip or alter a row and say nothing.
+        connection.execute(f"INSERT OR ABORT INTO {target} VALUES ({', '.join(marks)})", parameters)

@@ -4,6 +4,7 @@ import sqlite3
 from contextlib import closing
 
 from sqlite_values import insert, quoted, read_encoding
+from stet import Definition, Refused
 
 
 def connect(path):
@@ -21,14 +22,19 @@ def connect(path):
     return connection
 
 
-def fill(connection, contents):
+def fill(connection, definition, insertions):
     connection.execute("BEGIN")
-    for statement in contents.definition.setup:
+    for statement in definition.setup:
         connection.execute(statement)
     encoding = read_encoding(connection)
-    for table, columns, rows in contents.insertions:
-        insert(connection, f"{quoted(table)} ({', '.join(map(quoted, columns))})", rows, encoding)
-    for statement in contents.definition.finish:
+    for number, (table, columns, rows) in enumerate(insertions):
+        target = f"{quoted(table)} ({', '.join(map(quoted, columns))})"
+        for at, row in enumerate(rows):
+            try:
+                insert(connection, target, [row], encoding)
+            except sqlite3.IntegrityError as error:
+                raise Refused(number, at, str(error))
+    for statement in definition.finish:
         connection.execute(statement)
     connection.execute("COMMIT")
 
@@ -49,12 +55,23 @@ def create(folder, name, contents, mode):
     else:
         create_empty(path, mode)
     with closing(connect(path)) as connection:
-        fill(connection, contents)
+        fill(connection, *contents)
 
 
 def measure(contents):
+    definition, insertions = contents
+    try:
+        return size_in_memory(definition, insertions)
+    except sqlite3.IntegrityError:
+        # A unique index only shows which row it refuses if it's there before the rows.
+        indexes = [sql for sql in definition.finish if sql.startswith("CREATE UNIQUE INDEX")]
+        size_in_memory(Definition([*definition.setup, *indexes], []), insertions)
+        raise
+
+
+def size_in_memory(definition, insertions):
     with closing(connect(":memory:")) as connection:
-        fill(connection, contents)
+        fill(connection, definition, insertions)
         (pages,) = connection.execute("PRAGMA page_count").fetchone()
         (page_size,) = connection.execute("PRAGMA page_size").fetchone()
         return pages * page_size
