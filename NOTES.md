@@ -67,7 +67,9 @@
   all three names of its rowid. Rows of 2,000 columns can't be read unless one of those is the rowid
   or there's none.
 - A source that a crash left with a rollback journal is refused, since recovering it would change it.
-  SQLite's message is "attempt to write a readonly database".
+  So is such a fixture, by `check`. The message names the journal, which is beside the file that a link
+  leads to, and says how to recover. It never advises deleting it. A journal that SQLite ignores, such
+  as an empty one, doesn't stop a database from being read.
 - The source is read as one snapshot, which holds off its writers unless it's in WAL mode. A WAL
   source that nobody has open is read without locks, and the run fails if it changes meanwhile.
 - The recipe, the source and the fixture are directly in the folder, which is created if it's missing.

@@ -115,6 +115,7 @@ virtual tables, such as full-text indexes, whose rows aren't copied.
 - That following a link reads its table once at most, whichever indexes it has, and only tries a
   `where` on the rows that are linked.
 - Which row and column are named if the source has a value that its own table wouldn't store.
+- That a database whose last write was left unfinished is refused, and its journal is left alone.
 - That each virtual table is either rebuilt or pointed out.
 - That the fixture doesn't take the name of the recipe or of a journal.
 - Parsing recipes, choosing a link by `by`, the wording of reports, explanations and advice.

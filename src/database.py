@@ -6,7 +6,7 @@ from contextlib import closing
 from pathlib import Path
 
 from sqlite_values import RawText, exact_column, insert, quoted, read_encoding, to_value
-from stet import Affinity, Collation, Column, Comparison, Definition, ForeignKey, KeyPart, Table, VirtualTable
+from stet import Affinity, Collation, Column, Comparison, Definition, ForeignKey, KeyPart, Table, Unfinished, VirtualTable
 
 BATCH_ROWS = 500
 BATCH_BYTES = 1 << 20
@@ -243,6 +243,14 @@ def is_wal_without_index(path):
     return is_wal and not (os.path.exists(f"{path}-wal") and os.path.exists(f"{path}-shm"))
 
 
+def has_live_journal(path):
+    """SQLite ignores a rollback journal that's empty, or whose header has been zeroed."""
+    if stamp(f"{path}-journal") is None:
+        return False
+    with open(f"{path}-journal", "rb") as file:
+        return any(file.read(1))
+
+
 def stamp(path):
     """Returns something that changes when the file is written to, or None if it's missing or empty."""
     try:
@@ -277,14 +285,24 @@ class Database:
     @staticmethod
     def open(folder, name):
         path = os.path.realpath(os.path.join(folder, name))
+        try:
+            return Database.of_file(path)
+        except sqlite3.OperationalError as error:
+            if getattr(error, "sqlite_errorcode", None) != sqlite3.SQLITE_READONLY_ROLLBACK:
+                raise
+            journal = os.path.relpath(f"{path}-journal", os.path.realpath(folder))
+            raise Unfinished(os.fsencode(journal).decode(errors="replace"))
+
+    @staticmethod
+    def of_file(path):
         if not is_wal_without_index(path):
             return Database(connect_read_only(path))
 
         # SQLite would have to create the index, which this process isn't allowed to. Nobody has the
         # database open, so it's read without locks, and `fetch` fails if it's written to meanwhile.
         stamps = {file: stamp(file) for file in (path, f"{path}-wal")}
-        has_log = stamps[f"{path}-wal"] is not None
-        connection = connect_read_only(path, "&vfs=unix-none" if has_log else "&immutable=1")
+        is_alone = stamps[f"{path}-wal"] is None and not has_live_journal(path)  # `immutable` would ignore both.
+        connection = connect_read_only(path, "&immutable=1" if is_alone else "&vfs=unix-none")
         connection.execute("PRAGMA locking_mode = EXCLUSIVE")  # This keeps the index in memory.
         return Database(connection, stamps)
 

@@ -43,8 +43,11 @@ pub data Definition { setup: List<Text>, finish: List<Text> = [] }
 // An open database, which shows one snapshot for as long as it's open.
 pub foreign type Database
 
+// A crash left a rollback journal, which only a writer can apply. Its path starts at the folder.
+pub data Unfinished { journal: Text }
+
 pub port Reader {
-  Database.open(folder: grants.Readable, name: Str) -> Database fails glue.LibraryError
+  Database.open(folder: grants.Readable, name: Str) -> Database fails Unfinished | glue.LibraryError
 
   // Makes a database in memory from SQL, for tests.
   Database.of_script(script: Str) -> Database fails glue.LibraryError
@@ -66,7 +69,13 @@ pub fn open(folder: Path, name: Str) -> Database {
   // SQLite's own message doesn't say why it can't open a file.
   _ = io.open("{folder}/{name}")
   Database.open(grants.readable(folder), name) catch e {
-    fail Problem { message: "can't read {name}: {e.message}" }
+    reason = match e {
+      glue.LibraryError(error) => error.message
+      Unfinished(write) => "a write was left unfinished, and {write.journal} is needed to undo it."
+        + " Opening the database once with write access recovers it, as soon as any query reads it"
+    }
+
+    fail Problem { message: "can't read {name}: {reason}" }
   }
 }
 
