@@ -83,6 +83,12 @@ def test_a_source_that_is_missing_or_no_database_is_reported(folder):
     assert "not a database" in folder.run("build", "r", code=2)
 
 
+def test_check_refuses_a_fixture_that_was_cut_to_nothing(folder):
+    folder.write_recipe("pick coupons 'SPRING'", fixture="f.db")
+    (folder.path / "f.db").touch()
+    same(folder.run("check", "r", code=2), "fixture: f.db has no tables\n")
+
+
 def test_a_budget_holds_to_the_row_and_the_byte(folder):
     folder.write_source(f"{SOURCE} ALTER TABLE orders ADD scan; UPDATE orders SET scan = zeroblob(30000)")
     folder.write_recipe("pick orders 10, 11", budget="3 rows")
