@@ -10,12 +10,15 @@ import ./values { Row }
 // A whole database in memory. `rows` has each table's rows.
 pub data Fixture { schema: Schema, rows: List<List<Row>> }
 
-// Fails unless every reference in the database leads to a row in it.
+// Fails unless the database has a table, and every reference in it leads to a row in it.
 pub fn read_back(folder: Path, name: Str, recipe: Recipe) -> Fixture {
   claim if succeeds {
     result.schema.has_links_for(recipe.links)
       and references.is_whole(result.schema.links, result.rows)
   }
+
+  // An empty file doesn't pass for want of links.
+  claim if succeeds { result.schema.tables.size + result.schema.virtual_tables.size > 0 }
 
   // What it checked is all that Python read from that file.
   claim before database.open(opened_folder, opened) { opened_folder == folder and opened == name }
