@@ -43,7 +43,8 @@
 - `why` plans again from the source and the recipe as they are now. It gives a row's first reason,
   and works even if the fixture can't be built. A row whose key has a NULL or text that can't be
   printed isn't found by its printed name, but `why RECIPE TABLE` lists it.
-- `check` only looks at links. It passes a database that has none, even an empty file.
+- `check` only looks at links. It passes a database that has tables and no links, but refuses one with
+  no tables, such as an empty file. A virtual table counts, and a view or one of SQLite's own doesn't.
 - The fixture keeps the source's indexes, views, triggers, rowids, AUTOINCREMENT counters, text
   encoding, user_version and application_id, but not its page size, journal mode or statistics.
   Triggers don't fire on the copied rows, and a row that breaks a CHECK is copied as it is.

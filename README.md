@@ -22,7 +22,7 @@ has 47 rows. The third prints:
 | `build RECIPE [--replace]` | Writes the fixture, reads it back and rechecks it. |
 | `plan RECIPE` | Shows what the fixture would hold and its exact size, and writes nothing. |
 | `why RECIPE [TABLE [KEY...]]` | Traces one row back to a pick, or gives the reason for each row of a table, or of all. |
-| `check RECIPE` | Rechecks every link in a fixture that's already built. |
+| `check RECIPE` | Rechecks every link in a fixture that's already built, and refuses a file with no tables. |
 | `demo [--orders N]` | Writes shop.db and bug.recipe. Pick order 13 to meet a broken reference. |
 
 It exits with 1 for a broken reference, 2 for a mistake or a file that it can't use, and 3 if the
@@ -74,7 +74,7 @@ virtual tables, such as full-text indexes, whose rows aren't copied.
   line, between the columns that it names, and they have no other. A reference is only passed over
   if it has a NULL.
 - **The recheck** finds exactly the broken references among the rows that it read, and only passes
-  if there's none.
+  if there's none and the file has a table.
 - **Nothing is dragged along.** Each row in a plan is one that a `pick` names by its key, one that
   SQLite gave for a `pick … where`, one that a `with` or a `through` leads to from the line above
   it, or one that an earlier row refers to. A row of the last kind brings nothing but rows that it

@@ -18,12 +18,14 @@ pub fn read_back(folder: Path, name: Str, recipe: Recipe) -> Fixture {
   }
 
   // An empty file doesn't pass for want of links.
-  claim if succeeds { result.schema.tables.size + result.schema.virtual_tables.size > 0 }
+  claim if succeeds {
+    result.schema.tables.size + result.schema.virtual_tables.size > 0
+  }
 
   // What it checked is all that Python read from that file.
   claim before database.open(opened_folder, opened) { opened_folder == folder and opened == name }
   claim if succeeds {
-    (any Database.tables(_) returned tables { tables == result.schema.tables })
+    (any Database.tables(_) returned listed { listed == result.schema.tables })
       and result.rows.size == result.schema.tables.size
       and every table, rows in result.rows {
         any Database.all_rows(_, asked) returned found { asked == table and found == rows }
@@ -31,7 +33,12 @@ pub fn read_back(folder: Path, name: Str, recipe: Recipe) -> Fixture {
   }
 
   var fixture = database.open(folder, name), rows = List<List<Row>>()
-  schema = Schema.new(fixture.tables(), fixture.virtual_tables(), recipe.links)
+  (tables, virtual_tables) = (fixture.tables(), fixture.virtual_tables())
+  if tables.is_empty() and virtual_tables.is_empty() {
+    fail Problem { message: "{recipe.fixture} has no tables" }
+  }
+
+  schema = Schema.new(tables, virtual_tables, recipe.links)
   for table in 0..schema.tables.size { rows.push(fixture.all_rows(table)) }
 
   broken = references.find_broken(schema.links, rows)
