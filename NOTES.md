@@ -1,20 +1,7 @@
 # Notes
 
 ## Open questions about the spec
-- **Does a broken reference in the source stop the build?** The spec says that she's told where it
-  is, and that a finished fixture has none. So it does, if the fixture would hold the row with that
-  reference. Nothing is invented, dropped or set to NULL, and the rest of the source isn't searched.
-- **Is the size budget in rows or in bytes?** Either or both. A recipe has to give at least one.
-- **Who decides whether a real matches?** This program does, since it rechecks every link itself. It
-  rounds correctly between reals and text, and SQLite 3.40 doesn't always. So the text '-59.722607'
-  may be called broken where SQLite finds a REAL parent, or the reverse, as may a real with 16 digits
-  and a TEXT parent. And the real -9223372036854775808.0 matches that rowid, which SQLite calls
-  broken. The alternative is to have SQLite convert each key.
-- **May a run index the source in memory?** Not for a link, since the source may be huge. So
-  `recursively` over 1,000 levels of a million rows with no index takes 45 s.
-- **How long may advice take?** It plans the recipe again without each line, so that its sizes are
-  exact. That takes about 15 s for 400 lines, and four times as long for twice as many. The
-  alternative is to try only the lines that bring the most rows.
+None.
 
 ## Rules that must always hold
 1. Every reference in a finished fixture leads to a row that's there.
@@ -29,13 +16,24 @@
 
 ## Other rules
 - A reference with a NULL in any column refers to nothing, as in SQLite.
+- A broken reference in the source stops the build if the fixture would hold the row that has it.
+  Nothing is invented, dropped or set to NULL, and the rest of the source isn't searched.
+- This program decides whether a real matches, since it rechecks every link itself. It rounds correctly
+  between reals and text, and SQLite 3.40 doesn't always. So the text '-59.722607' may be called broken
+  where SQLite finds a REAL parent, or the reverse, as may a real with 16 digits and a TEXT parent. And
+  the real -9223372036854775808.0 matches that rowid, which SQLite calls broken.
 - A foreign key to a table or a column that doesn't exist makes each of its references broken.
 - If a link's parent columns aren't unique, every matching row comes along.
 - `by` may list a link's columns in any order, unless another link has the same ones. If two have them
   in the same order, no `with` or `through` can choose between them.
 - A declared link is followed and rechecked, but isn't added to the fixture's schema.
+- A run never indexes the source in memory for a link, since the source may be huge. So `recursively`
+  over 1,000 levels of a million rows with no index takes 45 s.
 - A picked key that isn't in the source is a mistake, as is a `pick … where` that finds nothing. A
   `with` or a `through` that finds nothing is only pointed out.
+- The budget is in rows, in bytes or in both. A recipe has to give at least one.
+- Advice plans the recipe again without each line, so that its sizes are exact. That takes about 15 s
+  for 400 lines, and four times as long for twice as many.
 - If a recipe both reaches a broken reference and is over budget, the broken reference is reported,
   unless planning stopped before it was looked up.
 - Planning stops once it's certainly over the budget and also past 100,000 rows or about 50 MB. The
@@ -48,11 +46,11 @@
 - The fixture keeps the source's indexes, views, triggers, rowids, AUTOINCREMENT counters, text
   encoding, user_version and application_id, but not its page size, journal mode or statistics.
   Triggers don't fire on the copied rows, and a row that breaks a CHECK is copied as it is.
-- If a row that's needed has a value that its own table wouldn't store, the build exits with 2, and names
-  one such value by its row and column. Old rows have one after `ADD COLUMN flag TEXT DEFAULT TRUE`, as does
-  a NULL whose column was made NOT NULL by editing the schema. `plan` fails too if SQLite would refuse the
-  value, whatever the ON CONFLICT clause, but not if it would convert it. A conversion that breaks a
-  reference is reported as a broken reference in the fixture, with 1.
+- If a row that's needed has a value that its own table wouldn't store, the build exits with 2, and
+  names one such value by its row and column. Old rows have one after `ADD COLUMN flag TEXT DEFAULT
+  TRUE`, as does a NULL whose column was made NOT NULL by editing the schema. `plan` fails too if SQLite
+  would refuse the value, whatever the ON CONFLICT clause, but not if it would convert it. A conversion
+  that breaks a reference is reported as a broken reference in the fixture, with 1.
 - A virtual table is created, but its rows aren't copied, and an index's settings, such as its rank,
   aren't kept. A full-text index of another table's content is rebuilt from the fixture's rows, and the
   build fails if that table or its columns are gone. Any other is left empty, so a search finds nothing,
