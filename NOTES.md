@@ -43,6 +43,7 @@ None.
   printed isn't found by its printed name, but `why RECIPE TABLE` lists it.
 - `check` only looks at links. It passes a database that has tables and no links, but refuses one with
   no tables, such as an empty file. A virtual table counts, and a view or one of SQLite's own doesn't.
+  It may pass a file that's damaged where no link shows it, such as one cut within its last page.
 - The fixture keeps the source's indexes, views, triggers, rowids, AUTOINCREMENT counters, text
   encoding, user_version and application_id, but not its page size, journal mode or statistics.
   Triggers don't fire on the copied rows, and a row that breaks a CHECK is copied as it is.
