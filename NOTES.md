@@ -1,7 +1,13 @@
 # Notes
 
 ## Open questions about the spec
-None.
+1. When does a link of several columns "match" two masked values? For now, only if one row really refers
+   to the other. So the NOCASE parents ('a', 1) and ('A', 2) get different numbers, unless a reference
+   such as ('A', 1) joins them.
+2. Should a mask be refused if it only would break a constraint in rows that aren't in the fixture? For
+   now it isn't, so `as null` passes on a NOT NULL column whose table gets no rows.
+3. Should `why` report a mistake in a mask? For now it only does if the line can't be parsed, as does
+   `check`, since the ticket gives the others to `plan` and `build`.
 
 ## Rules that must always hold
 1. Every reference in a finished fixture leads to a row that's there.
@@ -10,9 +16,13 @@ None.
    customer never drags in that customer's other orders.
 4. A finished fixture is never larger than my budget.
 5. The source database is never changed, and nothing outside the folder is touched.
-6. The fixture has the source's tables, and every row that I asked for, exactly as the source has it.
+6. The fixture has the source's tables, and every row that I asked for. Every value that isn't masked,
+   or generated from one that is, is exactly as the source has it.
 7. A fixture's permissions, and its draft's, never give group or others more than the source's do.
 8. If a table's rows can't be copied, a successful build tells me which table.
+9. A masked column's real values never get from it into the fixture or its draft, not even into an index
+   or free space.
+10. Masking never changes which rows come along, or which rows a reference leads to.
 
 ## Other rules
 - A reference with a NULL in any column refers to nothing, as in SQLite.
@@ -36,8 +46,8 @@ None.
   for 400 lines, and four times as long for twice as many.
 - If a recipe both reaches a broken reference and is over budget, the broken reference is reported,
   unless planning stopped before it was looked up.
-- Planning stops once it's certainly over the budget and also past 100,000 rows or about 50 MB. The
-  advice then has no total, and `why` only knows the rows found so far.
+- Planning stops once the masked fixture is certainly over the budget, and it has also read 100,000 rows
+  or about 50 MB of real values. The advice then has no total, and `why` only knows the rows found so far.
 - `why` plans again from the source and the recipe as they are now. It gives a row's first reason,
   and works even if the fixture can't be built. A row whose key has a NULL or text that can't be
   printed isn't found by its printed name, but `why RECIPE TABLE` lists it.
@@ -52,6 +62,19 @@ None.
   TRUE`, as does a NULL whose column was made NOT NULL by editing the schema. `plan` fails too if SQLite
   would refuse the value, whatever the ON CONFLICT clause, but not if it would convert it. A conversion
   that breaks a reference is reported as a broken reference in the fixture, with 1.
+- A stand-in's `null` may be in any case, and `'null'` is text. A `{n}` in a bare word or a blob is kept as
+  it is. A bare word that spells a number is one, except in a text column, as in a key.
+- Only the fixture's rows count toward a mask's numbers, its report and its constraints.
+- A column with a foreign key needs a `{n}` even if the parent is missing. The INTEGER PRIMARY KEY of a
+  WITHOUT ROWID table isn't a rowid, so it can be masked.
+- A mistake in a mask's columns or its `{n}` is reported before a broken reference. One that depends on
+  the rows comes after that, and before the budget, unless planning stopped.
+- A stand-in is also a mistake if a generated column, an index or a CHECK fails on it, as with bad JSON.
+  If several lines only go wrong together, the last of them is named.
+- If leaving out a line would renumber the stand-ins so that they're a mistake, the advice gives that
+  mistake in place of a size.
+- A masked value that its own table would refuse doesn't stop a build, unless the table has a generated
+  column or a masked row fails a CHECK. Then the real rows are needed for comparison.
 - A virtual table is created, but its rows aren't copied, and an index's settings, such as its rank,
   aren't kept. A full-text index of another table's content is rebuilt from the fixture's rows, and the
   build fails if that table or its columns are gone. Any other is left empty, so a search finds nothing,
