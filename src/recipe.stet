@@ -11,10 +11,15 @@ pub data Recipe {
   fixture: Text,
   budget: Budget,
   links: List<DeclaredLink>,
+  masks: List<MaskLine>,
   requests: List<Request>,
 }
 
 pub data DeclaredLink { line: Int, child: Text, key: ForeignKey }
+
+// `stand_in` is none for `as null`.
+pub data MaskLine { line: Int, targets: List<Target>, stand_in: Literal? }
+pub data Target { table: Text, columns: List<Text> }
 
 // A `pick`, `with` or `through` line.
 pub data Request { line: Int, table: Text, action: Action, condition: Text? }
@@ -30,7 +35,7 @@ pub table Direction | keyword: Str {
   to_referents      | "through"
 }
 
-// A value of a key. What a bare word means depends on its column.
+// A value of a key, or a stand-in. What a bare word means depends on its column.
 pub type Literal = bare(Text) | quoted(Value)
 
 // `line` is none for something that's missing from the whole recipe.
@@ -56,6 +61,7 @@ type Parser {
   fixture: Text? = none,
   budget: Budget = Budget {},
   links: List<DeclaredLink> = [],
+  masks: List<MaskLine> = [],
   requests: List<Request> = [],
   open: List<Opened> = [],  // The requests that the next line may be indented under.
 }
@@ -74,7 +80,14 @@ pub fn parse(text: Str) -> Recipe {
   fixture = parser.fixture else fail missing("fixture")
   if parser.budget == Budget {} { fail missing("budget") }
   if parser.requests.is_empty() { fail missing("pick") }
-  Recipe { source, fixture, budget: parser.budget, links: parser.links, requests: parser.requests }
+  Recipe {
+    source,
+    fixture,
+    budget: parser.budget,
+    links: parser.links,
+    masks: parser.masks,
+    requests: parser.requests,
+  }
 }
 
 fn missing(keyword: Str) -> Mistake {
@@ -106,8 +119,9 @@ fn Parser.read_line(edit self, line: Int, text: Str) {
       "fixture" => read_file_name(edit s, edit @fixture)
       "budget" => read_budget(edit s, edit @budget)
       "link" => @links.push(read_link(edit s, line))
+      "mask" => @masks.push(read_mask(edit s, line))
       "pick" => @add(read_pick(edit s, line), indent)
-      else => fail s.error("expected source, fixture, budget, link, pick, with or through")
+      else => fail s.error("expected source, fixture, budget, link, mask, pick, with or through")
     }
   }
 
@@ -168,10 +182,7 @@ fn read_budget(edit s: Scanner, edit budget: Budget) {
 fn scaled(count: Int?, factor: Int) -> Limit? { Limit.of(try (try count).checked_mul(factor)) }
 
 fn read_link(edit s: Scanner, line: Int) -> DeclaredLink {
-  child = read_name(edit s)
-  s.expect_token("(")
-  columns = read_names(edit s)
-  s.expect_token(")")
+  Target { table: child, columns } = read_target(edit s)
   s.expect_token("->")
   parent = read_name(edit s)
   var parent_columns = List<Text>()
@@ -181,6 +192,26 @@ fn read_link(edit s: Scanner, line: Int) -> DeclaredLink {
   }
 
   DeclaredLink { line, child, key: ForeignKey { columns, parent, parent_columns } }
+}
+
+fn read_mask(edit s: Scanner, line: Int) -> MaskLine {
+  var targets: List<Target> = [read_target(edit s)]
+  while s.eat_token(",") { targets.push(read_target(edit s)) }
+  if not s.eat_keyword("as", name_bytes) or s.skip_to_token() is none | some(',' | '(' | ')') {
+    fail s.error("expected `as` and a stand-in, such as null or 'Person \{n}'")
+  }
+
+  literal = read_literal(edit s)
+  is_null = literal is :bare(word) and word.equals_no_case_ascii("null")
+  MaskLine { line, targets, stand_in: if is_null { none } else { literal } }
+}
+
+fn read_target(edit s: Scanner) -> Target {
+  table = read_name(edit s)
+  s.expect_token("(")
+  columns = read_names(edit s)
+  s.expect_token(")")
+  Target { table, columns }
 }
 
 fn read_pick(edit s: Scanner, line: Int) -> Request {

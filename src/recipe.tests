@@ -14,6 +14,7 @@ const full = """
 
     with notes
   pick orders where id < 3
+  mask staff(name, "e mail"), notes(author) as 'Person \{n}' -- a comment
   """
 
 fn mistake(lines: Str) -> Text {
@@ -57,6 +58,36 @@ test "reads the requests, and what each is indented under" {
     :pick([]),
   ]
   expect requests[1].condition == "note = '--' -- kept for SQLite"
+}
+
+test "reads a mask's columns" {
+  expect parse(full).masks == [
+    MaskLine {
+      line: 14,
+      targets: [
+        Target { table: "staff", columns: ["name", "e mail"] },
+        Target { table: "notes", columns: ["author"] },
+      ],
+      stand_in: :quoted(:text(copy "Person \{n}".bytes)),
+    },
+  ]
+}
+
+fn stand_in(text: Str) -> Literal? {
+  parse("{header}pick a 1\nmask a(b) as {text}").masks[0].stand_in
+}
+
+expect stand_in(each("null", "NULL -- too")) is none
+expect stand_in("'null'") == :quoted(:text(copy "null".bytes))
+expect stand_in("nullable") == :bare("nullable") and stand_in("-1.5") == :bare("-1.5")
+expect stand_in("x'00ff'") == :quoted(:blob([0, 255]))
+
+test "a mask needs its columns and one stand-in, and isn't indented" {
+  ending = each("", "'x'", "as", "as -- x", "as (1)")
+  expect mistake("mask a(b) {ending}").starts_with("4: expected `as` and a stand-in")
+  expect mistake("mask {each("a", "a()", "a(b),", "")} as null").starts_with("4: expected")
+  expect mistake("mask a(b) as 1, 2") == "4: didn't expect `, 2`"
+  expect mistake("pick a 1\n  mask a(b) as 1").starts_with("5: only a `with`")
 }
 
 test "an indent that could mean two things is refused" {
