@@ -7,7 +7,7 @@ import ./explain
 import ./job { Job }
 import ./problems { Problem }
 import ./recheck
-import ./recipe { Recipe }
+import ./recipe { Mistake, Recipe }
 
 fn read_recipe(folder: Path, name: Str) -> Recipe { recipe.parse(io.read_text("{folder}/{name}")) }
 
@@ -15,6 +15,15 @@ fn open_job(folder: Path, recipe_name: Str) -> Job {
   recipe = read_recipe(folder, recipe_name)
   source = database.open(folder, recipe.source)
   Job.new(recipe, source)
+}
+
+// The masks only decide when planning stops, so a mistake in one needn't keep her from asking why.
+fn open_job_to_explain(folder: Path, recipe_name: Str) -> Job {
+  open_job(folder, recipe_name) catch Mistake(_) {
+    recipe = Recipe { ..read_recipe(folder, recipe_name), masks: [] }
+    source = database.open(folder, recipe.source)
+    Job.new(recipe, source)
+  }
 }
 
 pub fn build(folder: Path, recipe_name: Str, may_replace: Bool) -> Text {
@@ -45,7 +54,7 @@ pub fn plan(folder: Path, recipe_name: Str) -> Text {
 
 // `row` is empty, or a table's name, which the values of a primary key may follow.
 pub fn why(folder: Path, recipe_name: Str, row: [Text]) -> Text {
-  var job = open_job(folder, recipe_name)
+  var job = open_job_to_explain(folder, recipe_name)
   planned = job.plan()
   selection = planned.selection
   caveat = if planned.is_complete {

@@ -74,14 +74,14 @@ def read_table(connection, name, is_without_rowid, is_strict):
         if part["key"]
     ]
     if is_without_rowid:
-        identity = [part.column for part in primary_key]
+        identity, rowid = [part.column for part in primary_key], None
     else:
         if primary_key or rowid is None:
             rowid = len(columns)
             columns.append(Column(rowid_name(name, columns), Comparison(Affinity.numeric, Collation.binary), False))
         identity = [rowid]
         primary_key = primary_key or [KeyPart(rowid, columns[rowid].comparison)]
-    return Table(name, columns, primary_key, identity, read_foreign_keys(connection, name))
+    return Table(name, columns, primary_key, identity, rowid, read_foreign_keys(connection, name))
 
 
 def rowid_name(table, columns):

@@ -20,6 +20,7 @@ pub data Table {
   primary_key: List<KeyPart>,  // This is the rowid, if the table declares none.
   // The columns that tell rows apart. A primary key may not, if it has NULLs.
   identity: List<Size>,
+  rowid: Size?,  // The column that has the rowid, unless the table is WITHOUT ROWID.
   foreign_keys: List<ForeignKey>,
 }
 

@@ -1,6 +1,7 @@
 // A recipe, together with the source that it names.
 import ./budget { Ceiling, Usage }
 import ./database { Database, Table }
+import ./masks { Masks }
 import ./planner { Plan }
 import ./problems { Problem }
 import ./recipe { Recipe }
@@ -15,6 +16,7 @@ pub type Job {
   source: Database,
   pub readonly schema: Schema,
   pub readonly rules: List<Rule>,
+  pub readonly masks: Masks,
   pub ceiling: Ceiling,
 }
   claim @schema.has_links_for(@recipe.links)
@@ -28,8 +30,9 @@ pub fn Job.new(take recipe: Recipe, take source: Database) -> Job {
 
   schema = Schema.new(source.tables(), source.virtual_tables(), recipe.links)
   rules = rules.resolve(schema, recipe.requests)
+  masks = masks.resolve(schema, recipe.masks)
   ceiling = Ceiling { budget: recipe.budget }
-  Job { recipe, source, schema, rules, ceiling }
+  Job { recipe, source, schema, rules, masks, ceiling }
 }
 
 pub fn Job.plan(edit self, left_out: [Size] = []) -> Plan {
