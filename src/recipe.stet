@@ -4,7 +4,7 @@ import codec
 import scan { Scanner }
 import ./budget { Budget, Limit }
 import ./database { ForeignKey }
-import ./values { Value }
+import ./values { Affinity, Value }
 
 pub data Recipe {
   source: Text,
@@ -37,6 +37,15 @@ pub table Direction | keyword: Str {
 
 // A value of a key, or a stand-in. What a bare word means depends on its column.
 pub type Literal = bare(Text) | quoted(Value)
+
+// A bare word that spells a number is one, except in a text column, where 007 isn't 7.
+pub fn Literal.value(self, affinity: Affinity) -> Value {
+  match self {
+    :quoted(value) => value
+    :bare(word) if affinity == :text => :text(copy word.bytes)
+    :bare(word) => values.as_number(:text(copy word.bytes))
+  }
+}
 
 // `line` is none for something that's missing from the whole recipe.
 pub data Mistake { line: Int?, message: Text }

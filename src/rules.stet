@@ -91,13 +91,8 @@ pub fn resolve_key(schema: Schema, table: Size, literals: [Literal]) -> Row {
   List.filled_by(literals.size, at => resolve_literal(literals[at], key.parts[at]))
 }
 
-// A bare word that spells a number is one, except in a text column, where 007 isn't 7.
 fn resolve_literal(literal: Literal, part: KeyPart) -> Value {
-  part.comparison.normalize(match literal {
-    :quoted(value) => value
-    :bare(word) if part.comparison.affinity == :text => :text(copy word.bytes)
-    :bare(word) => values.as_number(:text(copy word.bytes))
-  })
+  part.comparison.normalize(literal.value(part.comparison.affinity))
 }
 
 fn resolve_route(schema: Schema, start: Size, table: Size, route: Route) -> Follow {

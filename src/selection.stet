@@ -81,6 +81,13 @@ pub fn Selection.has(self, table: Size, row: Row) -> Bool {
   true
 }
 
+// Returns each table's rows, in the order in which they were first reached.
+pub fn Selection.rows_by_table(self) -> List<List<Frozen<Row>>> {
+  var rows = List.filled(@schema.tables.size, List<Frozen<Row>>())
+  for (table, _), at in @rows { rows[table].push(@steps[at].row) }
+  rows
+}
+
 pub fn is_justified(schema: Schema, rules: [Rule], earlier: [Step], step: Step) -> Bool {
   match step.reason {
     :picked(number) => rules.get(number) is some(rule)
