@@ -6,7 +6,8 @@ from contextlib import closing
 from pathlib import Path
 
 from sqlite_values import RawText, exact_column, insert, quoted, read_encoding, to_value
-from stet import Affinity, Collation, Column, Comparison, Definition, ForeignKey, KeyPart, Table, Unfinished, VirtualTable
+from stet import Affinity, Collation, Column, Comparison, Definition, ForeignKey, KeyPart, Refused, Table, Trial
+from stet import Unfinished, VirtualTable
 
 BATCH_ROWS = 500
 BATCH_BYTES = 1 << 20
@@ -232,6 +233,27 @@ def is_searched_by(plan, table, column):
     return any(re.match(search, step) for step in plan)
 
 
+def connect_scratch(encoding, statements):
+    connection = sqlite3.connect(":memory:", isolation_level=None)
+    settings = [f"PRAGMA encoding = '{encoding}'", "PRAGMA temp_store = MEMORY", "PRAGMA foreign_keys = OFF"]
+    for statement in [*settings, "BEGIN", *statements]:
+        connection.execute(statement)
+    connection.text_factory = RawText
+    return connection
+
+
+def insert_despite_checks(connection, target, row, encoding):
+    """Returns SQLite's message if the row fails a CHECK, or one can't be worked out for it."""
+    try:
+        insert(connection, target, [row], encoding)
+    except sqlite3.Error as error:
+        connection.execute("PRAGMA ignore_check_constraints = ON")
+        insert(connection, target, [row], encoding)
+        connection.execute("PRAGMA ignore_check_constraints = OFF")
+        return str(error)
+    return None
+
+
 def connect_read_only(path, options=""):
     uri = f"{Path(path).as_uri()}?mode=ro{options}"
     return sqlite3.connect(uri, uri=True, isolation_level=None, check_same_thread=False)
@@ -340,6 +362,42 @@ class Database:
             raise sqlite3.OperationalError("the database changed while it was being read, so try again")
         if batch:
             visit(batch)
+
+    def try_rows(self, number, rows):
+        table = self.table_list[number]
+        name = quoted(table.name)
+        stored = [at for at, column in enumerate(table.columns) if not column.is_generated]
+        target = f"{name} ({', '.join(quoted(table.columns[at].name) for at in stored)})"
+        columns = ", ".join(exact_column(quoted(column.name), self.encoding) for column in table.columns)
+        create, *indexes = self.table_statements(table.name)
+
+        # A row is read back from a table that has no other, since its key may have been converted.
+        with (
+            closing(connect_scratch(self.encoding, [create, *indexes])) as together,
+            closing(connect_scratch(self.encoding, [create])) as alone,
+        ):
+            together.execute("PRAGMA ignore_check_constraints = ON")
+            trials = []
+            for position, row in enumerate(rows):
+                values = [row[at] for at in stored]
+                try:
+                    insert(together, target, [values], self.encoding)
+                except sqlite3.Error as error:
+                    raise Refused(number, position, str(error))
+                failed_check = insert_despite_checks(alone, target, values, self.encoding)
+                (cells,) = alone.execute(f"SELECT {columns} FROM {name}").fetchall()
+                alone.execute(f"DELETE FROM {name}")
+                trials.append(Trial([to_value(cell, self.encoding) for cell in cells], failed_check))
+            return trials
+
+    def table_statements(self, name):
+        """Returns the SQL that makes a table, and then its indexes."""
+        found = self.connection.execute(
+            "SELECT sql FROM sqlite_master WHERE tbl_name = ? COLLATE NOCASE AND type IN ('table', 'index')"
+            " AND sql NOT NULL ORDER BY type = 'index', rowid",
+            [name],
+        )
+        return [sql.decode() for (sql,) in found]
 
     def prepare(self, query):
         """Stores the query's keys, and returns its SQL."""

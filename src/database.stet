@@ -41,6 +41,12 @@ pub data Query {
 // afterward, so that no trigger fires on them.
 pub data Definition { setup: List<Text>, finish: List<Text> = [] }
 
+// A row as its table would store it. If it fails a CHECK, `failed_check` has SQLite's message.
+pub data Trial { row: Row, failed_check: Text? }
+
+// SQLite won't store a row, whatever is done about CHECKs. Its message usually has the column.
+pub data Refused { table: Size, row: Size, message: Text }
+
 // An open database, which shows one snapshot for as long as it's open.
 pub foreign type Database
 
@@ -62,6 +68,11 @@ pub port Reader {
   // Passes the rows on a few at a time, so that the caller can stop before there are too many.
   Database.fetch(edit self, query: Query, visit: fn(List<Row>) fails glue.Stopped)
     fails glue.LibraryError
+
+  // Stores the rows in an empty copy of one table and its indexes, which is only in memory. It
+  // ignores what they have in generated columns, and works those out again.
+  Database.try_rows(self, table: Size, rows: List<Row>) readonly -> List<Trial>
+    fails Refused | glue.LibraryError
 }
 
 pub fn open(folder: Path, name: Str) -> Database {

@@ -196,3 +196,44 @@ test "a condition on a key's column means the same with the keys as without them
     expect found.size == alone.size and Set.of(found) == Set.of(alone)
   }
 }
+
+fn text(content: Str) -> Value { :text(copy content.bytes) }
+
+test "a row that's tried comes back converted, with its generated columns worked out" {
+  encoding = each("UTF-8", "UTF-16le")
+  source = Database.of_script("""
+    PRAGMA encoding = '{encoding}';
+    CREATE TABLE t (a REAL PRIMARY KEY, b TEXT, c AS (b || 'é'), d INT, e) WITHOUT ROWID;
+    INSERT INTO t VALUES (1, 1, 1, 1);
+    """)
+  row: Row = [text("1"), :integer(2), :null, text("03"), text("04")]
+  stored: Row = [:real(F64(1).bits()), text("2"), text("2é"), :integer(3), text("04")]
+  expect source.try_rows(0, [row]) == [Trial { row: stored, failed_check: none }]
+}
+
+test "a row that's tried is stored even if it fails a CHECK, and the next one is still checked" {
+  source = Database.of_script("CREATE TABLE t (id INTEGER PRIMARY KEY, a CHECK (json(a) = '[1]'))")
+  rows: List<Row> = [
+    [:integer(1), text("[2]")],
+    [:integer(2), text("[1]")],
+    [:integer(3), text("oops")],
+  ]
+
+  trials = source.try_rows(0, rows)
+  expect trials.map(trial => trial.row) == rows
+  expect trials.map(trial => trial.failed_check else "none")
+    == ["CHECK constraint failed: json(a) = '[1]'", "none", "malformed JSON"]
+}
+
+test "a row that's tried is refused by any other constraint, or by an index" {
+  (script, value) = each(
+    ("CREATE TABLE t (a NOT NULL ON CONFLICT IGNORE)", Value.null),
+    ("CREATE TABLE t (a INT UNIQUE ON CONFLICT REPLACE)", Value.integer(7)),
+    ("CREATE TABLE t (a INT) STRICT", text("x")),
+    ("CREATE TABLE t (a); CREATE UNIQUE INDEX i ON T (a + 0)", Value.integer(7)),
+    ("CREATE TABLE t (a); CREATE INDEX i ON t (json(a))", text("x")),
+  )
+
+  rows: List<Row> = [[text("7"), :integer(1)], [value, :integer(2)]]
+  expect Database.of_script(script).try_rows(0, rows) fails Refused { table: 0, row: 1, .. }
+}

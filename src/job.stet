@@ -1,6 +1,6 @@
 // A recipe, together with the source that it names.
 import ./budget { Ceiling, Usage }
-import ./database { Database, Table }
+import ./database { Database, Refused, Table }
 import ./masks { Masks }
 import ./planner { Plan }
 import ./problems { Problem }
@@ -9,7 +9,7 @@ import ./rules { Rule }
 import ./schema { Schema }
 import ./selection { Selection }
 import ./values { Row }
-import ./writer { Contents, Insertion, Refused, Writer }
+import ./writer { Contents, Insertion, Writer }
 
 pub type Job {
   pub readonly recipe: Recipe,
