@@ -3,11 +3,12 @@ import ./advice
 import ./budget { Usage }
 import ./completeness
 import ./job { Job }
+import ./masking { Masked }
 import ./problems { Problem }
 import ./references
 import ./selection { Selection }
 
-pub data Approved { selection: Selection, usage: Usage }
+pub data Approved { selection: Selection, masked: Masked, usage: Usage }
 
 // Plans the fixture, or fails and says why it can't be built.
 pub fn approve(edit job: Job) -> Approved {
@@ -31,9 +32,15 @@ pub fn approve(edit job: Job) -> Approved {
     fail Problem { kind: :broken, message }
   }
 
-  measured = job.usage(plan)
-  if measured is some(usage) and job.recipe.budget.allows(usage) {
-    return Approved { selection: plan.selection, usage }
+  var measured: Usage? = none
+  if plan.is_complete {
+    masked = job.mask(plan.selection)
+    usage = job.measure(masked)
+    if job.recipe.budget.allows(usage) {
+      return Approved { selection: plan.selection, masked, usage }
+    }
+
+    measured = usage
   }
 
   fail Problem { kind: :over_budget, message: advice.for_overrun(edit job, plan, measured) }

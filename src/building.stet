@@ -1,7 +1,7 @@
 // Writes a fixture as a draft, reads it back, and only then gives it its name.
 import file_details
 import io
-import ./approval
+import ./approval { Approved }
 import ./budget { Usage }
 import ./drafts
 import ./explain
@@ -36,12 +36,12 @@ pub fn run(folder: Path, edit job: Job, may_replace: Bool) -> Text {
 
   check_destination(folder, job.recipe.source, job.recipe.fixture, may_replace)
   mode = fixture_mode(path_in(folder, job.recipe.source))
-  selection = approval.approve(edit job).selection
+  Approved { selection, masked, .. } = approval.approve(edit job)
   var report = explain.summary(job.schema, selection) + explain.uncopied_tables(job.schema)
-  drafts.with_draft(folder, job.contents(selection), mode, draft => {
+  drafts.with_draft(folder, job.contents(masked), mode, draft => {
     fixture = recheck.read_back(folder, draft, job.recipe)
-    if not fixture.is_copy_of(selection) {
-      detail = mismatch.changed_value(fixture, selection).map(value => ": {value}") else ""
+    if not fixture.is_copy_of(masked) {
+      detail = mismatch.changed_value(fixture, masked).map(value => ": {value}") else ""
       fail Problem { message: "SQLite didn't store the rows as they are in the source{detail}" }
     }
 
@@ -73,7 +73,7 @@ spec fn has_passed(job: Job, path: Path) -> Bool {
       and fixture.schema.has_links_for(job.recipe.links)
       and references.is_whole(fixture.schema.links, fixture.rows)
       and (any approval.approve(_) returned approved {
-        approved.selection.is_for(job.schema, job.rules) and fixture.matches(approved.selection)
+        approved.selection.is_for(job.schema, job.rules) and fixture.matches(approved.masked)
       })
       and any file_size(measured) returned bytes {
         measured == path and job.recipe.budget.allows(Usage { rows: fixture.row_count(), bytes })

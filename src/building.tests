@@ -14,8 +14,8 @@ const source = """
   """
 
 // `damage` is SQL that's run on a true copy of the plan.
-fn build(damage: Str = "", may_replace: Bool = true) -> Text {
-  lines = "link orders(customer) -> customers\npick orders 10"
+fn build(damage: Str = "", may_replace: Bool = true, mask: Str = "") -> Text {
+  lines = "link orders(customer) -> customers\npick orders 10\n{mask}"
   var job = samples.job_of(source, lines, "12288 bytes")
   draft = Database.of_script("{source} DELETE FROM orders WHERE id = 11; {damage}")
   Database.open.answer_next(draft)
@@ -64,6 +64,15 @@ test "a draft with a changed value is refused, and the value is named" {
   }
 
   expect_just("old")
+}
+
+test "a draft that has a real value in place of its stand-in is refused" {
+  io.save("data/bug.db", "old")
+  mask = "mask customers(name) as 'hidden'"
+  expect build(mask: mask) fails Problem { .. }
+  expect_just("old")
+  _ = build("UPDATE customers SET name = 'hidden'", mask: mask)
+  expect_just("xxxxx")
 }
 
 test "a draft that's larger than it was measured is refused"

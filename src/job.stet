@@ -1,9 +1,9 @@
 // A recipe, together with the source that it names.
 import ./budget { Ceiling, Usage }
 import ./database { Database, Refused, Table }
+import ./masking { Masked }
 import ./masks { Masks }
 import ./planner { Plan }
-import ./problems { Problem }
 import ./recipe { Recipe }
 import ./rules { Rule }
 import ./schema { Schema }
@@ -39,35 +39,43 @@ pub fn Job.plan(edit self, left_out: [Size] = []) -> Plan {
   planner.plan(edit @source, @schema, @rules, @ceiling, left_out)
 }
 
+pub fn Job.mask(self, selection: Selection) -> Masked { masking.apply(@source, selection, @masks) }
+
 // Returns the exact size of a plan's fixture, or none if planning stopped before it was known.
 pub fn Job.usage(self, plan: Plan) -> Usage? {
   if not plan.is_complete { return none }
-  bytes = Writer.measure(@contents(plan.selection)) catch Refused(e) {
-    row = @schema.row_name(e.table, @rows_in_order(plan.selection)[e.table][e.row])
-    fail Problem { message: "SQLite won't store {row} as it is in the source: {e.message}" }
-  }
-
-  Usage { rows: plan.selection.rows.size, bytes }
+  @measure(@mask(plan.selection))
 }
 
-pub fn Job.contents(self, selection: Selection) -> Contents {
-  rows = @rows_in_order(selection)
-  insertions = List.filled_by(rows.size, table => insertion(@schema.tables[table], rows[table]))
+pub fn Job.measure(self, masked: Masked) -> Usage {
+  bytes = Writer.measure(@contents(masked)) catch Refused(e) {
+    row = masked.real[e.table][insertion_order(masked, e.table)[e.row]]
+    fail masking.refusal(@schema, e.table, row, e.message)
+  }
+
+  Usage { rows: masked.row_count(), bytes }
+}
+
+pub fn Job.contents(self, masked: Masked) -> Contents {
+  insertions = List.filled_by(masked.written.size, table => {
+    rows = insertion_order(masked, table).map(at => masked.written[table][at])
+    insertion(@schema.tables[table], rows)
+  })
+
   Contents { definition: @source.definition(), insertions }
 }
 
-// Returns each table's rows. Those that go in by their rowids fill the file's pages best.
-fn Job.rows_in_order(self, selection: Selection) -> List<List<Row>> {
-  var rows = List.filled(@schema.tables.size, List<Row>())
-  for (table, _), at in selection.rows { rows[table].push(selection.steps[at].row) }
-  for number, table in @schema.tables {
-    rows[number].sort_by(row => if row[table.identity[0]] is :integer(id) { id } else { 0 })
-  }
-
-  rows
+// Returns the positions of a table's rows. Those that go in by their rowids fill the file's pages
+// best.
+fn insertion_order(masked: Masked, table: Size) -> List<Int> {
+  rows = masked.expected[table]
+  first = masked.schema.tables[table].identity[0]
+  List
+    .filled_by(rows.size, at => at)
+    .sorted_by(at => if rows[at][first] is :integer(id) { id } else { 0 })
 }
 
-fn insertion(table: Table, rows: [Row]) -> Insertion {
+fn insertion(table: Table, rows: [Frozen<Row>]) -> Insertion {
   // SQLite works out generated columns itself.
   var stored = List<Size>()
   for at, column in table.columns {

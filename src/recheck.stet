@@ -1,10 +1,10 @@
 // Reads a fixture back, and checks every link in it.
 import ./database { Database }
+import ./masking { Masked }
 import ./problems { Problem }
 import ./recipe { Recipe }
 import ./references
 import ./schema { Schema }
-import ./selection { Selection }
 import ./values { Row }
 
 // A whole database in memory. `rows` has each table's rows.
@@ -49,46 +49,48 @@ pub fn read_back(folder: Path, name: Str, recipe: Recipe) -> Fixture {
   Fixture { schema, rows }
 }
 
-// It has the source's tables, each step's row and no other, value for value, and none of them
+// It has the source's tables, each expected row and no other, value for value, and none of them
 // twice.
-pub spec fn Fixture.matches(self, selection: Selection) -> Bool {
-  @schema == selection.schema
-    and (every step in selection.steps {
-      step.table < @rows.size and @rows[step.table].has(step.row)
-    })
-    and (every table, rows in @rows {
-      every row in rows { selection.holds(table, row) }
-    })
-    and @rows.sum(rows => rows.size) == selection.rows.size
+pub spec fn Fixture.matches(self, masked: Masked) -> Bool {
+  @schema == masked.schema
+    and @rows.size == masked.expected.size
+    and every table, rows in @rows { are_same(rows, masked.expected[table]) }
 }
 
-pub fn Fixture.is_copy_of(self, selection: Selection) -> Bool {
-  claim if result { @matches(selection) }
+spec fn are_same(found: [Row], expected: [Frozen<Row>]) -> Bool {
+  found.size == expected.size
+    and (every row in expected {
+      any other in found { other[..] == row[..] }
+    })
+    and every row in found {
+      any other in expected { other[..] == row[..] }
+    }
+}
 
-  if @schema != selection.schema or @row_count() != selection.rows.size { return false }
-  var is_seen = List.filled(selection.steps.size, false)
+pub fn Fixture.is_copy_of(self, masked: Masked) -> Bool {
+  claim if result { @matches(masked) }
+
+  if @schema != masked.schema or @rows.size != masked.expected.size { return false }
   for table, rows in @rows {
-    invariant are_seen(is_seen, selection, @rows)
-    invariant every done in 0..table {
-      every row in @rows[done] { selection.holds(done, row) }
-    }
-
-    for index, row in rows {
-      invariant every done in 0..index { selection.holds(table, rows[done]) }
-
-      at = selection.rows.get((table, @schema.identity(table, row))) else return false
-      if selection.steps[at].row[..] != row[..] { return false }
-      is_seen[at] = true
-    }
+    if not has_just(@schema, table, rows, masked.expected[table]) { return false }
   }
 
-  selection.rows.all((_, at) => is_seen[at])
+  true
 }
 
-spec fn are_seen(is_seen: [Bool], selection: Selection, rows: [List<Row>]) -> Bool {
-  is_seen.size == selection.steps.size and every at, step in selection.steps {
-    if is_seen[at] { step.table < rows.size and rows[step.table].has(step.row) }
+fn has_just(schema: Schema, table: Size, found: [Row], expected: [Frozen<Row>]) -> Bool {
+  claim if result { are_same(found, expected) }
+
+  if found.size != expected.size { return false }
+  positions = schema.positions(table, expected)
+  var is_seen = List.filled(expected.size, false)
+  for row in found {
+    at = positions.get(schema.identity(table, row)) else return false
+    if expected[at][..] != row[..] { return false }
+    is_seen[at] = true
   }
+
+  is_seen.all(each => each)
 }
 
 pub fn Fixture.row_count(self) -> Int { @rows.sum(table => table.size) }

@@ -227,6 +227,13 @@ pub fn Schema.identity(self, table: Size, row: Row) -> Row {
   @tables[table].identity.map(column => row[column])
 }
 
+// Returns where each of a table's rows is in the list, by its identity.
+pub fn Schema.positions(self, table: Size, rows: [Frozen<Row>]) -> Map<Row, Size> {
+  var positions = Map<Row, Size>()
+  for at, row in rows { positions[@identity(table, row)] = at }
+  positions
+}
+
 pub spec fn Schema.identifies(self, table: Int, row: Row, identity: Row) -> Bool {
   @tables.get(table) is some(found)
     and identity.size == found.identity.size
