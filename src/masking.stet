@@ -1,8 +1,9 @@
 // Works out the rows that a fixture gets, from a selection and the recipe's masks.
-import ./database { Database, Refused, Table, Trial }
+import ./database { Database, Refused, Trial }
 import ./masks { Masks, Place }
 import ./problems { Problem }
-import ./schema { Schema }
+import ./recipe { Mistake }
+import ./schema { Schema, shown }
 import ./selection { Selection }
 import ./stand_ins
 import ./values { Row }
@@ -16,7 +17,16 @@ pub type Masked {
   pub readonly expected: List<List<Frozen<Row>>>,  // These are what it has to make of them.
 }
 
+// What the stand-ins do wrong in some tables. `effect` follows "masking customers(name)".
+data Fault { tables: List<Size>, effect: Text }
+
 pub fn apply(source: Database, selection: Selection, masks: Masks) -> Masked {
+  attempt(source, selection, masks) catch Fault(fault) {
+    fail blame(source, selection, masks, fault)
+  }
+}
+
+fn attempt(source: Database, selection: Selection, masks: Masks) -> Masked {
   schema = selection.schema
   real = selection.rows_by_table()
   numbers = stand_ins.number(selection, real, masks)
@@ -42,17 +52,20 @@ fn as_stored(
 ) -> List<Frozen<Row>> {
   columns = schema.tables[table].columns
   after = try_rows(source, table, written) catch Refused(e) {
-    fail refusal(schema, table, real[e.row], e.message)
+    _ = try_real_rows(source, schema, table, real)  // This fails if the source is at fault.
+    fail broken_row(schema, table, real[e.row], e.message)
   }
 
-  // A generated value that the stand-ins don't change has to be the source's, even if it's stale.
-  var before = List<Trial>()
-  if columns.any(column => column.is_generated) {
-    before = try_rows(source, table, real) catch Refused(e) {
-      fail refusal(schema, table, real[e.row], e.message)
+  needs_real =
+    columns.any(column => column.is_generated) or after.any(trial => trial.failed_check is not none)
+  before: List<Trial> = if needs_real { try_real_rows(source, schema, table, real) } else { [] }
+  for at, trial in after {
+    if trial.failed_check is some(message) and before[at].failed_check is none {
+      fail broken_row(schema, table, real[at], message)
     }
   }
 
+  // A generated value that the stand-ins don't change has to be the source's, even if it's stale.
   List.filled_by(real.size, at => {
     Frozen.of(List.filled_by(real[at].size, column => {
       stored = after[at].row[column]
@@ -67,11 +80,51 @@ fn try_rows(source: Database, table: Size, rows: [Frozen<Row>]) -> List<Trial> {
   source.try_rows(table, rows.map(row => copy row[..]))
 }
 
+fn try_real_rows(
+  source: Database,
+  schema: Schema,
+  table: Size,
+  rows: [Frozen<Row>],
+) -> List<Trial> {
+  try_rows(source, table, rows) catch Refused(e) {
+    fail refusal(schema, table, rows[e.row], e.message)
+  }
+}
+
 // A row that its own table won't store, through no fault of a mask.
 pub fn refusal(schema: Schema, table: Size, row: Row, reason: Str) -> Problem {
   Problem {
     message: "SQLite won't store {schema.row_name(table, row)} as it is in the source: {reason}",
   }
+}
+
+fn broken_row(schema: Schema, table: Size, row: Row, reason: Str) -> Fault {
+  Fault { tables: [table], effect: "breaks {schema.row_name(table, row)}: {shown(reason)}" }
+}
+
+fn blame(source: Database, selection: Selection, masks: Masks, fault: Fault) -> Mistake {
+  suspects = masks.keys().filter(place => fault.tables.has(place.table))
+  lines = Set.of(suspects.map(place => masks[place].line)).keys()
+  line = line_at_fault(lines, (first, last) => {
+    var chosen = copy masks
+    chosen.retain((_, mask) => first <= mask.line <= last)
+    _ = attempt(source, selection, chosen) catch Fault(found) { return found == fault }
+    false
+  })
+
+  places = suspects.filter(place => masks[place].line == line)
+  names = places.map(place => place.name(selection.schema))
+  Mistake { line, message: "masking {names.join(", ")} {fault.effect}" }
+}
+
+// Finds the line that has the fault by itself, or else the first that has it along with those
+// above. SQLite's message can't tell, since it may only name a constraint, an index or a generated
+// column.
+fn line_at_fault<E>(lines: [Int], range_has_fault: fn(Int, Int) -> Bool fails E) -> Int {
+  if lines is [only] { return only }
+  lines.first_where(line => range_has_fault(line, line))
+    else lines.first_where(line => range_has_fault(1, line))
+    else lines[lines.size - 1]
 }
 
 pub fn Masked.row_count(self) -> Int { @real.sum(rows => rows.size) }

@@ -40,3 +40,77 @@ test "any other value is the source's, even if SQLite would make something else 
     """
   expect expected_rows(script, "pick t 1\nmask t(a) as null") == "(1, NULL, 5, 2)"
 }
+
+fn mistake(script: Str, lines: Str) -> Text {
+  _ = expected_rows(script, "{lines}\npick t where true") catch Mistake(e) {
+    return "{e.line else 0}: {e.message}"
+  }
+
+  "none"
+}
+
+test "a stand-in that its table won't take is a mistake, in whichever line has it" {
+  (definition, rest, stand_in, effect) = each(
+    ("a NOT NULL", "", "null", "t 1: NOT NULL constraint failed: t.a"),
+    ("a NOT NULL ON CONFLICT IGNORE", "", "null", "t 1: NOT NULL constraint failed: t.a"),
+    ("a, g AS (a) NOT NULL", "", "null", "t 1: NOT NULL constraint failed: t.g"),
+    ("a UNIQUE", "", "'x'", "t 2: UNIQUE constraint failed: t.a"),
+    ("a REAL UNIQUE", "", "'\{n}e999'", "t 2: UNIQUE constraint failed: t.a"),
+    (
+      "a",
+      "; CREATE UNIQUE INDEX i ON t (a + 0)",
+      "'x\{n}'",
+      "t 2: UNIQUE constraint failed: index 'i'",
+    ),
+    ("a INT", "STRICT", "'x\{n}'", "t 1: cannot store TEXT value in INT column t.a"),
+    ("a CONSTRAINT small CHECK (a != '2')", "", "'\{n}'", "t 2: CHECK constraint failed: small"),
+    ("a CHECK (json(a) NOT NULL)", "", "'x'", "t 1: malformed JSON"),
+    ("a, g AS (json(a))", "", "'x'", "t 1: malformed JSON"),
+    ("a", "; CREATE INDEX i ON t (json(a))", "'x'", "t 1: malformed JSON"),
+  )
+
+  script =
+    "CREATE TABLE t (b ANY, c ANY, {definition}) {rest}; INSERT INTO t VALUES (1, 1, 8), (2, 2, 9)"
+  var lines: List<Text> = ["mask t(b) as null", "mask t(c) as 'c\{n}'"]
+  at = each(0..3)
+  lines.insert(at, "mask t(a) as {stand_in}")
+  expect mistake(script, lines.join("\n")) == "{at + 1}: masking t(a) breaks {effect}"
+}
+
+test "a row that already fails a CHECK may fail any of them" {
+  script = """
+    CREATE TABLE t (a CHECK (length(a) < 3), b CHECK (b > 0));
+    PRAGMA ignore_check_constraints = ON;
+    INSERT INTO t VALUES ('long', 1), ('a', 0), (NULL, 1);
+    """
+  expect mistake(script, "mask t(a) as 'hidden'") == "none"
+  expect mistake("{script} INSERT INTO t VALUES ('a', 1)", "mask t(a) as 'hidden'")
+    .starts_with("1: masking t(a) breaks t 4: CHECK")
+}
+
+test "of lines that only go wrong together, the last is named" {
+  script = "CREATE TABLE t (a, b, c, UNIQUE (a, b)); INSERT INTO t VALUES (1, 1, 1), (2, 2, 2)"
+  expect mistake(script, "mask t(b) as 0\nmask t(a) as 0\nmask t(c) as 0")
+    == "2: masking t(a) breaks t 2: UNIQUE constraint failed: t.a, t.b"
+}
+
+test "lines that only work together aren't blamed for another's fault" {
+  script = "CREATE TABLE t (a, b, c, CHECK (a = b), CHECK (c)); INSERT INTO t VALUES (1, 1, 1)"
+  expect mistake(script, "mask t(a) as 0\nmask t(b) as 0") == "none"
+  expect mistake(script, "mask t(a) as 0\nmask t(c) as 0\nmask t(b) as 0")
+    .starts_with("2: masking t(c)")
+}
+
+test "a mask isn't blamed for a value that the source's own table wouldn't store" {
+  script = """
+    CREATE TABLE t (a INT) STRICT;
+    INSERT INTO t VALUES (1);
+    ALTER TABLE t ADD COLUMN flag INT DEFAULT 'x';
+    """
+  expect mistake(script, "mask t(a) as 0") fails Problem {
+    message: "SQLite won't store t 1 as it is in the source: cannot store TEXT value in INT column t.flag",
+    ..,
+  }
+
+  expect mistake(script, "mask t(flag) as 0") == "none"
+}
