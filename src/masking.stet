@@ -3,7 +3,8 @@ import ./database { Database, Refused, Trial }
 import ./masks { Masks, Place }
 import ./problems { Problem }
 import ./recipe { Mistake }
-import ./schema { Schema, shown }
+import ./references
+import ./schema { Link, Schema, shown }
 import ./selection { Selection }
 import ./stand_ins
 import ./values { Row }
@@ -32,13 +33,35 @@ fn attempt(source: Database, selection: Selection, masks: Masks) -> Masked {
   numbers = stand_ins.number(selection, real, masks)
   var written = copy real, expected = copy real
   for table, rows in real {
-    if rows.is_empty() or not masks.any((place, _) => place.table == table) { continue }
+    if rows.is_empty() or not has_mask(masks, table) { continue }
     written[table] =
       rows.map(row => Frozen.of(stand_ins.replace(schema, masks, numbers, table, row)))
     expected[table] = as_stored(source, schema, masks, table, rows, written[table])
   }
 
+  for link in schema.links { check_link(schema, masks, link, real, expected) }
   Masked { schema, masks, real, written, expected }
+}
+
+fn has_mask(masks: Masks, table: Size) -> Bool { masks.any((place, _) => place.table == table) }
+
+// Two numbers may be converted to one value, and one number to two. A generated key may change too.
+fn check_link(
+  schema: Schema,
+  masks: Masks,
+  link: Link,
+  real: [List<Frozen<Row>>],
+  expected: [List<Frozen<Row>>],
+) {
+  child = link.from.table
+  parent = link.to?.table else child
+  if not has_mask(masks, child) and not has_mask(masks, parent) { return }
+  at = references.find_moved(link, real, expected) else return
+  fail Fault {
+    tables: [child, parent],
+    effect: "would change which rows {schema.row_name(child, real[child][at])} refers to"
+      + " by {schema.column_names(link.from)}",
+  }
 }
 
 // Has SQLite convert one table's stand-ins, and work out the columns that are generated from them.

@@ -114,3 +114,59 @@ test "a mask isn't blamed for a value that the source's own table wouldn't store
 
   expect mistake(script, "mask t(flag) as 0") == "none"
 }
+
+test "stand-ins can't change which rows a reference leads to" {
+  (parent, child, stand_in) = each(
+    ("k TEXT", "k INT REFERENCES p (k)", "'0\{n}'"),  // The child's 1 isn't the parent's '01'.
+    ("k REAL", "k REFERENCES p (k)", "'\{n}e999'"),   // Both parents become infinite.
+  )
+
+  script = """
+    CREATE TABLE p ({parent});
+    CREATE TABLE t ({child}, note);
+    INSERT INTO p VALUES (7), (8);
+    INSERT INTO t VALUES (7, 'a'), (8, 'b');
+    """
+  expect mistake(script, "mask t(note) as null\nmask t(k) as '\{n}'") == "none"
+  expect mistake(script, "mask t(note) as null\nmask t(k) as {stand_in}")
+    == "2: masking t(k), p(k) would change which rows t 1 refers to by k"
+}
+
+test "a reference can't gain a parent whose value shares a number by another route" {
+  script = """
+    CREATE TABLE folded (k COLLATE NOCASE);
+    CREATE TABLE p (k REFERENCES folded (k));
+    CREATE TABLE t (k REFERENCES p (k));
+    INSERT INTO folded VALUES ('a');
+    INSERT INTO p VALUES ('a'), ('A');
+    INSERT INTO t VALUES ('a');
+    """
+  expect mistake(script, "mask t(k) as 'k\{n}'") == "none"
+  expect mistake(script, "mask t(k) as 'k\{n}'\npick p 2")
+    == "1: masking t(k), p(k) would change which rows t 1 refers to by k"
+}
+
+test "a generated reference can't move, break, appear or disappear" {
+  script = """
+    CREATE TABLE p (id INTEGER PRIMARY KEY);
+    CREATE TABLE t (code, k AS (nullif(substr(code, 1, 1), '-')) REFERENCES p);
+    INSERT INTO p VALUES (1), (2);
+    """
+  (code, stand_in) =
+    each(("1a", "'2x'"), ("1a", "'3x'"), ("1a", "null"), ("-a", "'1x'"), ("-a", "'3x'"))
+  filled = "{script} INSERT INTO t VALUES ('{code}')"
+  expect mistake(filled, "mask t(code) as '{code.first_bytes(1)}x'\npick p 1, 2") == "none"
+  expect mistake(filled, "mask t(code) as {stand_in}\npick p 1, 2")
+    == "1: masking t(code) would change which rows t 1 refers to by k"
+}
+
+test "a generated key can't leave the rows that refer to it" {
+  script = """
+    CREATE TABLE p (name, k AS (lower(name)) UNIQUE);
+    CREATE TABLE t (k REFERENCES p (k));
+    INSERT INTO p VALUES ('Ada');
+    INSERT INTO t VALUES ('ada');
+    """
+  expect mistake(script, "mask p(name) as 'P\{n}'")
+    == "1: masking p(name) would change which rows t 1 refers to by k"
+}

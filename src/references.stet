@@ -1,4 +1,4 @@
-// Finds the references that lead to no row. It asks SQLite nothing.
+// Finds the references that lead to no row, or to other rows than they did. It asks SQLite nothing.
 import ./schema { Link, Schema, shown }
 import ./values { Row }
 
@@ -60,6 +60,42 @@ fn target_keys(link: Link, rows: [List<Row>]) -> Set<Row> {
   }
 
   keys
+}
+
+// `before` and `after` have the same rows of each table, in the same order, but some values differ.
+// Returns the position of a row whose reference by this link leads to other rows than it did.
+pub fn find_moved(link: Link, before: [List<Frozen<Row>>], after: [List<Frozen<Row>>]) -> Int? {
+  find_lost(link, before, after) else find_lost(link, after, before)
+}
+
+// Looks for a reference that's gone, or that no longer leads to one of its parents.
+fn find_lost(link: Link, before: [List<Frozen<Row>>], after: [List<Frozen<Row>>]) -> Int? {
+  new_keys = new_parent_keys(link, before, after)
+  for at, row in before[link.from.table] {
+    key = link.from.key(row) else continue
+    new_key = link.from.key(after[link.from.table][at]) else return at
+    if new_keys.get(key) is some(parents_key) and parents_key != new_key { return at }
+  }
+
+  none
+}
+
+// Returns what each key of a parent becomes. That's none if the parents that had it now differ.
+fn new_parent_keys(
+  link: Link,
+  before: [List<Frozen<Row>>],
+  after: [List<Frozen<Row>>],
+) -> Map<Row, Row?> {
+  var new_keys = Map<Row, Row?>()
+  to = link.to else return new_keys
+  for at, row in before[to.table] {
+    key = to.key(row) else continue
+    new_key = to.key(after[to.table][at])
+    differs = new_keys.get(key) is some(earlier) and earlier != new_key
+    new_keys[key] = if differs { none } else { new_key }
+  }
+
+  new_keys
 }
 
 // Lists where each reference is, under a heading that says whose they are.
