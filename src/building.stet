@@ -38,6 +38,7 @@ pub fn run(folder: Path, edit job: Job, may_replace: Bool) -> Text {
   mode = fixture_mode(path_in(folder, job.recipe.source))
   Approved { selection, masked, .. } = approval.approve(edit job)
   var report = explain.summary(job.schema, selection) + explain.uncopied_tables(job.schema)
+  report.add(explain.masked_values(masked))
   drafts.with_draft(folder, job.contents(masked), mode, draft => {
     fixture = recheck.read_back(folder, draft, job.recipe)
     if not fixture.is_copy_of(masked) {

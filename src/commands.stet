@@ -49,6 +49,7 @@ pub fn plan(folder: Path, recipe_name: Str) -> Text {
   approved = approval.approve(edit job)
   explain.summary(job.schema, approved.selection)
     + explain.uncopied_tables(job.schema)
+    + explain.masked_values(approved.masked)
     + "{job.recipe.fixture} would have {approved.usage.describe()}.\n"
 }
 

@@ -1,9 +1,12 @@
 // Says what's in a selection, and why.
 import unicode
+import ./masking { Masked }
+import ./masks { Place }
 import ./recipe { Literal }
 import ./rules
 import ./schema { Schema, shown }
 import ./selection { Selection, Step }
+import ./values { Value }
 
 pub fn table_counts(schema: Schema, selection: Selection) -> Text {
   var asked = List.filled(schema.tables.size, 0), needed = copy asked
@@ -38,6 +41,44 @@ pub fn uncopied_tables(schema: Schema) -> Text {
   uncopied
     .map(table => "The rows of the virtual table {shown(table.name)} aren't copied.\n")
     .join("")
+}
+
+// Counts each masked column's values, and points out the other columns that have copies of them.
+pub fn masked_values(masked: Masked) -> Text {
+  var text = "", real_texts = Set<Value>()
+  for place in by_name(masked.schema, masked.masks.keys()) {
+    cells = masked.real[place.table].map(row => row[place.column])
+    count = cells.count(value => value is not :null)
+    text.add("Masked {count.with_noun("value", "values")} in {place.name(masked.schema)}.\n")
+    real_texts.extend(cells.filter(value => value is :text(bytes) and not bytes.is_empty()))
+  }
+
+  if real_texts.is_empty() { return text }
+  for place in by_name(masked.schema, unmasked_places(masked)) {
+    count = masked.expected[place.table].count(row => real_texts.has(row[place.column]))
+    if count == 0 { continue }
+    text.add(
+      "Left {count.with_commas()} of those values unmasked in {place.name(masked.schema)}.\n"
+    )
+  }
+
+  text
+}
+
+fn unmasked_places(masked: Masked) -> List<Place> {
+  var places = List<Place>()
+  for table, definition in masked.schema.tables {
+    for column in 0..definition.columns.size { places.push(Place { table, column }) }
+  }
+
+  places.filter(place => not masked.masks.has(place))
+}
+
+fn by_name(schema: Schema, places: [Place]) -> List<Place> {
+  places.sorted_by(place => {
+    table = schema.tables[place.table]
+    (table.name[..], table.columns[place.column].name[..])
+  })
 }
 
 // Gives one line for each row, or for each of one table's, with the last step to it.

@@ -40,3 +40,45 @@ test "a row whose key is a huge real is found by the name that it's listed under
   key = listed.words().get(1) else panic("the key follows the table's name")
   expect find(job.schema, selection, 0, [recipe.parse_literal(key)]) == 0
 }
+
+fn masks_report(script: Str, lines: Str) -> List<Text> {
+  var job = samples.job_of(script, lines)
+  selection = job.plan().selection
+  masked_values(job.mask(selection)).lines().map(line => "{line}")
+}
+
+test "each masked column counts its values, in order of name with capitals first" {
+  script = """
+    PRAGMA encoding = '{each("UTF-8", "UTF-16le")}';
+    CREATE TABLE a (y, x, Z);
+    CREATE TABLE "a b" (x);
+    CREATE TABLE Ā (x);
+    CREATE TABLE B (x);
+    INSERT INTO a VALUES (1, NULL, 1), (1, 2, NULL);
+    INSERT INTO B VALUES (1);
+    """
+  lines = "pick a 1, 2\nmask Ā(x), \"a b\"(x), a(y, x) as null\nmask a(z), b(x) as 0"
+  expect masks_report(script, lines) == [
+    "Masked 0 values in B(x).",
+    "Masked 1 value in a(Z).",
+    "Masked 1 value in a(x).",
+    "Masked 2 values in a(y).",
+    "Masked 0 values in a b(x).",
+    "Masked 0 values in Ā(x).",
+  ]
+}
+
+test "only text that's identical to a masked value, and is still in the fixture, is pointed out" {
+  script = """
+    CREATE TABLE people (name, same AS (name), other);
+    CREATE TABLE notes (text COLLATE NOCASE, Trimmed AS (trim(text)));
+    INSERT INTO people VALUES ('Ada', 'Bo'), ('', ''), (7, 7), (x'43', x'43'), ('Bo', 'Bo');
+    INSERT INTO notes VALUES ('Ada'), ('Ada'), ('Ada '), ('ADA'), ('Bo'), ('7'), ('C'), (x'416461');
+    """
+  lines = "pick people 1, 2, 3, 4\npick notes where true\nmask people(name) as 'hidden'"
+  expect masks_report(script, lines) == [
+    "Masked 4 values in people(name).",
+    "Left 4 of those values unmasked in notes(Trimmed).",  // `trim` makes text of the blob.
+    "Left 2 of those values unmasked in notes(text).",
+  ]
+}

@@ -8,6 +8,104 @@ PEOPLE = """
 """
 
 
+def write_shop_recipe(folder, name, lines, source="shop.db", fixture="f.db", budget="100 rows"):
+    (folder.path / name).write_text(f"source {source}\nfixture {fixture}\nbudget {budget}\n{lines}\n")
+
+
+def test_a_mask_follows_a_link_and_copies_are_pointed_out(folder):
+    folder.run("demo", "--orders", "1000")
+    link = "link orders(coupon_code) -> coupons(code)\n"
+    masks = "mask customers(name) as 'Customer {n}'\nmask coupons(code) as 'CODE{n}'\n"
+    write_shop_recipe(folder, "r", link + masks + "pick orders 42, 137, 555")
+    report = (
+        "table      asked for  referred to\n"
+        "addresses          0            3\n"
+        "coupons            0            2\n"
+        "customers          0            3\n"
+        "employees          0            8\n"
+        "orders             3            0\n"
+        "Masked 2 values in coupons(code).\n"
+        "Masked 3 values in customers(name).\n"
+        "Masked 3 values in orders(coupon_code).\n"
+        "Left 2 of those values unmasked in employees(name).\n"
+    )
+    same(folder.run("plan", "r"), report + "f.db would have 19 rows and 61,440 bytes.\n")
+    same(
+        folder.run("build", "r"),
+        report + "Wrote f.db, with 19 rows and 61,440 bytes.\nRechecked 25 references, and none is broken.\n",
+    )
+
+    picks = "pick customers where name = 'Customer 3'\n  with orders where coupon_code = 'CODE1'"
+    write_shop_recipe(folder, "back", link + picks, source="f.db", fixture="g.db")
+    same(
+        folder.run("why", "back", "coupons", "CODE1"),
+        "customers 99     is picked on line 5\n"
+        "orders 42        refers to customers 99 by customer_id, and line 6 asks for it\n"
+        "coupons 'CODE1'  is referred to by coupon_code of orders 42\n",
+    )
+
+
+def test_one_line_numbers_several_tables_and_conditions_see_real_values(folder):
+    folder.run("demo", "--orders", "1000")
+    write_shop_recipe(
+        folder,
+        "r",
+        "pick orders where id in (42, 137, 555) and coupon_code = 'spring'\n"
+        "mask customers(name), employees(name) as 'Person {n}'\n"
+        "mask addresses(street) as 'hidden'\n"
+        "mask orders(coupon_code) as null\n"
+        "mask refunds(reason) as 'none'",
+    )
+    same(
+        folder.run("build", "r"),
+        "table      asked for  referred to\n"
+        "addresses          0            2\n"
+        "customers          0            2\n"
+        "employees          0            5\n"
+        "orders             2            0\n"
+        "Masked 2 values in addresses(street).\n"
+        "Masked 2 values in customers(name).\n"
+        "Masked 5 values in employees(name).\n"
+        "Masked 2 values in orders(coupon_code).\n"
+        "Masked 0 values in refunds(reason).\n"
+        "Wrote f.db, with 11 rows and 61,440 bytes.\n"
+        "Rechecked 14 references, and none is broken.\n",
+    )
+
+    picks = "\n".join(f"pick employees where name = 'Person {n}'" for n in [1, 5, 2])
+    write_shop_recipe(folder, "back", picks, source="f.db", fixture="g.db")
+    same(
+        folder.run("why", "back", "employees"),
+        "employees 4  is picked on line 4\nemployees 5  is picked on line 5\nemployees 1  is picked on line 6\n",
+    )
+
+
+def test_a_stand_in_that_doesnt_suit_the_shop_writes_nothing(folder):
+    folder.run("demo", "--orders", "1000")
+    for lines, start in [
+        ("mask addresses(street) as null", "line 4 of the recipe: masking addresses(street) breaks addresses 198: NOT NULL"),
+        (
+            "link orders(coupon_code) -> coupons(code)\nmask orders(coupon_code) as 'hidden'",
+            "line 5 of the recipe: can't mask orders(coupon_code): it's in a link",
+        ),
+    ]:
+        write_shop_recipe(folder, "r", f"{lines}\npick orders 42")
+        for command in ["plan", "build"]:
+            message = folder.run(command, "r", code=2)
+            assert message.startswith(f"fixture: {start}"), message
+        same(folder.names(), ["bug.recipe", "r", "shop.db"])
+
+
+def test_the_masks_are_reported_after_the_virtual_tables(folder):
+    folder.write_source(PEOPLE + "CREATE VIRTUAL TABLE search USING fts5(name);")
+    folder.write_recipe("pick people 2\nmask people(phone) as null")
+    for command in ["plan", "build"]:
+        same(
+            folder.run(command, "r").splitlines()[2:4],
+            ["The rows of the virtual table search aren't copied.", "Masked 1 value in people(phone)."],
+        )
+
+
 def test_a_mistake_in_a_mask_only_stops_plan_and_build(folder):
     folder.write_source(PEOPLE)
     folder.write_recipe("pick people 2")
