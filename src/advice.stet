@@ -5,6 +5,7 @@ import ./budget { Budget, Usage }
 import ./explain
 import ./job { Job }
 import ./planner { Plan }
+import ./recipe { Mistake }
 
 // Some rules to leave out, along with those indented under them.
 data Cut { label: Text, rules: List<Size> }
@@ -22,7 +23,8 @@ pub fn for_overrun(edit job: Job, plan: Plan, usage: Usage?) -> Text {
   }
 
   all_rules: List<Size> = List.filled_by(job.rules.size, number => number)
-  if usage_without(edit job, all_rules) is some(empty) and not budget.allows(empty) {
+  empty_plan = job.plan(all_rules)
+  if job.usage(empty_plan) is some(empty) and not budget.allows(empty) {
     return text + "Even with no rows, the tables take {empty.bytes.with_commas()} bytes.\n"
   }
 
@@ -40,11 +42,19 @@ fn raised_lines(budget: Budget, needed: Usage) -> Text {
 }
 
 fn try_cuts(edit job: Job) -> Text {
-  var cells = List<List<Text>>(), has_fit = false
+  var cells = List<List<Text>>(), may_fit = false
   for cut in cuts(job) {
-    usage = usage_without(edit job, cut.rules)
+    plan = job.plan(cut.rules)
+
+    // With fewer rows the stand-ins get other numbers, which a constraint may not take.
+    usage = job.usage(plan) catch Mistake(mistake) {
+      cells.push(["  {cut.label}", "can't be built", mistake.describe()])
+      may_fit = true
+      continue
+    }
+
     fits = usage is some(known) and job.recipe.budget.allows(known)
-    has_fit = has_fit or fits
+    may_fit = may_fit or fits
     size = usage.map(known => known.describe()) else "more than was counted"
     cells.push(["  {cut.label}", size, if fits { "fits" } else { "still too large" }])
   }
@@ -54,7 +64,7 @@ fn try_cuts(edit job: Job) -> Text {
     text.add("If you leave out a line, with those under it:\n{unicode.format_table(cells, [])}")
   }
 
-  if not has_fit {
+  if not may_fit {
     text.add("The picked rows and what they refer to are too large by themselves, ")
     text.add("so pick fewer or raise the budget.\n")
   }
@@ -82,9 +92,4 @@ fn cuts(job: Job) -> List<Cut> {
   }
 
   all
-}
-
-fn usage_without(edit job: Job, left_out: [Size]) -> Usage? {
-  plan = job.plan(left_out)
-  job.usage(plan)
 }

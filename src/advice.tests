@@ -48,3 +48,21 @@ test "it gives no size for what it didn't finish counting" {
     "  line 2 (pick orders)  2 rows and 16,384 bytes  fits",
   ]
 }
+
+test "it measures the masked rows, and never suggests leaving out a mask" {
+  lines = "pick orders 10\n with items\nmask items(note) as '{"x".repeat(5000)}'"
+  expect advice_for(samples.shop(lines, "20 KB")).last_items(3) == [
+    "To keep all of it, write `budget 24576 bytes`.",
+    "If you leave out a line, with those under it:",
+    "  line 2 (with items)  2 rows and 16,384 bytes  fits",
+  ]
+}
+
+test "it says so if a cut would give a row a stand-in that it can't have" {
+  script = "CREATE TABLE t (a INT CHECK (a >= rowid)); INSERT INTO t VALUES (8), (9)"
+  job = samples.job_of(script, "pick t 1\npick t 2\nmask t(a) as '\{n}'", "1 row")
+  expect advice_for(job).last_items(2) == [
+    "  line 1 (pick t)  can't be built         line 3 of the recipe: masking t(a) breaks t 2: CHECK constraint failed: a >= rowid",
+    "  line 2 (pick t)  1 row and 8,192 bytes  fits",
+  ]
+}

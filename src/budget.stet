@@ -21,23 +21,27 @@ pub const default_survey = Usage { rows: 100_000, bytes: 50_000_000 }
 
 pub data Ceiling { budget: Budget, survey: Usage = default_survey }
 
-// `least` is a lower bound on the fixture's size.
-pub fn Ceiling.is_passed(self, least: Usage) -> Bool {
+// `least` is a lower bound on the fixture's size. `bytes_read` counts the masked values too, since
+// a plan holds them.
+pub fn Ceiling.is_passed(self, least: Usage, bytes_read: Int) -> Bool {
   // Planning never gives up on a fixture that would fit.
   claim every real: Usage {
     if result and real.rows >= least.rows and real.bytes >= least.bytes { not @budget.allows(real) }
   }
 
-  not @budget.allows(least) and (least.rows > @survey.rows or least.bytes > @survey.bytes)
+  not @budget.allows(least) and (least.rows > @survey.rows or bytes_read > @survey.bytes)
 }
 
 // Returns a lower bound on what a row adds to a file. SQLite spends at least four bytes on a row
 // and one on a column. Text counts for half, since a database in UTF-16 may store it in less.
-pub fn least_bytes(table: Table, row: Row) -> Int {
+// A masked value counts for nothing, since its stand-in may be NULL.
+pub fn least_bytes(table: Table, row: Row, is_masked: fn(Size) -> Bool) -> Int {
   var total = 4
   for at, column in table.columns {
     if column.is_generated { continue }
-    total += 1 + match row[at] {
+    total += 1
+    if is_masked(at) { continue }
+    total += match row[at] {
       :text(bytes) => bytes.size / 2
       :blob(bytes) => bytes.size
       :null | :integer(_) | :real(_) => 0

@@ -36,7 +36,7 @@ pub fn Job.new(take recipe: Recipe, take source: Database) -> Job {
 }
 
 pub fn Job.plan(edit self, left_out: [Size] = []) -> Plan {
-  planner.plan(edit @source, @schema, @rules, @ceiling, left_out)
+  planner.plan(edit @source, @schema, @rules, @masks, @ceiling, left_out)
 }
 
 pub fn Job.mask(self, selection: Selection) -> Masked { masking.apply(@source, selection, @masks) }

@@ -1,3 +1,4 @@
+import ./masks { Place }
 import ./samples
 
 test "`least_bytes` never counts more than the rows add to the file" {
@@ -10,9 +11,15 @@ test "`least_bytes` never counts more than the rows add to the file" {
     WITH RECURSIVE up(n) AS (SELECT 1 UNION ALL SELECT n + 1 FROM up WHERE n < 300)
       INSERT INTO t SELECT n, {cell} FROM up;
     """
-  var job = samples.job_of(script, "pick t where true")
+  mask = each("", "mask t(a) as null")
+  var job = samples.job_of(script, "pick t where true\n{mask}")
   plan = job.plan()
-  least = plan.selection.steps.sum(step => budget.least_bytes(job.schema.tables[0], step.row))
+  least = plan.selection.steps.sum(
+    step => budget.least_bytes(job.schema.tables[0], step.row, column => job.masks.has(Place {
+      table: 0,
+      column,
+    }))
+  )
 
   // The first page has the schema, and no rows.
   expect job.usage(plan) is some(usage) and usage.rows == 300 and least <= usage.bytes - 4096

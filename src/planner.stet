@@ -6,6 +6,7 @@ import ./completeness {
   has_parent, has_picks, has_row, is_closed, is_settled, keeps_picks, stays_settled,
 }
 import ./database { Database, Query }
+import ./masks { Masks }
 import ./problems { Problem }
 import ./recipe { Mistake }
 import ./references { Broken }
@@ -19,19 +20,23 @@ pub data Plan { selection: Selection, broken: List<Broken>, is_complete: Bool }
 
 type Planner {
   schema: read Schema,
+  masks: read Masks,
   ceiling: Ceiling,
   selection: Selection,
   broken: List<Broken> = [],
   least_bytes: Int = 0,
+  bytes_read: Int = 0,
 }
 
 type PassedCeiling {}
 
-// The rules at the positions in `left_out` find no rows, and so neither do those under them.
+// The rules at the positions in `left_out` find no rows, and so neither do those under them. The
+// masks only decide whether the plan has passed its ceiling.
 pub fn plan(
   edit source: Database,
   schema: Schema,
   rules: [Rule],
+  masks: Masks,
   ceiling: Ceiling,
   left_out: [Size],
 ) -> Plan {
@@ -44,7 +49,7 @@ pub fn plan(
     every rule in rules { has_picks(schema, rule, result.selection.steps) }
   }
 
-  var planner = Planner { schema, ceiling, selection: Selection.new(schema, copy rules) }
+  var planner = Planner { schema, masks, ceiling, selection: Selection.new(schema, copy rules) }
   var is_complete = true
   {
     planner.follow_rules(edit source, rules, left_out)
@@ -73,10 +78,16 @@ fn Planner.add(edit self, table: Size, row: Row, reason: Reason) -> Size {
   at = @selection.add(Step { table, row: Frozen.of(row), reason })
   rows = @selection.rows.size
   if rows > rows_before {
-    @least_bytes += budget.least_bytes(@schema.tables[table], row)
+    definition = @schema.tables[table]
+    @least_bytes += budget.least_bytes(definition, row, column => @masks.has(masks.Place {
+      table,
+      column,
+    }))
+
+    @bytes_read += budget.least_bytes(definition, row, _ => false)
   }
 
-  if @ceiling.is_passed(Usage { rows, bytes: @least_bytes }) { fail PassedCeiling {} }
+  if @ceiling.is_passed(Usage { rows, bytes: @least_bytes }, @bytes_read) { fail PassedCeiling {} }
   at
 }
 

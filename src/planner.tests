@@ -101,6 +101,19 @@ test "a plan that fits is finished, however small the survey" {
   expect job.plan().is_complete
 }
 
+test "a masked value counts toward the survey, but not the budget" {
+  script = "CREATE TABLE t (photo); INSERT INTO t VALUES (zeroblob(9000)), (zeroblob(9000))"
+  (mask, budget, is_complete) = each(
+    ("", "8192 bytes", false),
+    ("mask t(photo) as null", "8192 bytes", true),
+    ("mask t(photo) as null", "1 row", false),
+  )
+
+  var job = samples.job_of(script, "pick t 1, 2\n{mask}", budget)
+  job.ceiling.survey = Usage { rows: 100, bytes: 1000 }
+  expect job.plan().is_complete == is_complete
+}
+
 // The model's world has two tables of four rows. Each row refers to a row of each table, or to
 // nothing, or to row 4, which doesn't exist.
 type Side = a | b

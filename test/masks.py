@@ -1,6 +1,6 @@
 #!/usr/bin/env python3
 """Masks replace real values with stand-ins."""
-from harness import Folder, run_tests, same
+from harness import Folder, numbers, run_tests, same
 
 PEOPLE = """
     CREATE TABLE people (id INTEGER PRIMARY KEY, name TEXT NOT NULL, phone, boss REFERENCES people);
@@ -94,6 +94,22 @@ def test_a_stand_in_that_doesnt_suit_the_shop_writes_nothing(folder):
             message = folder.run(command, "r", code=2)
             assert message.startswith(f"fixture: {start}"), message
         same(folder.names(), ["bug.recipe", "r", "shop.db"])
+
+
+def test_long_stand_ins_can_pass_the_budget(folder):
+    folder.run("demo", "--orders", "1000")
+    write_shop_recipe(folder, "r", "pick orders 42", budget="61440 bytes")
+    folder.run("plan", "r")
+    write_shop_recipe(folder, "r", f"mask addresses(street) as '{'x' * 5000}'\npick orders 42", budget="61440 bytes")
+    advice = folder.run("plan", "r", code=3)
+    assert "needs" in advice and "mask" not in advice.lower(), advice
+
+
+def test_large_real_values_dont_count_against_the_budget(folder):
+    folder.write_source(f"CREATE TABLE t (photo); {numbers(60)} INSERT INTO t SELECT zeroblob(1000000) FROM up")
+    folder.write_recipe("pick t where true\nmask t(photo) as x'00'", budget="8 KiB")
+    assert "Wrote small.db, with 60 rows and 8,192 bytes." in folder.run("build", "r")
+    same(len(folder.run("why", "r").splitlines()), 60)
 
 
 def test_the_masks_are_reported_after_the_virtual_tables(folder):
