@@ -150,7 +150,8 @@ def test_no_real_value_is_anywhere_in_the_file(_):
             CREATE VIRTUAL TABLE old_search USING fts4(body, content=posts);
             CREATE VIRTUAL TABLE own_search USING fts5(body);
             INSERT INTO users VALUES ('secret-ada', 36), ('secret-bo', 41);
-            INSERT INTO posts VALUES (5, 'SECRET-BO', 'a secret'), (6, 'secret-ada', replace(hex(zeroblob(5000)), '00', 'secret '));
+            INSERT INTO posts VALUES (5, 'SECRET-BO', 'a secret');
+            INSERT INTO posts VALUES (6, 'secret-ada', replace(hex(zeroblob(5000)), '00', 'secret '));
             INSERT INTO new_search (new_search) VALUES ('rebuild');
             INSERT INTO old_search (old_search) VALUES ('rebuild');
             INSERT INTO own_search SELECT body FROM posts;

@@ -87,13 +87,14 @@ def try_seed(seed, encoding="UTF-8"):
     return True
 
 
-built = 0
-for seed in range(120):
-    print("seed", seed, flush=True)
-    built += try_seed(seed)
-assert 40 <= built <= 110, f"{built} were built, so one of the two outcomes was barely tried"
+if __name__ == "__main__":
+    built = 0
+    for seed in range(120):
+        print("seed", seed, flush=True)
+        built += try_seed(seed)
+    assert 40 <= built <= 110, f"{built} were built, so one of the two outcomes was barely tried"
 
-# Text takes another route through the Python code if it's in UTF-16.
-for seed in range(30):
-    print("seed", seed, "in UTF-16", flush=True)
-    try_seed(seed, "UTF-16le")
+    # Text takes another route through the Python code if it's in UTF-16.
+    for seed in range(30):
+        print("seed", seed, "in UTF-16", flush=True)
+        try_seed(seed, "UTF-16le")
