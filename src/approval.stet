@@ -13,6 +13,9 @@ pub data Approved { selection: Selection, masked: Masked, usage: Usage }
 // Plans the fixture, or fails and says why it can't be built.
 pub fn approve(edit job: Job) -> Approved {
   claim if succeeds { result.selection.is_for(old job.schema, old job.rules) }
+  claim if succeeds {
+    result.masked.is_for(result.selection, old job.masks) and result.masked.keeps_references()
+  }
 
   // An approved plan has every row that's picked by its key, and every row that its rows refer to.
   claim if succeeds {

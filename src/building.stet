@@ -6,7 +6,7 @@ import ./budget { Usage }
 import ./drafts
 import ./explain
 import ./folders { path_in }
-import ./job { Job }
+import ./job { Job, are_masked }
 import ./mismatch
 import ./problems { Problem }
 import ./recheck { Fixture }
@@ -26,6 +26,13 @@ pub fn run(folder: Path, edit job: Job, may_replace: Bool) -> Text {
   // It asks for a draft that gives group and others nothing that the source's file doesn't.
   claim before Writer.create(_, _, _, asked) {
     asked is some(mode) and is_as_private(mode, path_in(folder, (old job).recipe.source))
+  }
+
+  // No masked column's real value is passed to the code that writes the draft.
+  claim before Writer.create(_, _, contents, _) {
+    any approval.approve(_) returned approved {
+      approved.masked.masks == (old job).masks and are_masked(contents, approved.masked)
+    }
   }
 
   // It only succeeds if the fixture has been given its name.
@@ -66,15 +73,18 @@ spec fn may_rename(folder: Path, job: Job, from: Path, to: Path) -> Bool {
     and io.is_same_file(path_in(folder, job.recipe.source), to) returned false
 }
 
-// The file has been read back and found to be whole, a true copy of the plan, and within the
-// budget.
+// The file has been read back and found to be whole, a true copy of the masked plan, and within
+// the budget.
 spec fn has_passed(job: Job, path: Path) -> Bool {
   any recheck.read_back(read_in, name, _) returned fixture {
     path == path_in(read_in, name)
       and fixture.schema.has_links_for(job.recipe.links)
       and references.is_whole(fixture.schema.links, fixture.rows)
       and (any approval.approve(_) returned approved {
-        approved.selection.is_for(job.schema, job.rules) and fixture.matches(approved.masked)
+        approved.selection.is_for(job.schema, job.rules)
+          and approved.masked.is_for(approved.selection, job.masks)
+          and approved.masked.keeps_references()
+          and fixture.matches(approved.masked)
       })
       and any file_size(measured) returned bytes {
         measured == path and job.recipe.budget.allows(Usage { rows: fixture.row_count(), bytes })

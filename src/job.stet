@@ -21,6 +21,7 @@ pub type Job {
 }
   claim @schema.has_links_for(@recipe.links)
   claim rules.are_for(@rules, @schema, @recipe.requests)
+  claim masks.are_for(@masks, @schema, @recipe.masks)
 
 pub fn Job.new(take recipe: Recipe, take source: Database) -> Job {
   claim if succeeds {
@@ -56,10 +57,34 @@ pub fn Job.measure(self, masked: Masked) -> Usage {
   Usage { rows: masked.row_count(), bytes }
 }
 
+// Every row is taken from one that has its stand-ins.
+pub spec fn are_masked(contents: Contents, masked: Masked) -> Bool {
+  opaque
+  every number, insertion in contents.insertions {
+    masked.schema.tables.get(number) is some(table)
+      and masked.written.get(number) is some(written)
+      and insertion.table == table.name
+      and every row in insertion.rows {
+        any whole in written { is_taken_from(insertion.columns, row, table, whole) }
+      }
+  }
+}
+
+spec fn is_taken_from(names: [Text], row: Row, table: Table, whole: Row) -> Bool {
+  opaque
+  row.size == names.size and every at, value in row {
+    any position, column in table.columns {
+      column.name == names[at] and whole.get(position) == value
+    }
+  }
+}
+
 pub fn Job.contents(self, masked: Masked) -> Contents {
+  claim are_masked(result, masked)
+
   insertions = List.filled_by(masked.written.size, table => {
     rows = insertion_order(masked, table).map(at => masked.written[table][at])
-    insertion(@schema.tables[table], rows)
+    insertion(masked.schema.tables[table], rows)
   })
 
   Contents { definition: @source.definition(), insertions }
@@ -76,6 +101,9 @@ fn insertion_order(masked: Masked, table: Size) -> List<Int> {
 }
 
 fn insertion(table: Table, rows: [Frozen<Row>]) -> Insertion {
+  claim result.table == table.name and result.rows.size == rows.size
+  claim every at, row in result.rows { is_taken_from(result.columns, row, table, rows[at]) }
+
   // SQLite works out generated columns itself.
   var stored = List<Size>()
   for at, column in table.columns {

@@ -17,22 +17,91 @@ pub type Masked {
   pub readonly written: List<List<Frozen<Row>>>,   // These have the stand-ins, and go to SQLite.
   pub readonly expected: List<List<Frozen<Row>>>,  // These are what it has to make of them.
 }
+  claim @written.size == @real.size and @expected.size == @real.size
+  claim every table, rows in @real { are_replaced(@schema, @masks, table, rows, @written[table]) }
+  claim every table, rows in @real { are_exact(@schema, @masks, table, rows, @expected[table]) }
+
+// Every reference leads to the same rows as it does in the source.
+pub spec fn Masked.keeps_references(self) -> Bool {
+  every link in @schema.links { is_unmoved(link, @real, @expected) }
+}
+
+pub spec fn Masked.is_for(self, selection: Selection, masks: Masks) -> Bool {
+  @schema == selection.schema and @masks == masks and selection.has_just(@real)
+}
+
+spec fn are_replaced(
+  schema: Schema,
+  masks: Masks,
+  table: Int,
+  real: [Frozen<Row>],
+  written: [Frozen<Row>],
+) -> Bool {
+  written.size == real.size and every at, row in real {
+    stand_ins.is_replaced(schema, masks, table, row, written[at])
+  }
+}
+
+// Only a masked value can differ from the source's, or a generated one in a table that has a mask.
+spec fn are_exact(
+  schema: Schema,
+  masks: Masks,
+  table: Int,
+  real: [Frozen<Row>],
+  expected: [Frozen<Row>],
+) -> Bool {
+  expected.size == real.size and every at, row in real {
+    expected[at].size == row.size and every column, value in row[..] {
+      expected[at][column] == value
+        or masks.has(Place { table, column })
+        or (has_mask(masks, table) and is_generated(schema, table, column))
+    }
+  }
+}
+
+spec fn is_generated(schema: Schema, table: Int, column: Int) -> Bool {
+  schema.tables.get(table) is some(found) and found.columns.get(column)?.is_generated == true
+}
+
+spec fn is_unmoved(link: Link, real: [List<Frozen<Row>>], expected: [List<Frozen<Row>>]) -> Bool {
+  references.are_kept(link, real, expected) and references.are_kept(link, expected, real)
+}
 
 // What the stand-ins do wrong in some tables. `effect` follows "masking customers(name)".
 data Fault { tables: List<Size>, effect: Text }
 
 pub fn apply(source: Database, selection: Selection, masks: Masks) -> Masked {
+  claim if succeeds {
+    result.is_for(selection, masks) and result.keeps_references()
+  }
+
   attempt(source, selection, masks) catch Fault(fault) {
     fail blame(source, selection, masks, fault)
   }
 }
 
 fn attempt(source: Database, selection: Selection, masks: Masks) -> Masked {
+  claim if succeeds {
+    result.is_for(selection, masks) and result.keeps_references()
+  }
+
   schema = selection.schema
   real = selection.rows_by_table()
   numbers = stand_ins.number(selection, real, masks)
   var written = copy real, expected = copy real
   for table, rows in real {
+    invariant written.size == real.size and expected.size == real.size
+    invariant every done in 0..table {
+      are_replaced(schema, masks, done, real[done], written[done])
+    }
+
+    invariant every each, listed in real { are_exact(schema, masks, each, listed, expected[each]) }
+    invariant every each, listed in real {
+      if each >= table or not has_mask(masks, each) {
+        written[each] == listed and expected[each] == listed
+      }
+    }
+
     if rows.is_empty() or not has_mask(masks, table) { continue }
     written[table] =
       rows.map(row => Frozen.of(stand_ins.replace(schema, masks, numbers, table, row)))
@@ -53,6 +122,10 @@ fn check_link(
   real: [List<Frozen<Row>>],
   expected: [List<Frozen<Row>>],
 ) {
+  proved require expected.size == real.size
+    and every table, rows in real { has_mask(masks, table) or expected[table] == rows }
+  claim if succeeds { is_unmoved(link, real, expected) }
+
   child = link.from.table
   parent = link.to?.table else child
   if not has_mask(masks, child) and not has_mask(masks, parent) { return }
@@ -73,6 +146,9 @@ fn as_stored(
   real: [Frozen<Row>],
   written: [Frozen<Row>],
 ) -> List<Frozen<Row>> {
+  proved require has_mask(masks, table)
+  claim if succeeds { are_exact(schema, masks, table, real, result) }
+
   columns = schema.tables[table].columns
   after = try_rows(source, table, written) catch Refused(e) {
     _ = try_real_rows(source, schema, table, real)  // This fails if the source is at fault.

@@ -84,7 +84,17 @@ fn has_just(schema: Schema, table: Size, found: [Row], expected: [Frozen<Row>]) 
   if found.size != expected.size { return false }
   positions = schema.positions(table, expected)
   var is_seen = List.filled(expected.size, false)
-  for row in found {
+  for index, row in found {
+    invariant is_seen.size == expected.size and every at, wanted in expected {
+      if is_seen[at] {
+        any other in found { other[..] == wanted[..] }
+      }
+    }
+
+    invariant every done in found[..index] {
+      any other in expected { other[..] == done[..] }
+    }
+
     at = positions.get(schema.identity(table, row)) else return false
     if expected[at][..] != row[..] { return false }
     is_seen[at] = true

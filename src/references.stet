@@ -62,14 +62,57 @@ fn target_keys(link: Link, rows: [List<Row>]) -> Set<Row> {
   keys
 }
 
+spec fn refers_to(link: Link, child: Row, parent: Row) -> Bool {
+  link.to is some(to) and link.from.key(child) is some(key) and to.key(parent) == key
+}
+
+spec fn row_at(rows: [List<Frozen<Row>>], table: Int, at: Int) -> Frozen<Row>? {
+  (try rows.get(table)).get(at)
+}
+
+// Each reference by this link is still there, and leads to at least the rows that it did.
+pub spec fn are_kept(link: Link, before: [List<Frozen<Row>>], after: [List<Frozen<Row>>]) -> Bool {
+  opaque
+  children = before.get(link.from.table) else return true
+  every at, child in children {
+    if link.from.key(child) is not none {
+      row_at(after, link.from.table, at) is some(new_child)
+        and link.from.key(new_child) is not none
+        and keeps_parents(link, child, new_child, before, after)
+    }
+  }
+}
+
+spec fn keeps_parents(
+  link: Link,
+  child: Row,
+  new_child: Row,
+  before: [List<Frozen<Row>>],
+  after: [List<Frozen<Row>>],
+) -> Bool {
+  to = link.to else return true
+  parents = before.get(to.table) else return true
+  every at, parent in parents {
+    if refers_to(link, child, parent) {
+      row_at(after, to.table, at) is some(new_parent) and refers_to(link, new_child, new_parent)
+    }
+  }
+}
+
 // `before` and `after` have the same rows of each table, in the same order, but some values differ.
 // Returns the position of a row whose reference by this link leads to other rows than it did.
 pub fn find_moved(link: Link, before: [List<Frozen<Row>>], after: [List<Frozen<Row>>]) -> Int? {
+  claim if result is none {
+    are_kept(link, before, after) and are_kept(link, after, before)
+  }
+
   find_lost(link, before, after) else find_lost(link, after, before)
 }
 
 // Looks for a reference that's gone, or that no longer leads to one of its parents.
 fn find_lost(link: Link, before: [List<Frozen<Row>>], after: [List<Frozen<Row>>]) -> Int? {
+  claim if result is none { are_kept(link, before, after) }
+
   new_keys = new_parent_keys(link, before, after)
   for at, row in before[link.from.table] {
     key = link.from.key(row) else continue
@@ -86,6 +129,16 @@ fn new_parent_keys(
   before: [List<Frozen<Row>>],
   after: [List<Frozen<Row>>],
 ) -> Map<Row, Row?> {
+  claim if link.to is some(to) {
+    every at, row in before[to.table] {
+      if to.key(row) is some(key) {
+        result.get(key) is some(new_key)
+          and (new_key is none
+            or (row_at(after, to.table, at) is some(new_row) and new_key == to.key(new_row)))
+      }
+    }
+  }
+
   var new_keys = Map<Row, Row?>()
   to = link.to else return new_keys
   for at, row in before[to.table] {

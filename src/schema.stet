@@ -101,7 +101,7 @@ pub spec fn table_named(tables: [Table], name: Str) -> Int? {
   tables.find_where(table => table.name.equals_no_case_ascii(name))
 }
 
-spec fn column_named(table: Table, name: Str) -> Int? {
+pub spec fn column_named(table: Table, name: Str) -> Int? {
   table.columns.find_where(column => column.name.equals_no_case_ascii(name))
 }
 

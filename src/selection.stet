@@ -81,10 +81,36 @@ pub fn Selection.has(self, table: Size, row: Row) -> Bool {
   true
 }
 
+// `rows` has each step's row under its table, and no other, and none of them twice.
+pub spec fn Selection.has_just(self, rows: [List<Frozen<Row>>]) -> Bool {
+  rows.size == @schema.tables.size
+    and (every step in @steps { is_listed(step, rows) })
+    and (every table, listed in rows {
+      every row in listed { @holds(table, row) }
+    })
+    and rows.sum(listed => listed.size) == @rows.size
+}
+
+spec fn is_listed(step: Step, rows: [List<Frozen<Row>>]) -> Bool {
+  step.table < rows.size and any row in rows[step.table] { row[..] == step.row[..] }
+}
+
 // Returns each table's rows, in the order in which they were first reached.
 pub fn Selection.rows_by_table(self) -> List<List<Frozen<Row>>> {
+  claim @has_just(result)
+
   var rows = List.filled(@schema.tables.size, List<Frozen<Row>>())
-  for (table, _), at in @rows { rows[table].push(@steps[at].row) }
+  firsts = @rows.values()
+  for count, at in firsts {
+    invariant rows.size == @schema.tables.size and rows.sum(listed => listed.size) == count
+    invariant every done in firsts[..count] { is_listed(@steps[done], rows) }
+    invariant every table, listed in rows {
+      every row in listed { @holds(table, row) }
+    }
+
+    rows[@steps[at].table].push(@steps[at].row)
+  }
+
   rows
 }
 

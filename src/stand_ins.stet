@@ -67,8 +67,28 @@ fn join_matches(
   }
 }
 
+// Each masked value that isn't NULL has given way to a stand-in, and the rest are as they were.
+pub spec fn is_replaced(schema: Schema, masks: Masks, table: Size, real: Row, row: Row) -> Bool {
+  row.size == real.size and every column, value in real {
+    if masks.get(Place { table, column }) is some(mask) and value is not :null {
+      is_stand_in(schema, mask, Place { table, column }, row[column])
+    } else {
+      row[column] == value
+    }
+  }
+}
+
+// The value comes from the recipe and a number, and from nothing in the source's rows.
+pub spec fn is_stand_in(schema: Schema, mask: Mask, place: Place, value: Value) -> Bool {
+  schema.tables.get(place.table) is some(table)
+    and table.columns.get(place.column) is some(column)
+    and any number: Size { stand_in(mask, column, number) == value }
+}
+
 // Returns the row with a stand-in for each masked value. Its column hasn't converted that yet.
 pub fn replace(schema: Schema, masks: Masks, numbers: Numbers, table: Size, row: Row) -> Row {
+  claim is_replaced(schema, masks, table, row, result)
+
   List.filled_by(row.size, column => {
     if masks.get(Place { table, column }) is some(mask) and row[column] is not :null {
       stand_in(mask, schema.tables[table].columns[column], numbers[(mask.line, row[column])])
