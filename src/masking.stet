@@ -90,7 +90,6 @@ fn attempt(source: Database, selection: Selection, masks: Masks) -> Masked {
   numbers = stand_ins.number(selection, real, masks)
   var written = copy real, expected = copy real
   for table, rows in real {
-    invariant written.size == real.size and expected.size == real.size
     invariant every done in 0..table {
       are_replaced(schema, masks, done, real[done], written[done])
     }

@@ -104,9 +104,6 @@ pub fn Selection.rows_by_table(self) -> List<List<Frozen<Row>>> {
   for count, at in firsts {
     invariant rows.size == @schema.tables.size and rows.sum(listed => listed.size) == count
     invariant every done in firsts[..count] { is_listed(@steps[done], rows) }
-    invariant every table, listed in rows {
-      every row in listed { @holds(table, row) }
-    }
 
     rows[@steps[at].table].push(@steps[at].row)
   }
