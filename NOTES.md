@@ -70,7 +70,8 @@
 - A mistake in a mask's columns or its `{n}` is reported before a broken reference. One that depends on
   the rows comes after that, and before the budget, unless planning stopped.
 - A stand-in is also a mistake if a generated column, an index or a CHECK fails on it, as with bad JSON.
-  If several lines only go wrong together, the last of them is named.
+  If several lines only go wrong together, the last of them is named. If a full-text index is rebuilt
+  from a view that fails on a stand-in, the run exits with 2 and SQLite's error, and names no line.
 - If leaving out a line would renumber the stand-ins so that they're a mistake, the advice gives that
   mistake in place of a size.
 - A masked value that its own table would refuse doesn't stop a build, unless the table has a generated

@@ -64,6 +64,31 @@ may not be the source's.
 - Put an unusual name in "double quotes". A key's value is a bare word, 'text' or x'00ff'.
   In a `where` too, double quotes only make a name, and text needs single ones.
 
+## Masks
+    mask customers(name), employees(name) as 'Person {n}'
+    mask addresses(street) as 'hidden'
+    mask suppliers(phone) as null
+
+- Each value in those columns is replaced before anything is written, except that NULL stays NULL.
+  A stand-in is `null` or is written like a key's value, and is stored as its column converts it.
+- In quoted text, each `{n}` becomes a number. Within a line, two values share one if they're
+  identical or a link matches them. Each line counts from 1, in the order in which `why` lists rows.
+- A line also masks every column that a link pairs with one of its own, in either direction and
+  onward. A column that's in a link or a primary key needs a `{n}`.
+- Picks, conditions and `why` go by the real values, and `why` and error messages may print them.
+  Indexes, generated columns, the budget and the advice go by the stand-ins.
+- It's a mistake to reach a generated column, a rowid or a column that another line reaches. So is a
+  stand-in that breaks a constraint, or would change which rows a reference leads to.
+
+`plan` and `build` count each masked column's values, and point out the copies in other columns:
+
+    Masked 3 values in customers(name).
+    Left 2 of those values unmasked in employees(name).
+
+**That only finds text that's identical to a masked value.** A value that's inside longer text, or in
+the schema, such as in a default or a view, isn't looked for. Nor is a number, a blob or the same
+text in other capitals, and empty text is ignored.
+
 ## What's proved
 The proofs are about the tables and rows that Python reports, and the recipe as it was parsed. They
 assume that a row has all of its table's columns, and take as given when two values match. They say
@@ -84,8 +109,15 @@ virtual tables, such as full-text indexes, whose rows aren't copied.
   key. Each reference in it either leads to a row in it, or is listed as broken. One that lists any
   is never built. Finding *all* the rows for a `with`, a `through` or a `where` is only tested.
 - **The fixture.** `build` only gives a draft the fixture's name once it has read that file back, and
-  found that the recheck passes, that it has the source's tables and exactly the plan's rows, value
-  for value, and that its rows and bytes are within the budget. These checks run in every build.
+  found that the recheck passes, that it has the source's tables and exactly the plan's rows as
+  they were masked, value for value, and that its rows and bytes are within the budget. These checks
+  run in every build.
+- **Masks.** Each column that a `mask` line names is masked, and so is each that a link pairs with a
+  masked one. In the rows that `build` gives Python for the draft, such a column only has NULL, or
+  its line's stand-in for some number. Masking adds and drops no row, and changes no other value,
+  except in a generated column of a table that has a mask. A recipe with no mask changes none.
+- **Masks move no reference.** Each one leads to the same rows of the plan as it did with the real
+  values. This is checked in every `plan` and `build`, and the proof is that the check misses none.
 - **The source.** Only `build` and `demo` change files, though any command creates a missing folder.
   Each only renames or removes its own draft, whose name it found to be free. `build` only renames it
   to the recipe's name for the fixture, which it found not to lead to the source, and only replaces a
@@ -110,6 +142,10 @@ virtual tables, such as full-text indexes, whose rows aren't copied.
   rare numbers on which the two differ.
 - That a plan has all the rows for each line, every parent if a key has several, and no false alarm
   among its broken references. It's compared with a slow model, and with SQLite's foreign keys.
+- That a mask reaches no more columns than it should, which number each value gets, how a stand-in is
+  spelled and converted, and what the report counts. These are compared with a slow model on random
+  sources. Which masks are mistakes, and that generated columns follow, are tried on examples.
+- That no masked value is in the bytes of the file, its indexes included.
 - That a failing disk or a power cut leaves the old fixture or all of the new one. This is simulated
   with a stand-in for Python.
 - That following a link reads its table once at most, whichever indexes it has, and only tries a
@@ -121,6 +157,7 @@ virtual tables, such as full-text indexes, whose rows aren't copied.
 - Parsing recipes, choosing a link by `by`, the wording of reports, explanations and advice.
 
 Three orders out of five million take under 0.1 s. A fixture is held in memory, and one of 600,000
-rows took 30 s and 500 MB. A link whose columns have no index, or have another type than their
-parent's, costs a scan of the table each time that it's followed, and so one for each level of
-`recursively`. An index that only suits the line's `where` doesn't save that scan.
+rows took 30 to 40 s and 500 MB, or 60 s and 700 MB with a masked value in most rows. A link whose
+columns have no index, or have another type than their parent's, costs a scan of the table each time
+that it's followed, and so one for each level of `recursively`. An index that only suits the line's
+`where` doesn't save that scan.

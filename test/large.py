@@ -2,7 +2,7 @@
 """Large sources, long chains, and a recipe that would take everything."""
 import os
 
-from harness import run_tests, same
+from harness import numbers, run_tests, same
 
 
 def test_a_large_shop(folder):
@@ -30,6 +30,23 @@ def test_a_long_circle(folder):
     folder.write_recipe("pick t 1", budget="30000 rows")
     assert "Rechecked 30,000 references" in folder.run("build", "r")
     same(len(folder.run("why", "r", "t", "30000").splitlines()), 30000)
+
+
+def test_a_large_masked_fixture(folder):
+    folder.write_source(f"""
+        CREATE TABLE t (name TEXT COLLATE NOCASE PRIMARY KEY, next REFERENCES t, loud AS (upper(name)));
+        {numbers(30000)} INSERT INTO t SELECT 'secret' || n, 'SECRET' || (n % 30000 + 1) FROM up;
+    """)
+    folder.write_recipe("pick t where true\nmask t(name) as 'p{n}'", budget="30000 rows")
+    same(
+        folder.run("build", "r").splitlines()[2:-2],
+        ["Masked 30,000 values in t(name).", "Masked 30,000 values in t(next)."],
+    )
+    same(
+        folder.query("small.db", "SELECT * FROM t ORDER BY rowid"),
+        [(f"p{n}", f"p{n % 30000 + 1}", f"P{n}") for n in range(1, 30001)],
+    )
+    assert b"secret" not in folder.read("small.db").lower()
 
 
 run_tests(globals())
