@@ -1,13 +1,9 @@
 # Notes
 
 ## Open questions about the spec
-1. When does a link of several columns "match" two masked values? For now, only if one row really refers
-   to the other. So the NOCASE parents ('a', 1) and ('A', 2) get different numbers, unless a reference
-   such as ('A', 1) joins them.
-2. Should a mask be refused if it only would break a constraint in rows that aren't in the fixture? For
-   now it isn't, so `as null` passes on a NOT NULL column whose table gets no rows.
-3. Should `why` report a mistake in a mask? For now it only does if the line can't be parsed, as does
-   `check`, since the ticket gives the others to `plan` and `build`.
+1. What should the table of reasons call a row whose primary key is masked? The ticket asks for what `why`
+   prints, but that's the real key, which rule 9 keeps out of a fixture. For now both columns use the key
+   that the row has in the fixture, such as `coupons 'CODE1'`. `why` still prints the real one.
 
 ## Rules that must always hold
 1. Every reference in a finished fixture leads to a row that's there.
@@ -23,6 +19,8 @@
 9. A masked column's real values never get from it into the fixture or its draft, not even into an index
    or free space.
 10. Masking never changes which rows come along, or which rows a reference leads to.
+11. With a `reasons` line, every row that came along has exactly one reason in that table.
+12. The fixture's other tables hold just what they would without the `reasons` line.
 
 ## Other rules
 - A reference with a NULL in any column refers to nothing, as in SQLite.
@@ -52,8 +50,9 @@
   and works even if the fixture can't be built. A row whose key has a NULL or text that can't be
   printed isn't found by its printed name, but `why RECIPE TABLE` lists it.
 - `check` only looks at links. It passes a database that has tables and no links, but refuses one with
-  no tables, such as an empty file. A virtual table counts, and a view or one of SQLite's own doesn't.
-  It may pass a file that's damaged where no link shows it, such as one cut within its last page.
+  no tables, such as an empty file. A virtual table counts, and a view, one of SQLite's own or the table
+  of reasons doesn't. It may pass a file that's damaged where no link shows it, such as one cut within
+  its last page.
 - The fixture keeps the source's indexes, views, triggers, rowids, AUTOINCREMENT counters, text
   encoding, user_version and application_id, but not its page size, journal mode or statistics.
   Triggers don't fire on the copied rows, and a row that breaks a CHECK is copied as it is.
@@ -64,7 +63,12 @@
   that breaks a reference is reported as a broken reference in the fixture, with 1.
 - A stand-in's `null` may be in any case, and `'null'` is text. A `{n}` in a bare word or a blob is kept as
   it is. A bare word that spells a number is one, except in a text column, as in a key.
-- Only the fixture's rows count toward a mask's numbers, its report and its constraints.
+- Only the fixture's rows count toward a mask's numbers, its report and its constraints. So
+  `as null` passes on a NOT NULL column whose table gets no rows.
+- A link of several columns only matches two masked values if one row really refers to the other. So the
+  NOCASE parents ('a', 1) and ('A', 2) get different numbers, unless a reference such as ('A', 1) joins
+  them.
+- `why` and `check` only report a mistake in a mask if its line can't be parsed.
 - A column with a foreign key needs a `{n}` even if the parent is missing. The INTEGER PRIMARY KEY of a
   WITHOUT ROWID table isn't a rowid, so it can be masked.
 - A mistake in a mask's columns or its `{n}` is reported before a broken reference. One that depends on
@@ -76,6 +80,14 @@
   mistake in place of a size.
 - A masked value that its own table would refuse doesn't stop a build, unless the table has a generated
   column or a masked row fails a CHECK. Then the real rows are needed for comparison.
+- A `reasons` line's name is checked before a broken reference is reported. It may be a trigger's, but not
+  that of a table in which a virtual table keeps its data, and it can't have a zero byte. `why` and `check`
+  only refuse a `reasons` line that can't be parsed, or a second one.
+- The table of reasons is made last, so no full-text index is built from it. A foreign key to a missing
+  table of that name still leads nowhere. `check` passes over the table that the line names, if it has
+  just those two columns, and doesn't mind if it's missing. In a source, it's a table like any other.
+- The reasons play no part in when planning stops. The advice measures them with the recipe's present
+  line numbers, as if a line that's left out had become a comment.
 - A virtual table is created, but its rows aren't copied, and an index's settings, such as its rank,
   aren't kept. A full-text index of another table's content is rebuilt from the fixture's rows, and the
   build fails if that table or its columns are gone. Any other is left empty, so a search finds nothing,
