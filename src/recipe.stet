@@ -12,6 +12,7 @@ pub data Recipe {
   budget: Budget,
   links: List<DeclaredLink>,
   masks: List<MaskLine>,
+  reasons: ReasonsLine?,
   requests: List<Request>,
 }
 
@@ -20,6 +21,9 @@ pub data DeclaredLink { line: Int, child: Text, key: ForeignKey }
 // `stand_in` is none for `as null`.
 pub data MaskLine { line: Int, targets: List<Target>, stand_in: Literal? }
 pub data Target { table: Text, columns: List<Text> }
+
+// Names the table in which the fixture says why each row came along.
+pub data ReasonsLine { line: Int, table: Text }
 
 // A `pick`, `with` or `through` line.
 pub data Request { line: Int, table: Text, action: Action, condition: Text? }
@@ -71,6 +75,7 @@ type Parser {
   budget: Budget = Budget {},
   links: List<DeclaredLink> = [],
   masks: List<MaskLine> = [],
+  reasons: ReasonsLine? = none,
   requests: List<Request> = [],
   open: List<Opened> = [],  // The requests that the next line may be indented under.
 }
@@ -95,6 +100,7 @@ pub fn parse(text: Str) -> Recipe {
     budget: parser.budget,
     links: parser.links,
     masks: parser.masks,
+    reasons: parser.reasons,
     requests: parser.requests,
   }
 }
@@ -129,8 +135,10 @@ fn Parser.read_line(edit self, line: Int, text: Str) {
       "budget" => read_budget(edit s, edit @budget)
       "link" => @links.push(read_link(edit s, line))
       "mask" => @masks.push(read_mask(edit s, line))
+      "reasons" => read_reasons(edit s, line, edit @reasons)
       "pick" => @add(read_pick(edit s, line), indent)
-      else => fail s.error("expected source, fixture, budget, link, mask, pick, with or through")
+      else =>
+        fail s.error("expected source, fixture, budget, link, mask, reasons, pick, with or through")
     }
   }
 
@@ -213,6 +221,14 @@ fn read_mask(edit s: Scanner, line: Int) -> MaskLine {
   literal = read_literal(edit s)
   is_null = literal is :bare(word) and word.equals_no_case_ascii("null")
   MaskLine { line, targets, stand_in: if is_null { none } else { literal } }
+}
+
+fn read_reasons(edit s: Scanner, line: Int, edit setting: ReasonsLine?) {
+  if setting is not none {
+    fail s.error("an earlier line already names a table for the reasons")
+  }
+
+  setting = ReasonsLine { line, table: read_name(edit s) }
 }
 
 fn read_target(edit s: Scanner) -> Target {

@@ -15,6 +15,7 @@ const full = """
     with notes
   pick orders where id < 3
   mask staff(name, "e mail"), notes(author) as 'Person \{n}' -- a comment
+  reasons "why it's ""here"" now" -- a comment
   """
 
 fn mistake(lines: Str) -> Text {
@@ -88,6 +89,16 @@ test "a mask needs its columns and one stand-in, and isn't indented" {
   expect mistake("mask {each("a", "a()", "a(b),", "")} as null").starts_with("4: expected")
   expect mistake("mask a(b) as 1, 2") == "4: didn't expect `, 2`"
   expect mistake("pick a 1\n  mask a(b) as 1").starts_with("5: only a `with`")
+}
+
+expect parse(full).reasons == ReasonsLine { line: 15, table: "why it's \"here\" now" }
+expect parse("{header}pick a 1").reasons is none
+
+test "a `reasons` line has one name, isn't indented, and only comes once" {
+  expect mistake("reasons {each("", "'a'", "-- a")}").starts_with("4: expected the name of a table")
+  expect mistake("reasons a b") == "4: didn't expect `b`"
+  expect mistake("pick a 1\n  reasons b").starts_with("5: only a `with`")
+  expect mistake("reasons a\npick a 1\nreasons {each("a", "b")}").starts_with("6: an earlier line")
 }
 
 test "an indent that could mean two things is refused" {
