@@ -11,19 +11,16 @@ import ./recipe { Mistake, Recipe }
 
 fn read_recipe(folder: Path, name: Str) -> Recipe { recipe.parse(io.read_text("{folder}/{name}")) }
 
-fn open_job(folder: Path, recipe_name: Str) -> Job {
-  recipe = read_recipe(folder, recipe_name)
+fn open_job(folder: Path, take recipe: Recipe) -> Job {
   source = database.open(folder, recipe.source)
   Job.new(recipe, source)
 }
 
 // The masks only decide when planning stops, so a mistake in one needn't keep her from asking why.
+// The table of reasons plays no part at all.
 fn open_job_to_explain(folder: Path, recipe_name: Str) -> Job {
-  open_job(folder, recipe_name) catch Mistake(_) {
-    recipe = Recipe { ..read_recipe(folder, recipe_name), masks: [] }
-    source = database.open(folder, recipe.source)
-    Job.new(recipe, source)
-  }
+  recipe = Recipe { ..read_recipe(folder, recipe_name), reasons: none }
+  open_job(folder, recipe) catch Mistake(_) { open_job(folder, Recipe { ..recipe, masks: [] }) }
 }
 
 pub fn build(folder: Path, recipe_name: Str, may_replace: Bool) -> Text {
@@ -36,7 +33,7 @@ pub fn build(folder: Path, recipe_name: Str, may_replace: Bool) -> Text {
       and database.open(folder, job.recipe.source) returned _
   }
 
-  var job = open_job(folder, recipe_name)
+  var job = open_job(folder, read_recipe(folder, recipe_name))
   if building.is_same_file(folder, recipe_name, job.recipe.fixture) {
     fail Problem { message: "the fixture can't be written over its own recipe" }
   }
@@ -45,7 +42,7 @@ pub fn build(folder: Path, recipe_name: Str, may_replace: Bool) -> Text {
 }
 
 pub fn plan(folder: Path, recipe_name: Str) -> Text {
-  var job = open_job(folder, recipe_name)
+  var job = open_job(folder, read_recipe(folder, recipe_name))
   approved = approval.approve(edit job)
   explain.summary(job.schema, approved.selection)
     + explain.uncopied_tables(job.schema)

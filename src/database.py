@@ -7,7 +7,7 @@ from pathlib import Path
 
 from sqlite_values import RawText, exact_column, insert, quoted, read_encoding, to_value
 from stet import Affinity, Collation, Column, Comparison, Definition, ForeignKey, KeyPart, Refused, Table, Trial
-from stet import Unfinished, VirtualTable
+from stet import SchemaEntry, Unfinished, VirtualTable
 
 BATCH_ROWS = 500
 BATCH_BYTES = 1 << 20
@@ -342,6 +342,10 @@ class Database:
 
     def virtual_tables(self):
         return sorted(self.virtual_table_list, key=lambda table: table.name)
+
+    def entries(self):
+        found = self.connection.execute("SELECT type, name FROM sqlite_master WHERE type != 'trigger'")
+        return [SchemaEntry(kind.decode(), name.decode()) for kind, name in found]
 
     def definition(self):
         return self.statements

@@ -28,6 +28,9 @@ pub data Table {
 // rebuilt from the fixture's rows.
 pub data VirtualTable { name: Text, is_rebuilt: Bool }
 
+// A table of any sort, a view or an index, which `kind` says. No two of these can share a name.
+pub data SchemaEntry { kind: Text, name: Text }
+
 // Asks for the rows whose `parts` match one of the `keys`, or all rows if there are no parts, and
 // that meet the SQL `condition`. The keys have to be distinct.
 pub data Query {
@@ -63,6 +66,7 @@ pub port Reader {
   Database.tables(self) readonly -> List<Table>
   Database.virtual_tables(self) readonly -> List<VirtualTable>
 
+  Database.entries(self) readonly -> List<SchemaEntry>
   Database.definition(self) readonly -> Definition
 
   // Passes the rows on a few at a time, so that the caller can stop before there are too many.

@@ -4,6 +4,7 @@ import ./database { Database, Refused, Table }
 import ./masking { Masked }
 import ./masks { Masks }
 import ./planner { Plan }
+import ./reasons
 import ./recipe { Recipe }
 import ./rules { Rule }
 import ./schema { Schema }
@@ -32,6 +33,7 @@ pub fn Job.new(take recipe: Recipe, take source: Database) -> Job {
   schema = Schema.new(source.tables(), source.virtual_tables(), recipe.links)
   rules = rules.resolve(schema, recipe.requests)
   masks = masks.resolve(schema, recipe.masks)
+  if recipe.reasons is some(line) { reasons.check_name(line, source.entries()) }
   ceiling = Ceiling { budget: recipe.budget }
   Job { recipe, source, schema, rules, masks, ceiling }
 }
