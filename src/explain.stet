@@ -3,9 +3,9 @@ import unicode
 import ./masking { Masked }
 import ./masks { Place }
 import ./recipe { Literal }
-import ./rules
+import ./rules { Rule }
 import ./schema { Schema, shown }
-import ./selection { Selection, Step }
+import ./selection { Reason, Selection }
 import ./values { Value }
 
 pub fn table_counts(schema: Schema, selection: Selection) -> Text {
@@ -111,22 +111,23 @@ pub fn trail(schema: Schema, selection: Selection, last: Size) -> Text {
 fn describe(schema: Schema, selection: Selection, steps: [Size]) -> Text {
   cells: List<List<Text>> = steps.map(at => {
     step = selection.steps[at]
-    [schema.row_name(step.table, step.row), reason(schema, selection, step)]
+    origin = step.origin()
+      .map(from => schema.row_name(selection.steps[from].table, selection.steps[from].row))
+    [schema.row_name(step.table, step.row), wording(schema, selection.rules, step.reason, origin)]
   })
 
   unicode.format_table(cells, [])
 }
 
-fn reason(schema: Schema, selection: Selection, step: Step) -> Text {
-  origin =
-    step.origin().map(at => schema.row_name(selection.steps[at].table, selection.steps[at].row))
-  match (step.reason, origin) {
-    (:picked(number), _) => "is picked on line {selection.rules[number].line}"
+// `origin` is the name of the row that the step comes from.
+pub fn wording(schema: Schema, rules: [Rule], reason: Reason, origin: Text?) -> Text {
+  match (reason, origin) {
+    (:picked(number), _) => "is picked on line {rules[number].line}"
     (:needed(number, _), some(child)) => {
       "is referred to by {schema.column_names(schema.links[number].from)} of {child}"
     }
     (:asked(number, _), some(other)) => {
-      rule = selection.rules[number]
+      rule = rules[number]
       :follow(follow) = rule.action else panic("only a rule that follows a link asks for a row")
       relation = match follow.direction {
         :to_dependents => "refers to {other} by {schema.column_names(follow.far)}"

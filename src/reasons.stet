@@ -1,7 +1,11 @@
 // The table in which a fixture says why each row came along, if its recipe has a `reasons` line.
 import ./database { SchemaEntry }
+import ./explain
+import ./masking { Masked }
 import ./recipe { Mistake, ReasonsLine }
 import ./schema { shown }
+import ./selection { Selection }
+import ./values { Row }
 
 // Fails unless a database that has these entries can get a new table of the line's name.
 pub fn check_name(line: ReasonsLine, entries: [SchemaEntry]) {
@@ -20,4 +24,27 @@ fn objection(name: Str, entries: [SchemaEntry]) -> Text? {
   if name.has(0) { return "a name can't have a zero byte" }
   entry = try entries.first_where(each => each.name.equals_no_case_ascii(name))
   "the source already has the {entry.kind} {shown(entry.name)}"
+}
+
+// Returns the table's rows, each with a row's name, its reason and a rowid. They say what `why`
+// does, except that they never have a masked key's real value.
+pub fn rows(selection: Selection, masked: Masked) -> List<Row> {
+  names = masked_names(selection, masked)
+  firsts = selection.rows.values()
+  List.filled_by(firsts.size, at => {
+    step = selection.steps[firsts[at]]
+    origin = step.origin().map(from => names[from])
+    reason = explain.wording(selection.schema, selection.rules, step.reason, origin)
+    [:text(copy names[firsts[at]].bytes), :text(reason.into_bytes()), :integer(at + 1)]
+  })
+}
+
+// Names each step's row by the key that it has in the fixture.
+fn masked_names(selection: Selection, masked: Masked) -> List<Text> {
+  schema = selection.schema
+  positions = List.filled_by(masked.real.size, table => schema.positions(table, masked.real[table]))
+  selection.steps.map(step => {
+    at = positions[step.table][schema.identity(step.table, step.row)]
+    schema.row_name(step.table, masked.expected[step.table][at])
+  })
 }
