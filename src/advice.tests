@@ -58,6 +58,29 @@ test "it measures the masked rows, and never suggests leaving out a mask" {
   ]
 }
 
+test "the reasons count in every size in bytes, and in no count of rows" {
+  script = """
+    CREATE TABLE t (id INTEGER PRIMARY KEY);
+    WITH RECURSIVE up(n) AS (SELECT 1 UNION ALL SELECT n + 1 FROM up WHERE n < 200)
+      INSERT INTO t SELECT n FROM up;
+    """
+  lines = "pick t 1\npick t where true\nreasons why"
+  expect advice_for(samples.job_of(script, lines, "12288 bytes")) == [
+    "the budget is 12,288 bytes, but the fixture needs 200 rows and 20,480 bytes.",
+    "",
+    "table  asked for  referred to",
+    "t            200            0",
+    "",
+    "To keep all of it, write `budget 20480 bytes`.",
+    "If you leave out a line, with those under it:",
+    "  line 1 (pick t)  200 rows and 20,480 bytes  still too large",
+    "  line 2 (pick t)  1 row and 12,288 bytes     fits",
+  ]
+
+  expect advice_for(samples.job_of(script, lines, "12287 bytes")).last()
+    == "Even with no rows, the tables take 12,288 bytes."
+}
+
 test "it says so if a cut would give a row a stand-in that it can't have" {
   script = "CREATE TABLE t (a INT CHECK (a >= rowid)); INSERT INTO t VALUES (8), (9)"
   job = samples.job_of(script, "pick t 1\npick t 2\nmask t(a) as '\{n}'", "1 row")

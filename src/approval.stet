@@ -38,7 +38,7 @@ pub fn approve(edit job: Job) -> Approved {
   var measured: Usage? = none
   if plan.is_complete {
     masked = job.mask(plan.selection)
-    usage = job.measure(masked)
+    usage = job.measure(plan.selection, masked)
     if job.recipe.budget.allows(usage) {
       return Approved { selection: plan.selection, masked, usage }
     }

@@ -46,11 +46,16 @@ pub fn run(folder: Path, edit job: Job, may_replace: Bool) -> Text {
   Approved { selection, masked, .. } = approval.approve(edit job)
   var report = explain.summary(job.schema, selection) + explain.uncopied_tables(job.schema)
   report.add(explain.masked_values(masked))
-  drafts.with_draft(folder, job.contents(masked), mode, draft => {
+  contents = job.contents(selection, masked)
+  drafts.with_draft(folder, contents, mode, draft => {
     fixture = recheck.read_back(folder, draft, job.recipe)
     if not fixture.is_copy_of(masked) {
       detail = mismatch.changed_value(fixture, masked).map(value => ": {value}") else ""
       fail Problem { message: "SQLite didn't store the rows as they are in the source{detail}" }
+    }
+
+    if fixture.reasons != contents.reasons?.rows {
+      fail Problem { message: "SQLite didn't store the reasons as they were given" }
     }
 
     // The plan was measured in memory, so this checks the real file.

@@ -13,10 +13,10 @@ const source = """
   INSERT INTO orders VALUES (10, 1), (11, 1);
   """
 
-// `damage` is SQL that's run on a true copy of the plan.
-fn build(damage: Str = "", may_replace: Bool = true, mask: Str = "") -> Text {
-  lines = "link orders(customer) -> customers\npick orders 10\n{mask}"
-  var job = samples.job_of(source, lines, "12288 bytes")
+// `damage` is SQL that's run on a true copy of the plan, and `more` has more lines for the recipe.
+fn build(damage: Str = "", may_replace: Bool = true, more: Str = "", bytes: Int = 12288) -> Text {
+  lines = "link orders(customer) -> customers\npick orders 10\n{more}"
+  var job = samples.job_of(source, lines, "{bytes} bytes")
   draft = Database.of_script("{source} DELETE FROM orders WHERE id = 11; {damage}")
   Database.open.answer_next(draft)
   run("data", edit job, may_replace)
@@ -69,9 +69,35 @@ test "a draft with a changed value is refused, and the value is named" {
 test "a draft that has a real value in place of its stand-in is refused" {
   io.save("data/bug.db", "old")
   mask = "mask customers(name) as 'hidden'"
-  expect build(mask: mask) fails Problem { .. }
+  expect build(more: mask) fails Problem { .. }
   expect_just("old")
-  _ = build("UPDATE customers SET name = 'hidden'", mask: mask)
+  _ = build("UPDATE customers SET name = 'hidden'", more: mask)
+  expect_just("xxxxx")
+}
+
+const with_reasons = """
+  CREATE TABLE why (row_name TEXT, reason TEXT);
+  INSERT INTO why VALUES
+    ('orders 10', 'is picked on line 2'), ('customers 1', 'is referred to by customer of orders 10');
+  """
+
+test "a draft whose reasons differ from the plan's is refused" {
+  io.save("data/bug.db", "old")
+  damage = each(
+    "DROP TABLE why",
+    "DELETE FROM why WHERE rowid = 2",
+    "INSERT INTO why SELECT * FROM why",
+    "UPDATE why SET rowid = rowid + 2",
+    "UPDATE why SET reason = ''",
+  )
+
+  expect build("{with_reasons} {damage}", more: "reasons why", bytes: 16384) fails Problem {
+    message: "SQLite didn't store the reasons as they were given",
+    ..,
+  }
+
+  expect_just("old")
+  expect build(with_reasons, more: "reasons why", bytes: 16384).contains("with 2 rows")
   expect_just("xxxxx")
 }
 

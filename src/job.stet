@@ -47,11 +47,11 @@ pub fn Job.mask(self, selection: Selection) -> Masked { masking.apply(@source, s
 // Returns the exact size of a plan's fixture, or none if planning stopped before it was known.
 pub fn Job.usage(self, plan: Plan) -> Usage? {
   if not plan.is_complete { return none }
-  @measure(@mask(plan.selection))
+  @measure(plan.selection, @mask(plan.selection))
 }
 
-pub fn Job.measure(self, masked: Masked) -> Usage {
-  bytes = Writer.measure(@contents(masked)) catch Refused(e) {
+pub fn Job.measure(self, selection: Selection, masked: Masked) -> Usage {
+  bytes = Writer.measure(@contents(selection, masked)) catch Refused(e) {
     row = masked.real[e.table][insertion_order(masked, e.table)[e.row]]
     fail masking.refusal(@schema, e.table, row, e.message)
   }
@@ -81,7 +81,7 @@ spec fn is_taken_from(names: [Text], row: Row, table: Table, whole: Row) -> Bool
   }
 }
 
-pub fn Job.contents(self, masked: Masked) -> Contents {
+pub fn Job.contents(self, selection: Selection, masked: Masked) -> Contents {
   claim are_masked(result, masked)
 
   insertions = List.filled_by(masked.written.size, table => {
@@ -89,7 +89,11 @@ pub fn Job.contents(self, masked: Masked) -> Contents {
     insertion(masked.schema.tables[table], rows)
   })
 
-  Contents { definition: @source.definition(), insertions }
+  Contents {
+    definition: @source.definition(),
+    insertions,
+    reasons: @recipe.reasons.map(line => reasons.insertion(line, selection, masked)),
+  }
 }
 
 // Returns the positions of a table's rows. Those that go in by their rowids fill the file's pages

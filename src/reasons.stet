@@ -1,11 +1,14 @@
 // The table in which a fixture says why each row came along, if its recipe has a `reasons` line.
-import ./database { SchemaEntry }
+import ./database { SchemaEntry, Table }
 import ./explain
 import ./masking { Masked }
 import ./recipe { Mistake, ReasonsLine }
 import ./schema { shown }
 import ./selection { Selection }
 import ./values { Row }
+import ./writer { Insertion }
+
+const columns: List<Text> = ["row_name", "reason", "rowid"]
 
 // Fails unless a database that has these entries can get a new table of the line's name.
 pub fn check_name(line: ReasonsLine, entries: [SchemaEntry]) {
@@ -26,9 +29,22 @@ fn objection(name: Str, entries: [SchemaEntry]) -> Text? {
   "the source already has the {entry.kind} {shown(entry.name)}"
 }
 
+// Tells a fixture's table of reasons from the source's tables. The name isn't enough, since `check`
+// doesn't know whether the source has it.
+pub fn is_table(table: Table, line: ReasonsLine?) -> Bool {
+  line is some(asked)
+    and table.name.equals_no_case_ascii(asked.table)
+    and table.columns.map(column => column.name) == columns
+    and table.foreign_keys.is_empty()
+}
+
+pub fn insertion(line: ReasonsLine, selection: Selection, masked: Masked) -> Insertion {
+  Insertion { table: line.table, columns, rows: rows(selection, masked) }
+}
+
 // Returns the table's rows, each with a row's name, its reason and a rowid. They say what `why`
 // does, except that they never have a masked key's real value.
-pub fn rows(selection: Selection, masked: Masked) -> List<Row> {
+fn rows(selection: Selection, masked: Masked) -> List<Row> {
   names = masked_names(selection, masked)
   firsts = selection.rows.values()
   List.filled_by(firsts.size, at => {

@@ -1,14 +1,16 @@
 // Reads a fixture back, and checks every link in it.
-import ./database { Database }
+import ./database { Database, Table }
 import ./masking { Masked }
 import ./problems { Problem }
+import ./reasons
 import ./recipe { Recipe }
 import ./references
 import ./schema { Schema }
 import ./values { Row }
 
-// A whole database in memory. `rows` has each table's rows.
-pub data Fixture { schema: Schema, rows: List<List<Row>> }
+// A whole database in memory. `rows` has each table's rows. The table of reasons is kept apart from
+// those, so that no link can lead to it and its rows aren't counted.
+pub data Fixture { schema: Schema, rows: List<List<Row>>, reasons: List<Row>? = none }
 
 // Fails unless the database has a table, and every reference in it leads to a row in it.
 pub fn read_back(folder: Path, name: Str, recipe: Recipe) -> Fixture {
@@ -22,31 +24,46 @@ pub fn read_back(folder: Path, name: Str, recipe: Recipe) -> Fixture {
     result.schema.tables.size + result.schema.virtual_tables.size > 0
   }
 
-  // What it checked is all that Python read from that file.
+  // What it checked is all that Python read from that file, but for the table of reasons.
   claim before database.open(opened_folder, opened) { opened_folder == folder and opened == name }
   claim if succeeds {
-    (any Database.tables(_) returned listed { listed == result.schema.tables })
-      and result.rows.size == result.schema.tables.size
-      and every table, rows in result.rows {
-        any Database.all_rows(_, asked) returned found { asked == table and found == rows }
+    result.rows.size == result.schema.tables.size
+      and any Database.tables(_) returned listed {
+        listed.filter(table => not reasons.is_table(table, recipe.reasons)) == result.schema.tables
+          and every table, rows in result.rows {
+            was_read(listed, result.schema.tables[table], rows)
+          }
       }
   }
 
   var fixture = database.open(folder, name), rows = List<List<Row>>()
-  (tables, virtual_tables) = (fixture.tables(), fixture.virtual_tables())
+  (all_tables, virtual_tables) = (fixture.tables(), fixture.virtual_tables())
+  tables = all_tables.filter(table => not reasons.is_table(table, recipe.reasons))
   if tables.is_empty() and virtual_tables.is_empty() {
     fail Problem { message: "{recipe.fixture} has no tables" }
   }
 
   schema = Schema.new(tables, virtual_tables, recipe.links)
-  for table in 0..schema.tables.size { rows.push(fixture.all_rows(table)) }
+  var reason_rows: List<Row>? = none
+  for number, table in all_tables {
+    table_rows = fixture.all_rows(number)
+    if reasons.is_table(table, recipe.reasons) {
+      reason_rows = table_rows
+    } else {
+      rows.push(table_rows)
+    }
+  }
 
   broken = references.find_broken(schema.links, rows)
   if not broken.is_empty() {
     fail Problem { kind: :broken, message: references.describe(recipe.fixture, schema, broken) }
   }
 
-  Fixture { schema, rows }
+  Fixture { schema, rows, reasons: reason_rows }
+}
+
+spec fn was_read(listed: [Table], table: Table, rows: [Row]) -> Bool {
+  any Database.all_rows(_, asked) returned found { listed.get(asked) == table and found == rows }
 }
 
 // It has the source's tables, each expected row and no other, value for value, and none of them

@@ -22,13 +22,17 @@ def connect(path):
     return connection
 
 
-def fill(connection, definition, insertions):
+def target_of(table, columns):
+    return f"{quoted(table)} ({', '.join(map(quoted, columns))})"
+
+
+def fill(connection, definition, insertions, reasons):
     connection.execute("BEGIN")
     for statement in definition.setup:
         connection.execute(statement)
     encoding = read_encoding(connection)
     for number, (table, columns, rows) in enumerate(insertions):
-        target = f"{quoted(table)} ({', '.join(map(quoted, columns))})"
+        target = target_of(table, columns)
         for at, row in enumerate(rows):
             try:
                 insert(connection, target, [row], encoding)
@@ -36,6 +40,11 @@ def fill(connection, definition, insertions):
                 raise Refused(number, at, str(error))
     for statement in definition.finish:
         connection.execute(statement)
+    if reasons is not None:
+        # This comes last, so that none of the source's SQL can read it, as a full-text index might.
+        table, columns, rows = reasons
+        connection.execute(f"CREATE TABLE {quoted(table)} (row_name TEXT, reason TEXT)")
+        insert(connection, target_of(table, columns), rows, encoding)
     connection.execute("COMMIT")
 
 
@@ -59,19 +68,19 @@ def create(folder, name, contents, mode):
 
 
 def measure(contents):
-    definition, insertions = contents
+    definition, insertions, reasons = contents
     try:
-        return size_in_memory(definition, insertions)
+        return size_in_memory(definition, insertions, reasons)
     except sqlite3.IntegrityError:
         # A unique index only shows which row it refuses if it's there before the rows.
         indexes = [sql for sql in definition.finish if sql.startswith("CREATE UNIQUE INDEX")]
-        size_in_memory(Definition([*definition.setup, *indexes], []), insertions)
+        size_in_memory(Definition([*definition.setup, *indexes], []), insertions, None)
         raise
 
 
-def size_in_memory(definition, insertions):
+def size_in_memory(definition, insertions, reasons):
     with closing(connect(":memory:")) as connection:
-        fill(connection, definition, insertions)
+        fill(connection, definition, insertions, reasons)
         (pages,) = connection.execute("PRAGMA page_count").fetchone()
         (page_size,) = connection.execute("PRAGMA page_size").fetchone()
         return pages * page_size

@@ -5,7 +5,13 @@ import ./database { Definition, Refused }
 import ./values { Row }
 
 pub data Insertion { table: Text, columns: List<Text>, rows: List<Row> }
-pub data Contents { definition: Definition, insertions: List<Insertion> = [] }
+
+// `reasons` is for one more table, of two text columns, which is made after everything else.
+pub data Contents {
+  definition: Definition,
+  insertions: List<Insertion> = [],
+  reasons: Insertion? = none,
+}
 
 pub port Writer {
   // Fails if the name is taken, so it can't change a database that's already there. The file
