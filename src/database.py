@@ -15,6 +15,7 @@ IS_NOT_INTERNAL = r"name NOT LIKE 'sqlite\_%' ESCAPE '\'"
 IS_VIRTUAL = "type = 'table' AND rootpage = 0"
 VIRTUAL_TABLES = f"SELECT name, sql FROM sqlite_master WHERE {IS_VIRTUAL}"
 EXTERNAL_CONTENT = re.compile(r"(?is)\busing\s+fts[45]\b.*[(,]\s*content\s*=\s*\w")
+WITHOUT_SIZES = re.compile(r"(?i)[(,]\s*matchinfo\s*=")
 QUOTES_AND_COMMENTS = re.compile(r"""(?:"[^"]*")+|'[^']*'|`[^`]*`|\[[^]]*]|--.*|/\*(?s:.*?)\*/""")
 SEARCHES = "sqlite_searches"  # No table can have a name like this.
 KEY_TYPES = {Affinity.numeric: "NUMERIC", Affinity.text: "TEXT", Affinity.blob: "BLOB"}
@@ -108,7 +109,10 @@ def read_shadow_tables(connection):
                 made.update(name for (name,) in scratch.execute("SELECT name FROM sqlite_master"))
             except sqlite3.Error:
                 # An FTS4 index may take its columns from the table that has its content.
-                made.update(name for name in listed if name.startswith(f"{table}_") and name != f"{table}_content")
+                unused = ("_content", "_docsize") if WITHOUT_SIZES.search(with_plain_words(sql)) else "_content"
+                made.update(
+                    name for name in listed if name.rpartition("_")[0] == table and not name.lower().endswith(unused)
+                )
     return listed & made
 
 

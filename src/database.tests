@@ -237,3 +237,14 @@ test "a row that's tried is refused by any other constraint, or by an index" {
   rows: List<Row> = [[text("7"), :integer(1)], [value, :integer(2)]]
   expect Database.of_script(script).try_rows(0, rows) fails Refused { table: 0, row: 1, .. }
 }
+
+test "a table isn't taken for a full-text index's own, unless the index would make it" {
+  name = each("docs_docsize", "docs_CONTENT", "docs_new_content")
+  script = """
+    CREATE TABLE a (body);
+    CREATE VIRTUAL TABLE docs USING fts4(content=a, matchinfo=fts3);
+    CREATE VIRTUAL TABLE docs_new USING fts4(content=a);
+    CREATE TABLE {name} (id);
+    """
+  expect Database.of_script(script).tables().map(table => table.name) == ["a", name]
+}
