@@ -49,4 +49,18 @@ def test_a_large_masked_fixture(folder):
     assert b"secret" not in folder.read("small.db").lower()
 
 
+def test_many_reasons(folder):
+    folder.write_source(f"""
+        CREATE TABLE t (name TEXT PRIMARY KEY, next TEXT REFERENCES t);
+        {numbers(30000)} INSERT INTO t SELECT 'secret' || n, 'secret' || (n + 15000) FROM up;
+        UPDATE t SET next = NULL WHERE rowid > 15000;
+    """)
+    folder.write_recipe("pick t where next NOT NULL\nmask t(name) as 'p{n}'\nreasons why", budget="30000 rows")
+    folder.run("build", "r")
+    children = [(f"t 'p{n}'", "is picked on line 1") for n in range(1, 30000, 2)]
+    parents = [(f"t 'p{n + 1}'", f"is referred to by next of t 'p{n}'") for n in range(1, 30000, 2)]
+    same(sorted(folder.query("small.db", "SELECT * FROM why")), sorted(children + parents))
+    assert b"secret" not in folder.read("small.db")
+
+
 run_tests(globals())

@@ -2,6 +2,7 @@
 """Masks random sources, and compares the fixtures with a slow model that leaves all matching to SQLite."""
 import collections
 import random
+import re
 import sqlite3
 from contextlib import closing
 
@@ -125,6 +126,16 @@ def try_seed(seed):
     same([line for line in printed if line.startswith(("Masked", "Left"))], report(real, rows, columns))
     with closing(sqlite3.connect(folder.path / "small.db")) as fixture:
         same(violations(fixture), [])
+        same(all_rows(fixture), expected)
+
+    # These rows are named by their rowids, so the masks don't change their reasons.
+    folder.write_recipe("\n".join([*lines, "reasons why"]), fixture="explained.db")
+    folder.run("build", "r")
+    same(
+        folder.query("explained.db", "SELECT rowid, * FROM why"),
+        [(at + 1, *re.split("  +", line)) for at, line in enumerate(reasons.splitlines())],
+    )
+    with closing(sqlite3.connect(folder.path / "explained.db")) as fixture:
         same(all_rows(fixture), expected)
     return True
 

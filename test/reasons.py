@@ -1,5 +1,7 @@
 #!/usr/bin/env python3
 """A fixture can carry the reason for each of its rows."""
+import re
+
 from harness import run_tests, same
 
 ORDER = "link orders(coupon_code) -> coupons(code)\npick orders 42\n  with line_items"
@@ -70,6 +72,87 @@ def test_a_masked_key_stays_out_of_the_file(folder):
     )
     assert b"spring" not in folder.read("f.db").lower()
     assert "coupons 'SPRING'" in folder.run("why", "r")
+
+
+def other_tables(folder, name):
+    """Returns all of the fixture's schema and rows, SQLite's own too, but for the table of this name."""
+    return {
+        (kind, entry, sql): kind == "table" and "VIRTUAL" not in sql and folder.query("small.db", f'SELECT * FROM "{entry}"')
+        for kind, entry, sql in folder.query("small.db", "SELECT type, name, sql FROM sqlite_master")
+        if (kind, entry) != ("table", name)
+    }
+
+
+def expect_only_reasons_added(folder, lines, name):
+    """Builds the recipe without a `reasons` line and with one, and compares all that comes of them."""
+
+    def outcome():
+        report = re.sub(r"[\d,]+ bytes", "", folder.run("build", "r", "--replace"))
+        return report, other_tables(folder, name), folder.run("check", "r"), folder.run("why", "r")
+
+    folder.write_recipe(lines)
+    before = outcome()
+    quoted = '"' + name.replace('"', '""') + '"'
+    folder.write_recipe(f"{lines}\nreasons {quoted}")
+    same(outcome(), before)
+    same(
+        folder.query("small.db", f"SELECT rowid, * FROM {quoted}"),
+        [(at + 1, *re.split("  +", line)) for at, line in enumerate(before[-1].split("\n")[:-1])],
+    )
+    same(folder.query("small.db", "PRAGMA integrity_check"), [("ok",)])
+
+
+def test_odd_keys_are_spelled_as_why_spells_them(folder):
+    for encoding in ["UTF-8", "UTF-16le", "UTF-16be"]:
+        (folder.path / "big.db").unlink(missing_ok=True)
+        folder.write_source(f"""
+            PRAGMA encoding = '{encoding}';
+            CREATE TABLE "größe\t1" (k PRIMARY KEY);
+            CREATE TABLE t ("the\u200ekey" REFERENCES "größe\t1");
+            INSERT INTO "größe\t1" VALUES (NULL), (NULL), (1.5), (x'00'), (''), ('it''s 😀'), ('a' || char(0, 10)),
+              (char(1564, 8206, 8232, 8238, 8294, 133));
+            INSERT INTO t SELECT k FROM "größe\t1";
+        """)
+        expect_only_reasons_added(folder, 'pick t where true\npick "größe\t1" where k IS NULL', 'why "é"')
+
+
+def test_a_name_that_the_schema_only_mentions_changes_nothing_else(folder):
+    folder.write_source("""
+        CREATE TABLE t (id INTEGER PRIMARY KEY AUTOINCREMENT, body, lost REFERENCES gone);
+        INSERT INTO t VALUES (1, 'picked words', NULL), (7, 'more', NULL);
+        CREATE TRIGGER on_insert AFTER INSERT ON t BEGIN DELETE FROM t; END;
+        CREATE VIRTUAL TABLE docs USING fts5(body, content = t, content_rowid = id);
+        CREATE VIRTUAL TABLE old USING fts4(content="t", matchinfo=fts3);
+    """)
+    for name in ["gone", "on_insert", "counted", "docs_content", "old_content", "old_docsize", "pragma_table_list", ""]:
+        expect_only_reasons_added(folder, "pick t 1", name)
+
+
+def test_no_reference_or_index_leads_to_the_reasons(folder):
+    folder.write_source("CREATE TABLE t (a REFERENCES why); INSERT INTO t VALUES (NULL), (1)")
+    folder.write_recipe("pick t 2\nreasons why")
+    folder.run("build", "r", code=1)
+    folder.write_recipe("pick t 1\nreasons why")
+    folder.run("build", "r")
+
+    folder.write_recipe("link t(a) -> why\npick t 1\nreasons WHY")
+    for command in ["plan", "why", "check"]:
+        assert "line 1 of the recipe: there's no table named why" in folder.run(command, "r", code=2)
+
+    folder.write_source("CREATE VIRTUAL TABLE docs USING fts5(reason, content = why)")
+    folder.write_recipe("pick t 1")
+    message = folder.run("plan", "r", code=2)
+    folder.write_recipe("pick t 1\nreasons why")
+    same(folder.run("plan", "r", code=2), message)
+
+
+def test_a_fixture_can_be_the_source_of_another(folder):
+    folder.write_source("CREATE TABLE t (a); INSERT INTO t VALUES (1)")
+    folder.write_recipe("pick t 1\nreasons why")
+    folder.run("build", "r")
+    (folder.path / "small.db").replace(folder.path / "big.db")
+    assert "line 2 of the recipe: " in folder.run("plan", "r", code=2)
+    expect_only_reasons_added(folder, "pick why 1", "again")
 
 
 def test_only_plan_and_build_refuse_a_name(folder):
