@@ -6,9 +6,10 @@ import ./budget { Usage }
 import ./drafts
 import ./explain
 import ./folders { path_in }
-import ./job { Job, are_masked }
+import ./job { Job, are_masked, has_reasons }
 import ./mismatch
 import ./problems { Problem }
+import ./reasons
 import ./recheck { Fixture }
 import ./references
 import ./writer { Writer }
@@ -31,7 +32,9 @@ pub fn run(folder: Path, edit job: Job, may_replace: Bool) -> Text {
   // No masked column's real value is passed to the code that writes the draft.
   claim before Writer.create(_, _, contents, _) {
     any approval.approve(_) returned approved {
-      approved.masked.masks == (old job).masks and are_masked(contents, approved.masked)
+      approved.masked.masks == (old job).masks
+        and are_masked(contents, approved.masked)
+        and has_reasons(contents, (old job).recipe, approved.selection, approved.masked)
     }
   }
 
@@ -78,8 +81,8 @@ spec fn may_rename(folder: Path, job: Job, from: Path, to: Path) -> Bool {
     and io.is_same_file(path_in(folder, job.recipe.source), to) returned false
 }
 
-// The file has been read back and found to be whole, a true copy of the masked plan, and within
-// the budget.
+// The file has been read back and found to be whole, a true copy of the masked plan with any
+// reasons that were asked for, and within the budget.
 spec fn has_passed(job: Job, path: Path) -> Bool {
   any recheck.read_back(read_in, name, _) returned fixture {
     path == path_in(read_in, name)
@@ -90,6 +93,10 @@ spec fn has_passed(job: Job, path: Path) -> Bool {
           and approved.masked.is_for(approved.selection, job.masks)
           and approved.masked.keeps_references()
           and fixture.matches(approved.masked)
+          and (fixture.reasons is none) == (job.recipe.reasons is none)
+          and if fixture.reasons is some(rows) {
+            reasons.are_for(rows, approved.selection, approved.masked)
+          }
       })
       and any file_size(measured) returned bytes {
         measured == path and job.recipe.budget.allows(Usage { rows: fixture.row_count(), bytes })

@@ -81,8 +81,22 @@ spec fn is_taken_from(names: [Text], row: Row, table: Table, whole: Row) -> Bool
   }
 }
 
+// There's a table of reasons just if the recipe asks for one.
+pub spec fn has_reasons(
+  contents: Contents,
+  recipe: Recipe,
+  selection: Selection,
+  masked: Masked,
+) -> Bool {
+  contents.reasons?.table == recipe.reasons?.table
+    and if contents.reasons is some(kept) { reasons.are_for(kept.rows, selection, masked) }
+}
+
 pub fn Job.contents(self, selection: Selection, masked: Masked) -> Contents {
   claim are_masked(result, masked)
+  claim if masked.is_for(selection, masked.masks) {
+    has_reasons(result, @recipe, selection, masked)
+  }
 
   insertions = List.filled_by(masked.written.size, table => {
     rows = insertion_order(masked, table).map(at => masked.written[table][at])

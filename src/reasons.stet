@@ -4,7 +4,7 @@ import ./explain
 import ./masking { Masked }
 import ./recipe { Mistake, ReasonsLine }
 import ./schema { shown }
-import ./selection { Selection }
+import ./selection { Selection, Step, identity_tells_rows_apart }
 import ./values { Row }
 import ./writer { Insertion }
 
@@ -32,19 +32,62 @@ fn objection(name: Str, entries: [SchemaEntry]) -> Text? {
 // Tells a fixture's table of reasons from the source's tables. The name isn't enough, since `check`
 // doesn't know whether the source has it.
 pub fn is_table(table: Table, line: ReasonsLine?) -> Bool {
+  // Setting it aside never hides a foreign key from the recheck, or a table that the line doesn't
+  // name.
+  claim if result {
+    table.foreign_keys.is_empty()
+      and line is some(named)
+      and table.name.equals_no_case_ascii(named.table)
+  }
+
   line is some(asked)
     and table.name.equals_no_case_ascii(asked.table)
     and table.columns.map(column => column.name) == columns
     and table.foreign_keys.is_empty()
 }
 
+// There's one for each of the selection's rows, in the order of `why`, with rowids from 1.
+pub spec fn are_for(rows: [Row], selection: Selection, masked: Masked) -> Bool {
+  opaque
+  rows.size == selection.rows.size and every at, first in selection.rows.values() {
+    rows[at] is [:text(name), :text(reason), :integer(rowid)]
+      and rowid == at + 1
+      and is_name(name, selection.steps[first], masked)
+      and is_reason(reason, selection.steps[first], selection, masked)
+  }
+}
+
+// A name is only ever made from a row as the fixture has it, and not from the real one.
+spec fn is_name(name: [u8], step: Step, masked: Masked) -> Bool {
+  masked.real.get(step.table) is some(real) and any at, row in real {
+    step.is_of(step.table, row)
+      and name == masked.schema.row_name(step.table, masked.expected[step.table][at]).bytes
+  }
+}
+
+// The wording is given no row, but only such a name.
+spec fn is_reason(reason: [u8], step: Step, selection: Selection, masked: Masked) -> Bool {
+  any origin: Text? {
+    reason == explain.wording(selection.schema, selection.rules, step.reason, origin).bytes
+      and match step.origin() {
+        some(from) => origin is some(name) and is_name(name.bytes, selection.steps[from], masked)
+        none => origin is none
+      }
+  }
+}
+
 pub fn insertion(line: ReasonsLine, selection: Selection, masked: Masked) -> Insertion {
+  claim result.table == line.table
+  claim if masked.is_for(selection, masked.masks) { are_for(result.rows, selection, masked) }
+
   Insertion { table: line.table, columns, rows: rows(selection, masked) }
 }
 
 // Returns the table's rows, each with a row's name, its reason and a rowid. They say what `why`
 // does, except that they never have a masked key's real value.
 fn rows(selection: Selection, masked: Masked) -> List<Row> {
+  claim if masked.is_for(selection, masked.masks) { are_for(result, selection, masked) }
+
   names = masked_names(selection, masked)
   firsts = selection.rows.values()
   List.filled_by(firsts.size, at => {
@@ -57,10 +100,28 @@ fn rows(selection: Selection, masked: Masked) -> List<Row> {
 
 // Names each step's row by the key that it has in the fixture.
 fn masked_names(selection: Selection, masked: Masked) -> List<Text> {
-  schema = selection.schema
+  claim result.size == selection.steps.size
+  claim if masked.is_for(selection, masked.masks) {
+    every at, name in result { is_name(name.bytes, selection.steps[at], masked) }
+  }
+
+  schema = masked.schema
   positions = List.filled_by(masked.real.size, table => schema.positions(table, masked.real[table]))
   selection.steps.map(step => {
-    at = positions[step.table][schema.identity(step.table, step.row)]
+    identity = schema.identity(step.table, step.row)
+    at = positions[step.table][identity]
+    prove if masked.is_for(selection, masked.masks) {
+      step.is_of(step.table, masked.real[step.table][at])
+    } by {
+      identity_tells_rows_apart(
+        selection,
+        step.table,
+        step.row,
+        masked.real[step.table][at],
+        identity,
+      )
+    }
+
     schema.row_name(step.table, masked.expected[step.table][at])
   })
 }

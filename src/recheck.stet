@@ -36,6 +36,14 @@ pub fn read_back(folder: Path, name: Str, recipe: Recipe) -> Fixture {
       }
   }
 
+  claim if succeeds and result.reasons is some(kept) {
+    any Database.tables(_) returned listed {
+      any table in listed {
+        reasons.is_table(table, recipe.reasons) and was_read(listed, table, kept)
+      }
+    }
+  }
+
   var fixture = database.open(folder, name), rows = List<List<Row>>()
   (all_tables, virtual_tables) = (fixture.tables(), fixture.virtual_tables())
   tables = all_tables.filter(table => not reasons.is_table(table, recipe.reasons))
@@ -46,6 +54,16 @@ pub fn read_back(folder: Path, name: Str, recipe: Recipe) -> Fixture {
   schema = Schema.new(tables, virtual_tables, recipe.links)
   var reason_rows: List<Row>? = none
   for number, table in all_tables {
+    invariant rows.size
+      == all_tables[..number].filter(each => not reasons.is_table(each, recipe.reasons)).size
+    invariant every at, done in rows {
+      was_read(
+        all_tables,
+        all_tables[..number].filter(each => not reasons.is_table(each, recipe.reasons))[at],
+        done,
+      )
+    }
+
     table_rows = fixture.all_rows(number)
     if reasons.is_table(table, recipe.reasons) {
       reason_rows = table_rows

@@ -229,6 +229,8 @@ pub fn Schema.identity(self, table: Size, row: Row) -> Row {
 
 // Returns where each of a table's rows is in the list, by its identity.
 pub fn Schema.positions(self, table: Size, rows: [Frozen<Row>]) -> Map<Row, Size> {
+  claim every identity, at in result { at < rows.size and @identifies(table, rows[at], identity) }
+
   var positions = Map<Row, Size>()
   for at, row in rows { positions[@identity(table, row)] = at }
   positions

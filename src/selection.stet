@@ -200,6 +200,19 @@ pub proof fn no_other_order_comes(selection: Selection, order: Step) {
   }
 }
 
+// A row's identity is enough to find it among a selection's rows.
+pub proof fn identity_tells_rows_apart(
+  selection: Selection,
+  table: Size,
+  a: Row,
+  b: Row,
+  identity: Row,
+) {
+  require selection.holds(table, a) and selection.schema.identifies(table, a, identity)
+  require selection.holds(table, b) and selection.schema.identifies(table, b, identity)
+  claim a == b
+}
+
 // Going back from any step ends at a pick, since every other step comes from an earlier one.
 pub proof fn every_row_leads_back_to_a_pick(selection: Selection, at: Size) {
   require at < selection.steps.size
