@@ -85,7 +85,8 @@
   only refuse a `reasons` line that can't be parsed, or a second one.
 - The table of reasons is made last, so no full-text index is built from it. A foreign key to a missing
   table of that name still leads nowhere. `check` passes over the table that the line names, if it has
-  just those two columns, and doesn't mind if it's missing. In a source, it's a table like any other.
+  just those two columns and no foreign key, and doesn't mind if it's missing. In a source, it's a table
+  like any other.
 - The reasons play no part in when planning stops. The advice measures them with the recipe's present
   line numbers, as if a line that's left out had become a comment.
 - A virtual table is created, but its rows aren't copied, and an index's settings, such as its rank,

@@ -89,6 +89,24 @@ may not be the source's.
 the schema, such as in a default or a view, isn't looked for. Nor is a number, a blob or the same
 text in other capitals, and empty text is ignored.
 
+## Reasons
+    reasons why_here
+
+With this line the fixture gets one more table, which says why each row came along, for those who can't
+run `why`. It has no key or index, and its rowids count from 1 in the order in which `why` lists rows.
+
+| row_name | reason |
+|-|-|
+| orders 42 | is picked on line 6 |
+| customers 99 | is referred to by customer_id of orders 42 |
+
+- The columns have the two parts of the line that `why` prints. But **a masked key is given by its
+  stand-in** in both, as in `coupons 'CODE1'`, so that the real one stays out of the fixture.
+- Every size in bytes includes the table, and no count of rows does. The report doesn't list it, `check`
+  passes over it, and the recipe's other lines can't refer to it.
+- A second `reasons` line is a mistake. `plan` and `build` also refuse a name that begins with `sqlite_`,
+  or that the source has for a table, a view or an index, whatever the capitals.
+
 ## What's proved
 The proofs are about the tables and rows that Python reports, and the recipe as it was parsed. They
 assume that a row has all of its table's columns, and take as given when two values match. They say
@@ -99,7 +117,8 @@ virtual tables, such as full-text indexes, whose rows aren't copied.
   line, between the columns that it names, and they have no other. A reference is only passed over
   if it has a NULL.
 - **The recheck** finds exactly the broken references among the rows that it read, and only passes
-  if there's none and the file has a table.
+  if there's none and the file has a table. It only passes over a table that the `reasons` line names
+  and that has no foreign key.
 - **Nothing is dragged along.** Each row in a plan is one that a `pick` names by its key, one that
   SQLite gave for a `pick … where`, one that a `with` or a `through` leads to from the line above
   it, or one that an earlier row refers to. A row of the last kind brings nothing but rows that it
@@ -111,13 +130,17 @@ virtual tables, such as full-text indexes, whose rows aren't copied.
 - **The fixture.** `build` only gives a draft the fixture's name once it has read that file back, and
   found that the recheck passes, that it has the source's tables and exactly the plan's rows as
   they were masked, value for value, and that its rows and bytes are within the budget. These checks
-  run in every build.
+  run in every build. Its only other table is one of reasons, if the recipe asks for that.
 - **Masks.** Each column that a `mask` line names is masked, and so is each that a link pairs with a
   masked one. In the rows that `build` gives Python for the draft, such a column only has NULL, or
   its line's stand-in for some number. Masking adds and drops no row, and changes no other value,
   except in a generated column of a table that has a mask. A recipe with no mask changes none.
 - **Masks move no reference.** Each one leads to the same rows of the plan as it did with the real
   values. This is checked in every `plan` and `build`, and the proof is that the check misses none.
+- **Reasons.** With a `reasons` line, `build` gives Python exactly one reason for each row of the plan,
+  in the plan's order and with rowids from 1. Every build checks that the draft has just those. The rows
+  in them are named from the masked rows that the draft is compared with, and never from the real ones.
+  Those have what SQLite made of the stand-ins, which is only tested, as is the wording.
 - **The source.** Only `build` and `demo` change files, though any command creates a missing folder.
   Each only renames or removes its own draft, whose name it found to be free. `build` only renames it
   to the recipe's name for the fixture, which it found not to lead to the source, and only replaces a
@@ -146,6 +169,8 @@ virtual tables, such as full-text indexes, whose rows aren't copied.
   spelled and converted, and what the report counts. These are compared with a slow model on random
   sources. Which masks are mistakes, and that generated columns follow, are tried on examples.
 - That no masked value is in the bytes of the file, its indexes included.
+- That the reasons read as `why` prints them, which names their table can't have, and that they count in
+  bytes and not in rows. Fixtures are built with and without the line, and the rest of them is compared.
 - That a failing disk or a power cut leaves the old fixture or all of the new one. This is simulated
   with a stand-in for Python.
 - That following a link reads its table once at most, whichever indexes it has, and only tries a
@@ -157,7 +182,7 @@ virtual tables, such as full-text indexes, whose rows aren't copied.
 - Parsing recipes, choosing a link by `by`, the wording of reports, explanations and advice.
 
 Three orders out of five million take under 0.1 s. A fixture is held in memory, and one of 600,000
-rows took 30 to 40 s and 500 MB, or 60 s and 700 MB with a masked value in most rows. A link whose
-columns have no index, or have another type than their parent's, costs a scan of the table each time
-that it's followed, and so one for each level of `recursively`. An index that only suits the line's
-`where` doesn't save that scan.
+rows took 30 to 40 s and 500 MB, or about 60 s and 700 MB with reasons or a masked value in most rows.
+A link whose columns have no index, or have another type than their parent's, costs a scan of the table
+each time that it's followed, and so one for each level of `recursively`. An index that only suits the
+line's `where` doesn't save that scan.
