@@ -108,22 +108,23 @@ run `why`. It has no key or index, and its rowids count from 1 in the order in w
   or that the source has for a table, a view or an index, whatever the capitals.
 
 ## What's proved
-The proofs are about the tables and rows that Python reports, and the recipe as it was parsed. They
-assume that a row has all of its table's columns, and take as given when two values match. They say
-what a run may do, and not that a good recipe is ever built, which is only tested. They don't cover
-virtual tables, such as full-text indexes, whose rows aren't copied.
+The proofs start from the tables and rows that Python reports, and from the recipe and the command line
+as they were parsed. They assume that a row has all of its table's columns, and that the rules for when
+two values match are right. They limit what a run may do. That a good recipe gets built at all is only
+tested, as are the reports and the exit codes. They don't cover virtual tables, such as full-text
+indexes, whose rows aren't copied.
 
 - **Links.** The planner and the recheck each have a link for every foreign key and every `link`
   line, between the columns that it names, and they have no other. A reference is only passed over
   if it has a NULL.
-- **The recheck** finds exactly the broken references among the rows that it read, and only passes
-  if there's none and the file has a table. It only passes over a table that the `reasons` line names
-  and that has no foreign key.
-- **Nothing is dragged along.** Each row in a plan is one that a `pick` names by its key, one that
-  SQLite gave for a `pick … where`, one that a `with` or a `through` leads to from the line above
-  it, or one that an earlier row refers to. A row of the last kind brings nothing but rows that it
-  refers to. This is checked as each row is added, and the proof is that no row gets round the
-  check. SQLite is given each line's own condition, and what it makes of that is only tested.
+- **The recheck** finds exactly the broken references among the rows that it read, and only succeeds
+  if there's none and the file has a table. It can only skip a table that the `reasons` line names and
+  that has no foreign key. That `check` reads all of the fixture's rows is only tested.
+- **Nothing is dragged along.** Each row in a plan comes from a `pick`, from a `with` or a `through`
+  that leads to it from the line above, or from an earlier row that refers to it. A row of the last kind
+  brings nothing but rows that it refers to. This is checked as each row is added, and the proof is that
+  no row gets round the check. The check covers keys and links, but not conditions. SQLite is given each
+  line's own `where`, and that the line's rows meet it is only tested.
 - **Nothing is left out.** A plan that wasn't stopped at its size limit has a row for each picked
   key. Each reference in it either leads to a row in it, or is listed as broken. One that lists any
   is never built. Finding *all* the rows for a `with`, a `through` or a `where` is only tested.
@@ -132,15 +133,16 @@ virtual tables, such as full-text indexes, whose rows aren't copied.
   they were masked, value for value, and that its rows and bytes are within the budget. These checks
   run in every build. Its only other table is one of reasons, if the recipe asks for that.
 - **Masks.** Each column that a `mask` line names is masked, and so is each that a link pairs with a
-  masked one. In the rows that `build` gives Python for the draft, such a column only has NULL, or
-  its line's stand-in for some number. Masking adds and drops no row, and changes no other value,
-  except in a generated column of a table that has a mask. A recipe with no mask changes none.
+  masked one. That no further column is masked is only tested, unless the recipe has no mask. In the rows
+  that `build` gives Python for the draft, a masked column only has NULL, or its line's stand-in for some
+  number. Masking adds and drops no row. It changes no value in a column that isn't masked, except in a
+  generated column of a table that has a mask.
 - **Masks move no reference.** Each one leads to the same rows of the plan as it did with the real
   values. This is checked in every `plan` and `build`, and the proof is that the check misses none.
 - **Reasons.** With a `reasons` line, `build` gives Python exactly one reason for each row of the plan,
-  in the plan's order and with rowids from 1. Every build checks that the draft has just those. The rows
-  in them are named from the masked rows that the draft is compared with, and never from the real ones.
-  Those have what SQLite made of the stand-ins, which is only tested, as is the wording.
+  in the plan's order and with rowids from 1. Every build checks that the draft has just those. A row is
+  named by the key that it has in the fixture. What a reason says is only tested, and so is keeping a
+  masked key's real value out of it.
 - **The source.** Only `build` and `demo` change files, though any command creates a missing folder.
   Each only renames or removes its own draft, whose name it found to be free. `build` only renames it
   to the recipe's name for the fixture, which it found not to lead to the source, and only replaces a
@@ -168,7 +170,7 @@ virtual tables, such as full-text indexes, whose rows aren't copied.
 - That a mask reaches no more columns than it should, which number each value gets, how a stand-in is
   spelled and converted, and what the report counts. These are compared with a slow model on random
   sources. Which masks are mistakes, and that generated columns follow, are tried on examples.
-- That no masked value is in the bytes of the file, its indexes included.
+- That a masked column's real values don't get from it into the file's bytes, indexes and reasons included.
 - That the reasons read as `why` prints them, which names their table can't have, and that they count in
   bytes and not in rows. Fixtures are built with and without the line, and the rest of them is compared.
 - That a failing disk or a power cut leaves the old fixture or all of the new one. This is simulated
