@@ -70,3 +70,70 @@ Each of these was seen. README.md or NOTES.md names the first four.
 - A WAL source with a busy writer, with an idle one and after a crash. Four builds at once. A hard link to
   the source, and a source, a recipe and a fixture that are links out of the folder.
 - 100,000 picked keys (3 s), a blob of 300 MB (5 s), 2,000 tables (6 s) and a chain of 100,000 rows (14 s).
+
+## 2027-01-07, a second look, at 6f4882e, with SQLite 3.40.1
+The code is the same as for the review above, whose findings aren't repeated here.
+
+### Bugs, worst first
+1. **A `with … where` that samples rows takes all of a parent's rows or none, with no warning.**
+   - Input: `orders (id INTEGER PRIMARY KEY)` has order 1, and `items (id INTEGER PRIMARY KEY, order_id
+     INTEGER REFERENCES orders)` has 1,000 rows for it, and an index on order_id. Build this 12 times.
+
+         pick orders 1
+           with items where abs(random()) % 2 = 0
+
+   - Right answer: about 500 items each time. README.md says that the rest of the line is SQL, and SQLite
+     finds 484 to 525 for `order_id = 1 AND` that condition. Without the index, the program gives 476 to 521.
+   - What it did: wrote all 1,000 items eight times, and no item four times. So she gets rows that she
+     didn't ask for (rule 3), or lacks those that she did (rule 6), and an index changes what a recipe means.
+2. **`recursively` with a subquery in its `where` takes minutes, though every link has an index.**
+   - Input: `users (id INTEGER PRIMARY KEY, banned INT)` has a million rows, and the even ones are banned.
+     `posts (id INTEGER PRIMARY KEY, parent INT REFERENCES posts, author INT)` has an index on parent, and
+     1,000 rows by author 1, each of which refers to the one before.
+
+         pick posts 1
+           with posts recursively where author NOT IN (SELECT id FROM users WHERE banned)
+
+   - Right answer: those 1,000 rows in about a second. SQLite's `WITH RECURSIVE` with that condition takes
+     0.14 s, and the recipe takes 0.2 s without it. README.md only warns of a cost at each level for a link
+     that has no index or another type.
+   - What it did: wrote the right rows after 113 s. A chain of 300 took 32 s.
+3. **Old statistics make even a link to a primary key take minutes.** This needs a table that was tiny when
+   it was last analyzed: it showed with 1 to 3 rows, and not with 5, 10 or 100.
+   - Input: give `t (id INTEGER PRIMARY KEY, p INT REFERENCES t)` the rows (1, NULL), (2, 1) and (3, 2), and
+     run ANALYZE. Then add (n, n - 1) up to three million, and build `pick t 1000`.
+   - Right answer: 1,000 rows in 0.1 s, as without the ANALYZE. The link has an index and one type.
+     SQLite's `WITH RECURSIVE` follows that chain in the same file in 1 ms.
+   - What it did: wrote the right rows after 112 s.
+
+### Gaps for the owner to decide
+Each of these was seen.
+- **A rebuilt full-text index may find rows that the source's doesn't.** A trigger only indexed published
+  documents. A search found one of two in the source and both in the fixture, and no line said so.
+- **One row's bad JSON stops a build, and the row isn't named.** After `ADD COLUMN k AS (json_extract(p,
+  '$.k'))`, a needed row with p = 'oops' gives just "SQLite failed: OperationalError: malformed JSON".
+  NOTES.md promises a row and a column for a value that its table wouldn't store.
+- **The advice blames the picks when the reasons are what doesn't fit.** 200 rows of `t (id INTEGER PRIMARY
+  KEY)` with `reasons w` and a budget of 12,288 bytes get "too large by themselves". It never offers to
+  leave out that line.
+- **A budget in bytes is slow to stop a careless pick of numbers.** With `budget 100 MB` and 12 million rows
+  of five numbers, planning read 11 million rows, or nearly five times the budget, in 63 s and 3.7 GB.
+- **A slip after `as null` becomes the stand-in.** `as null;` and `as null--pii` write that text, and exit with 0.
+- **A lone carriage return doesn't end a comment.** A `mask` line after one was skipped, with no warning.
+- **`--replace` can cut the way to the source.** With s.db a link to f.db/s.db, and f.db a link to a
+  subfolder, the fixture f.db replaced that link, and s.db then led nowhere.
+- **`auto_vacuum` isn't kept,** and NOTES.md doesn't list it among the settings that are dropped.
+- **Some odd settings give a misleading error.** A folder whose name isn't UTF-8 gets "No such file", and one
+  with a newline gets "Permission denied". A file size limit of 5,000 bytes gives a panic about open files.
+
+### Tried, with nothing wrong found
+- SIGINT, SIGTERM and SIGKILL during a long condition left no process or draft. A file size limit that
+  stopped the write gave exit code 2, and left no draft.
+- Copies of a WAL source with just its -wal, just its -shm or both, none of which was changed. One held
+  in exclusive mode by a writer in the middle of a large transaction.
+- Folders with spaces, accents, `?#%` or `file:` in their names, or reached by a link or `..`. An empty
+  environment, other locales, and Python files in the folder that are named like standard modules.
+- A fixture as the source of another, CRLF recipes, conditions with comments or on full-text and R-tree
+  tables, a masked column behind a full-text index of a view, a key that repeats a column, the smallest and
+  largest rowids, and `why` with a negative key.
+- The demo at nine sizes, and a fixture of 2.3 GB (19 s).
