@@ -1,9 +1,7 @@
 # Notes
 
 ## Open questions about the spec
-1. What should the table of reasons call a row whose primary key is masked? The ticket asks for what `why`
-   prints, but that's the real key, which rule 9 keeps out of a fixture. For now both columns use the key
-   that the row has in the fixture, such as `coupons 'CODE1'`. `why` still prints the real one.
+None.
 
 ## Rules that must always hold
 1. Every reference in a finished fixture leads to a row that's there.
@@ -21,6 +19,7 @@
 10. Masking never changes which rows come along, or which rows a reference leads to.
 11. With a `reasons` line, every row that came along has exactly one reason in that table.
 12. The fixture's other tables hold just what they would without the `reasons` line.
+13. The table of reasons gives a masked key by its stand-in, in both columns. `why` prints the real one.
 
 ## Other rules
 - A reference with a NULL in any column refers to nothing, as in SQLite.
