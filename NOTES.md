@@ -20,6 +20,7 @@ None.
 11. With a `reasons` line, every row that came along has exactly one reason in that table.
 12. The fixture's other tables hold just what they would without the `reasons` line.
 13. The table of reasons gives a masked key by its stand-in, in both columns. `why` prints the real one.
+14. A database that's cut short never gives a fixture or passes `check`.
 
 ## Other rules
 - A reference with a NULL in any column refers to nothing, as in SQLite.
@@ -50,8 +51,11 @@ None.
   printed isn't found by its printed name, but `why RECIPE TABLE` lists it.
 - `check` only looks at links. It passes a database that has tables and no links, but refuses one with
   no tables, such as an empty file. A virtual table counts, and a view, one of SQLite's own or the table
-  of reasons doesn't. It may pass a file that's damaged where no link shows it, such as one cut within
-  its last page.
+  of reasons doesn't.
+- A file is cut short if it ends before the last page that its header counts, even if no needed row is
+  lost. An empty one is a database with no tables, and bytes after the last page are ignored. A WAL file
+  may lack whole pages that its log has yet to copy to it. A log that's cut reads as an earlier state, as
+  after a crash. If SQLite before 3.7 last wrote a file, its header has no count to show a cut between pages.
 - The fixture keeps the source's indexes, views, triggers, rowids, AUTOINCREMENT counters, text
   encoding, user_version and application_id, but not its page size, journal mode or statistics.
   Triggers don't fire on the copied rows, and a row that breaks a CHECK is copied as it is.

@@ -28,6 +28,9 @@ has 47 rows. The third prints:
 It exits with 1 for a broken reference, 2 for a mistake or a file that it can't use, and 3 if the
 budget can't be met. Then it says what the recipe needs, and what leaving out each line would give.
 
+A source or a fixture that's cut short, as by an interrupted copy, is refused with 2. **Other damage may
+go unnoticed,** by `check` too, and give wrong rows. SQLite's `PRAGMA integrity_check` finds more of it.
+
 A virtual table's rows aren't copied, and `plan` and `build` print a line for each to say so. A
 full-text index of another table's content gets no line, since it's rebuilt from the fixture's rows.
 A recipe can't name either kind, and a reference to one counts as broken.
@@ -179,6 +182,7 @@ indexes, whose rows aren't copied.
   `where` on the rows that are linked.
 - Which row and column are named if the source has a value that its own table wouldn't store.
 - That a database whose last write was left unfinished is refused, and its journal is left alone.
+- That a file that's cut short is refused, and that a whole one isn't, even with a busy writer.
 - That each virtual table is either rebuilt or pointed out.
 - That the fixture doesn't take the name of the recipe or of a journal.
 - Parsing recipes, choosing a link by `by`, the wording of reports, explanations and advice.

@@ -5,9 +5,10 @@ import sqlite3
 from contextlib import closing
 from pathlib import Path
 
+from database_file import DatabaseFile
 from sqlite_values import RawText, exact_column, insert, quoted, read_encoding, to_value
 from stet import Affinity, Collation, Column, Comparison, Definition, ForeignKey, KeyPart, Refused, Table, Trial
-from stet import SchemaEntry, Unfinished, VirtualTable
+from stet import CutShort, SchemaEntry, Unfinished, VirtualTable
 
 BATCH_ROWS = 500
 BATCH_BYTES = 1 << 20
@@ -263,10 +264,9 @@ def connect_read_only(path, options=""):
     return sqlite3.connect(uri, uri=True, isolation_level=None, check_same_thread=False)
 
 
-def is_wal_without_index(path):
-    with open(path, "rb") as file:
-        is_wal = file.read(20)[18:] == b"\2\2"
-    return is_wal and not (os.path.exists(f"{path}-wal") and os.path.exists(f"{path}-shm"))
+def is_wal_without_index(file):
+    is_wal = file.header[18:20] == b"\2\2"
+    return is_wal and not (os.path.exists(f"{file.path}-wal") and os.path.exists(f"{file.path}-shm"))
 
 
 def has_live_journal(path):
@@ -287,12 +287,15 @@ def stamp(path):
 
 
 class Database:
-    def __init__(self, connection, stamps=None):
+    def __init__(self, connection, file=None, stamps=None):
         self.connection = connection
         self.stamps = stamps or {}
         self.key_tables = {}
         connection.execute("PRAGMA temp_store = MEMORY")
         connection.execute("BEGIN")
+        if file is not None and file.is_cut_short(connection):
+            self.check_unchanged()
+            raise CutShort()
         names = connection.execute(
             f"SELECT name FROM sqlite_master WHERE type = 'table' AND rootpage != 0 AND {IS_NOT_INTERNAL} ORDER BY name"
         ).fetchall()
@@ -321,16 +324,17 @@ class Database:
 
     @staticmethod
     def of_file(path):
-        if not is_wal_without_index(path):
-            return Database(connect_read_only(path))
+        file = DatabaseFile(path)
+        if not is_wal_without_index(file):
+            return Database(connect_read_only(path), file)
 
         # SQLite would have to create the index, which this process isn't allowed to. Nobody has the
         # database open, so it's read without locks, and `fetch` fails if it's written to meanwhile.
-        stamps = {file: stamp(file) for file in (path, f"{path}-wal")}
+        stamps = {each: stamp(each) for each in (path, f"{path}-wal")}
         is_alone = stamps[f"{path}-wal"] is None and not has_live_journal(path)  # `immutable` would ignore both.
         connection = connect_read_only(path, "&immutable=1" if is_alone else "&vfs=unix-none")
         connection.execute("PRAGMA locking_mode = EXCLUSIVE")  # This keeps the index in memory.
-        return Database(connection, stamps)
+        return Database(connection, file, stamps)
 
     @staticmethod
     def of_script(script):
@@ -366,10 +370,13 @@ class Database:
                     batch, size = [], 0
         finally:
             cursor.close()
-        if any(stamp(file) != before for file, before in self.stamps.items()):
-            raise sqlite3.OperationalError("the database changed while it was being read, so try again")
+        self.check_unchanged()
         if batch:
             visit(batch)
+
+    def check_unchanged(self):
+        if any(stamp(file) != before for file, before in self.stamps.items()):
+            raise sqlite3.OperationalError("the database changed while it was being read, so try again")
 
     def try_rows(self, number, rows):
         table = self.table_list[number]

@@ -56,8 +56,12 @@ pub foreign type Database
 // A crash left a rollback journal, which only a writer can apply. Its path starts at the folder.
 pub data Unfinished { journal: Text }
 
+// The file ends before the database does.
+pub data CutShort {}
+
 pub port Reader {
-  Database.open(folder: grants.Readable, name: Str) -> Database fails Unfinished | glue.LibraryError
+  Database.open(folder: grants.Readable, name: Str) -> Database
+    fails Unfinished | CutShort | glue.LibraryError
 
   // Makes a database in memory from SQL, for tests.
   Database.of_script(script: Str) -> Database fails glue.LibraryError
@@ -89,6 +93,7 @@ pub fn open(folder: Path, name: Str) -> Database {
       glue.LibraryError(error) => error.message
       Unfinished(write) => "a write was left unfinished, and {write.journal} is needed to undo it."
         + " Opening the database once with write access recovers it, as soon as any query reads it"
+      CutShort(_) => "the file is cut short, as an interrupted copy would be"
     }
 
     fail Problem { message: "can't read {name}: {reason}" }

@@ -46,7 +46,8 @@ def test_a_fixture_that_lacks_its_last_100_bytes(folder):
 
 def expect_whole(folder, count):
     folder.run("build", "r", "--replace")
-    same(folder.query("small.db", "SELECT id, name FROM items"), [(n, f"item {n}") for n in range(1, count + 1)])
+    items = folder.query("small.db", "SELECT id, name FROM items ORDER BY id")
+    same(items, [(n, f"item {n}") for n in range(1, count + 1)])
 
 
 def test_any_file_is_refused_wherever_its_cut_even_if_no_needed_row_is_lost(_):
