@@ -88,4 +88,21 @@ def test_an_index_on_the_links_column_that_only_suits_the_condition(folder):
     assert "with 9,000 rows" in folder.run("build", "r", seconds=SECONDS)
 
 
+def test_the_rest_of_a_condition_that_samples_still_uses_an_index(folder):
+    folder.write_source(f"""
+        CREATE TABLE t (id INTEGER PRIMARY KEY, earlier INT REFERENCES t, status TEXT);
+        CREATE INDEX i ON t (earlier) WHERE status = 'open';
+        CREATE TABLE few (id INT);
+        {numbers(1000000)} INSERT INTO t SELECT n, iif(n % 2000 = 1, NULL, n - 1), 'open' FROM up;
+        INSERT INTO few VALUES (1), (2001);
+    """)
+    for lines, rows in [
+        ("pick t 1\n with t recursively where random() NOT NULL AND status = 'open'", "2,000 rows"),
+        ("pick t where id BETWEEN 1 AND 2 AND (status = 'a' OR random() NOT NULL)\n" * 1000, "2 rows"),
+        ("pick t where id IN (SELECT id FROM few ORDER BY random() LIMIT 2)\n" * 1000, "2 rows"),
+    ]:
+        folder.write_recipe(lines, budget="2000 rows")
+        assert f"with {rows}" in folder.run("build", "r", "--replace", seconds=SECONDS)
+
+
 run_tests(globals())
