@@ -21,6 +21,7 @@ None.
 12. The fixture's other tables hold just what they would without the `reasons` line.
 13. The table of reasons gives a masked key by its stand-in, in both columns. `why` prints the real one.
 14. A database that's cut short never gives a fixture or passes `check`.
+15. A condition decides each row separately, whichever indexes the source has.
 
 ## Other rules
 - A reference with a NULL in any column refers to nothing, as in SQLite.
@@ -39,9 +40,12 @@ None.
   over 1,000 levels of a million rows with no index takes 45 s.
 - A picked key that isn't in the source is a mistake, as is a `pick … where` that finds nothing. A
   `with` or a `through` that finds nothing is only pointed out.
+- As in SQLite, a subquery that doesn't mention the row is only worked out once, or once for each level of
+  `recursively`. So `id IN (SELECT id FROM t ORDER BY random() LIMIT 5)` takes five rows, and
+  `(SELECT random()) > 0` takes all or none.
 - The budget is in rows, in bytes or in both. A recipe has to give at least one.
 - Advice plans the recipe again without each line, so that its sizes are exact. That takes about 15 s
-  for 400 lines, and four times as long for twice as many.
+  for 400 lines, and four times as long for twice as many. Each of those plans draws its own samples.
 - If a recipe both reaches a broken reference and is over budget, the broken reference is reported,
   unless planning stopped before it was looked up.
 - Planning stops once the masked fixture is certainly over the budget, and it has also read 100,000 rows

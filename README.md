@@ -66,6 +66,9 @@ may not be the source's.
 - A `link` may have several columns, and leaves out the parent's to mean its primary key.
 - Put an unusual name in "double quotes". A key's value is a bare word, 'text' or x'00ff'.
   In a `where` too, double quotes only make a name, and text needs single ones.
+- A `where` decides each row separately, so `with items where abs(random()) % 2 = 0` takes about half.
+  **Each run draws its own sample, including `why`,** which may then list other rows than the fixture has.
+  A `reasons` line keeps the fixture's own.
 
 ## Masks
     mask customers(name), employees(name) as 'Person {n}'
@@ -180,6 +183,7 @@ indexes, whose rows aren't copied.
   with a stand-in for Python.
 - That following a link reads its table once at most, whichever indexes it has, and only tries a
   `where` on the rows that are linked.
+- That a `where` that samples decides each row separately, on every kind of line and with any index.
 - Which row and column are named if the source has a value that its own table wouldn't store.
 - That a database whose last write was left unfinished is refused, and its journal is left alone.
 - That a file that's cut short is refused, and that a whole one isn't, even with a busy writer.
@@ -191,4 +195,5 @@ Three orders out of five million take under 0.1 s. A fixture is held in memory, 
 rows took 30 to 40 s and 500 MB, or about 60 s and 700 MB with reasons or a masked value in most rows.
 A link whose columns have no index, or have another type than their parent's, costs a scan of the table
 each time that it's followed, and so one for each level of `recursively`. An index that only suits the
-line's `where` doesn't save that scan.
+line's `where` doesn't save that scan. A part of a `where` that calls random() for each row uses no index,
+but the parts that an outermost AND joins to it do.

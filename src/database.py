@@ -18,6 +18,9 @@ VIRTUAL_TABLES = f"SELECT name, sql FROM sqlite_master WHERE {IS_VIRTUAL}"
 EXTERNAL_CONTENT = re.compile(r"(?is)\busing\s+fts[45]\b.*[(,]\s*content\s*=\s*\w")
 WITHOUT_SIZES = re.compile(r"(?i)[(,]\s*matchinfo\s*=")
 QUOTES_AND_COMMENTS = re.compile(r"""(?:"[^"]*")+|'[^']*'|`[^`]*`|\[[^]]*]|--.*|/\*(?s:.*?)\*/""")
+AND_OR = re.compile(rf"{QUOTES_AND_COMMENTS.pattern}|(?i:\b(and)\b|(or)\b)")  # SQLite allows 0x1OR 2.
+LAST_PARENTHESES = re.compile(r"[^()]*\((.*)\)\s*(--.*)?")
+RANDOM_FUNCTIONS = {(None, "random"), (None, "randomblob")}
 SEARCHES = "sqlite_searches"  # No table can have a name like this.
 KEY_TYPES = {Affinity.numeric: "NUMERIC", Affinity.text: "TEXT", Affinity.blob: "BLOB"}
 
@@ -180,13 +183,13 @@ def with_strict_names(sql):
     return QUOTES_AND_COMMENTS.sub(requote, sql)
 
 
-def columns_read(connection, sql):
-    """Compiles a query without running it, and returns a (table, column) pair for all that it reads."""
-    read = set()
+def names_used(connection, sql):
+    """Compiles a query without running it. Returns each (table, column) and (None, function) that it uses."""
+    used = set()
 
-    def note(action, table, column, *_):
-        if action == sqlite3.SQLITE_READ:
-            read.add((table, column))
+    def note(action, table, name, *_):
+        if action in (sqlite3.SQLITE_READ, sqlite3.SQLITE_FUNCTION):
+            used.add((table, name))
         return sqlite3.SQLITE_OK
 
     connection.set_authorizer(note)
@@ -194,7 +197,47 @@ def columns_read(connection, sql):
         connection.execute(f"EXPLAIN {sql}").close()
     finally:
         connection.set_authorizer(None)
-    return read
+    return used
+
+
+def compiles(connection, sql):
+    try:
+        names_used(connection, sql)
+    except sqlite3.Error:
+        return False
+    return True
+
+
+def and_terms(connection, start, condition):
+    """Splits a condition at its outermost ANDs. What comes before any other doesn't compile after `start`."""
+    terms, at = [], 0
+    for match in AND_OR.finditer(condition):
+        is_and, is_or = match.groups()
+        if (is_and or is_or) and compiles(connection, f"{start} {condition[at:match.start()]}"):
+            if is_or:
+                return [condition]
+            terms.append(condition[at : match.start()])
+            at = match.end()
+    return [*terms, condition[at:]]
+
+
+def draws_for_each_row(connection, start, term):
+    """In `id IN (SELECT … ORDER BY random())`, a query that can stand alone only draws once."""
+    if not names_used(connection, f"{start} {term}") & RANDOM_FUNCTIONS:
+        return False
+    last = LAST_PARENTHESES.fullmatch(term)
+    return not (last and compiles(connection, last[1]))
+
+
+def with_fair_samples(connection, start, condition, is_linked):
+    """Puts each term that samples rows in a CASE, and leaves the rest for an index to answer.
+
+    Otherwise SQLite may draw once for all the rows that a search finds, or twice for one row.
+    """
+    return " AND ".join(
+        f"CASE WHEN {is_linked} THEN ({term}\n) END" if draws_for_each_row(connection, start, term) else f"({term}\n)"
+        for term in and_terms(connection, start, condition)
+    )
 
 
 def has_key(columns, keys, parts):
@@ -420,16 +463,18 @@ class Database:
         name = quoted(table.name)
         columns = [f"{name}.{quoted(column.name)}" for column in table.columns]
         select = f"SELECT {', '.join(exact_column(column, self.encoding) for column in columns)} FROM"
-        condition, read = "1", set()
+        keys = self.store_keys(query) if query.parts else None
+        is_linked = has_key(columns, keys, query.parts) or "1"
+        condition, searchable, read = "1", "1", set()
         if query.condition is not None:
-            condition = with_strict_names(query.condition)
+            start, written = f"SELECT 1 FROM main.{name} WHERE", with_strict_names(query.condition)
             # This rejects a condition such as `0) OR (1`, which would break out of its parentheses.
-            read = columns_read(self.connection, f"SELECT 1 FROM main.{name} WHERE {condition}\n")
-            condition = f"({condition}\n)"
+            read = names_used(self.connection, f"{start} {written}\n")
+            condition = searchable = f"({written}\n)"
+            if read & RANDOM_FUNCTIONS:
+                searchable = with_fair_samples(self.connection, start, written, is_linked)
         if not query.parts:
-            return f"{select} main.{name} WHERE {condition}"
-
-        keys = self.store_keys(query)
+            return f"{select} main.{name} WHERE {searchable}"
 
         def attempt(searched, where):
             """Returns the SQL, and which of the parts in `searched` SQLite would really search by."""
@@ -447,12 +492,12 @@ class Database:
         # A search by the whole key finds no other rows, and its index may need the condition. But if
         # that reads one of the key's columns, SQLite may search by the condition's values instead.
         if not any((table.name, table.columns[part.column].name) in read for part in query.parts):
-            sql, used = attempt(searched, condition)
+            sql, used = attempt(searched, searchable)
             if len(used) == len(query.parts):
                 return sql
 
         # Any other search does find some, on which the condition might be slow or fail.
-        if_linked = f"CASE WHEN {has_key(columns, keys, query.parts)} THEN {condition} END"
+        if_linked = f"CASE WHEN {is_linked} THEN {condition} END"
 
         # Leave out any part that SQLite doesn't search by, or it would read the same rows again for
         # each of that part's values.
