@@ -79,6 +79,7 @@ def read_table(connection, name, is_without_rowid, is_strict):
         for part in pragma(connection, "index_xinfo", index["name"])
         if part["key"]
     ]
+    is_declared = rowid is not None
     if is_without_rowid:
         identity, rowid = [part.column for part in primary_key], None
     else:
@@ -87,7 +88,7 @@ def read_table(connection, name, is_without_rowid, is_strict):
             columns.append(Column(rowid_name(name, columns), Comparison(Affinity.numeric, Collation.binary), False))
         identity = [rowid]
         primary_key = primary_key or [KeyPart(rowid, columns[rowid].comparison)]
-    return Table(name, columns, primary_key, identity, rowid, read_foreign_keys(connection, name))
+    return Table(name, columns, primary_key, is_declared, identity, rowid, read_foreign_keys(connection, name))
 
 
 def rowid_name(table, columns):

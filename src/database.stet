@@ -18,6 +18,7 @@ pub data Table {
   name: Text,
   columns: List<Column>,  // This ends with the rowid, if there's one that no column stands for.
   primary_key: List<KeyPart>,  // This is the rowid, if the table declares none.
+  declares_primary_key: Bool,
   // The columns that tell rows apart. A primary key may not, if it has NULLs.
   identity: List<Size>,
   rowid: Size?,  // The column that has the rowid, unless the table is WITHOUT ROWID.

@@ -14,6 +14,19 @@ test "a table's rows are told apart by its rowid, or else its primary key" {
   expect only_table("CREATE TABLE t (a)").primary_key.map(part => part.column) == [1]
 }
 
+test "a table only declares a primary key by saying so" {
+  (definition, is_declared) = each(
+    ("(id INTEGER PRIMARY KEY)", true),
+    ("(a, rowid INTEGER PRIMARY KEY)", true),
+    ("(a, b, PRIMARY KEY (b, a))", true),
+    ("(a PRIMARY KEY) WITHOUT ROWID", true),
+    ("(id INTEGER NOT NULL UNIQUE)", false),
+    ("(rowid INTEGER)", false),
+  )
+
+  expect only_table("CREATE TABLE t {definition}").declares_primary_key == is_declared
+}
+
 test "each column's affinity and collation are read" {
   table = only_table(
     "CREATE TABLE t (a VARCHAR(9) COLLATE NOCASE, b COLLATE RTRIM, c DATE, d POINT TEXT AS (c))"

@@ -85,6 +85,19 @@ spec fn has_parent(tables: [Table], key: ForeignKey) -> Bool {
     and every name in key.parent_columns { column_named(parent, name) is not none }
 }
 
+// Rows only come along by links. One that leads to a table with no primary key is there because a
+// `link` line asks for it, or because a foreign key names that table's columns.
+pub proof fn no_parent_is_guessed(schema: Schema, declared: [DeclaredLink], link: Link) {
+  require schema.has_links_for(declared) and schema.links.has(link)
+  require link.to is some(to)
+    and schema.tables.get(to.table) is some(parent)
+    and not parent.declares_primary_key
+  claim (any line in declared { is_declared(schema.tables, link, line) })
+    or any key in schema.tables[link.from.table].foreign_keys {
+      key.parent_columns.size > 0 and stands_for(schema.tables, link, link.from.table, key)
+    }
+}
+
 pub spec fn has_columns(tables: [Table], end: End, names: [Text]) -> Bool {
   tables.get(end.table) is some(table)
     and end.parts.size == names.size

@@ -65,3 +65,30 @@ test "links that share their columns or their parent are all kept" {
   expect schema_of(script, "link c(x) -> p(code)").described()
     == ["c(x) p(id)", "c(x) q(id)", "c(x) nowhere", "c(y) p(id)", "c(x) p(code)"]
 }
+
+test "a `link` only replaces a key to a keyless parent, from the same columns, that names none" {
+  primary_key = each("", ", PRIMARY KEY (a, b)")
+  parent_columns = each("", "(a, b)", "(a, gone)")
+  (line, added, is_same) = each(
+    ("c(x, y) -> p(b, a)", "c(x, y) p(b, a)", true),
+    ("C(Y, x) -> p(a, b)", "c(y, x) p(a, b)", true),
+    ("c(x, z) -> p(a, b)", "c(x, z) p(a, b)", false),
+    ("c(x) -> p(a)", "c(x) p(a)", false),
+    ("c(x, y, z) -> p(a, b, a)", "c(x, y, z) p(a, b, a)", false),
+    ("c(x, y) -> c(y, z)", "c(x, y) c(y, z)", false),
+    ("d(x, y) -> p(a, b)", "d(x, y) p(a, b)", false),
+  )
+
+  script = """
+    CREATE TABLE p (a, b {primary_key});
+    CREATE TABLE c (x, y, z, FOREIGN KEY (X, y) REFERENCES P {parent_columns});
+    CREATE TABLE d (x, y);
+    """
+  has_target = parent_columns == "(a, b)" or (parent_columns == "" and primary_key != "")
+  own: Text = if has_target { "c(x, y) p(a, b)" } else { "c(x, y) nowhere" }
+  expect schema_of(script).described() == [own]
+
+  is_replaced = is_same and parent_columns == "" and primary_key == ""
+  expect schema_of(script, "link {line}").described()
+    == if is_replaced { ["{added}"] } else { [own, "{added}"] }
+}
