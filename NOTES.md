@@ -22,6 +22,8 @@ None.
 13. The table of reasons gives a masked key by its stand-in, in both columns. `why` prints the real one.
 14. A database that's cut short never gives a fixture or passes `check`.
 15. A condition decides each row separately, whichever indexes the source has.
+16. No row comes along by a foreign key that doesn't say which columns it leads to, when its parent has
+    no primary key.
 
 ## Other rules
 - A reference with a NULL in any column refers to nothing, as in SQLite.
@@ -32,6 +34,8 @@ None.
   where SQLite finds a REAL parent, or the reverse, as may a real with 16 digits and a TEXT parent. And
   the real -9223372036854775808.0 matches that rowid, which SQLite calls broken.
 - A foreign key to a table or a column that doesn't exist makes each of its references broken.
+- A `link` that takes a foreign key's place may list the key's columns in any order. Until there is one,
+  a `with` or a `through` that could only go by that key is a mistake, which says why.
 - If a link's parent columns aren't unique, every matching row comes along.
 - `by` may list a link's columns in any order, unless another link has the same ones. If two have them
   in the same order, no `with` or `through` can choose between them.

@@ -63,7 +63,10 @@ may not be the source's.
   So `through customers` with `with orders` under it is how to ask for a customer's other orders.
 - `by` names the referring columns, and is needed if two tables have several links. `recursively`
   keeps following a link from a table to itself. They come in that order, before any `where`.
-- A `link` may have several columns, and leaves out the parent's to mean its primary key.
+- A `link` may have several columns, and leaves out the parent's to mean its primary key, or else its rowid.
+- If a foreign key names no parent columns and its parent has no primary key, each reference by it that
+  has no NULL is broken, in `check` too. A `link` from the same columns to that parent takes such a key's
+  place, as in `link orders(customer_id) -> customers(id)`. No other foreign key is ever replaced.
 - Put an unusual name in "double quotes". A key's value is a bare word, 'text' or x'00ff'.
   In a `where` too, double quotes only make a name, and text needs single ones.
 - A `where` decides each row separately, so `with items where abs(random()) % 2 = 0` takes about half.
@@ -122,7 +125,9 @@ indexes, whose rows aren't copied.
 
 - **Links.** The planner and the recheck each have a link for every foreign key and every `link`
   line, between the columns that it names, and they have no other. A reference is only passed over
-  if it has a NULL.
+  if it has a NULL. The exception is a foreign key that names no parent columns, if its parent has no
+  primary key. That never leads to a row, and it's the only kind that a `link` can replace. Which `link`
+  replaces it is only tested.
 - **The recheck** finds exactly the broken references among the rows that it read, and only succeeds
   if there's none and the file has a table. It can only skip a table that the `reasons` line names and
   that has no foreign key. That `check` reads all of the fixture's rows is only tested.

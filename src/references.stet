@@ -1,5 +1,5 @@
 // Finds the references that lead to no row, or to other rows than they did. It asks SQLite nothing.
-import ./schema { Link, Schema, shown }
+import ./schema { Link, Schema, shown, vague_note }
 import ./values { Row }
 
 // A row whose reference by this link leads nowhere.
@@ -158,6 +158,8 @@ pub fn describe(database_name: Str, schema: Schema, all: [Broken]) -> Text {
     from = broken.link.from
     missing = if broken.link.to is some(to) {
       "there's no such row in {schema.end_name(to)}"
+    } else if broken.link.is_vague {
+      vague_note(broken.link.parent_name)
     } else {
       parent = broken.link.parent_name
       schema.virtual_note(parent) else "the table {shown(parent)} doesn't exist, or lacks that key"

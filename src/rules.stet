@@ -1,7 +1,7 @@
 // A recipe's requests, with their names looked up in the source's schema.
 import ./database { KeyPart }
 import ./recipe { Direction, Literal, Mistake, Request, Route }
-import ./schema { BadName, End, Schema, table_named }
+import ./schema { BadName, End, Schema, table_named, vague_note }
 import ./values { Row, Value }
 
 // Asks for rows of one table.
@@ -119,13 +119,14 @@ fn only_link(schema: Schema, child: Size, parent: Size, by: [Text]) -> (End, End
   claim if succeeds { are_ends(schema, child, parent, result) }
 
   wanted = columns(schema.end(child, by))
-  var found = List<(End, End)>()
+  var found = List<(End, End)>(), vague: End? = none
   for link in schema.links {
     invariant every ends in found { are_ends(schema, child, parent, ends) }
 
-    to = link.to else continue
-    if link.from.table != child or to.table != parent { continue }
-    if by.is_empty() or Set.of(columns(link.from)) == Set.of(wanted) { found.push((link.from, to)) }
+    if link.from.table != child { continue }
+    if not by.is_empty() and Set.of(columns(link.from)) != Set.of(wanted) { continue }
+    if link.to is some(to) and to.table == parent { found.push((link.from, to)) }
+    if link.is_vague and schema.find_table(link.parent_name) == parent { vague = link.from }
   }
 
   if found is [only] { return only }
@@ -137,6 +138,10 @@ fn only_link(schema: Schema, child: Size, parent: Size, by: [Text]) -> (End, End
 
   (child_name, parent_name) = (schema.table_name(child), schema.table_name(parent))
   if found.is_empty() {
+    if vague is some(from) {
+      fail BadName { message: "can't follow {schema.end_name(from)}: {vague_note(parent_name)}" }
+    }
+
     subject = if by.is_empty() { child_name } else { schema.end_name(schema.end(child, by)) }
     fail BadName {
       message: "{subject} has no link to {parent_name}. `with` finds rows that refer to those above,"

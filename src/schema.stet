@@ -9,8 +9,8 @@ pub data End { table: Size, parts: List<KeyPart> }
 
 // Both ends compare by the parent's rules, as in SQLite. SQLite lets a foreign key name a table or
 // a column that doesn't exist, or a virtual table. Then `to` is none, and every reference by this
-// link is broken.
-pub data Link { from: End, to: End?, parent_name: Text }
+// link is broken. So it is if the key is vague, with no parent columns and no primary key to go by.
+pub data Link { from: End, to: End?, parent_name: Text, is_vague: Bool = false }
 
 pub data Schema { tables: List<Table>, virtual_tables: List<VirtualTable>, links: List<Link> }
 
@@ -31,28 +31,52 @@ pub fn End.key(self, row: Row) -> Row? {
 // Returns what the row has in these columns, as it's stored.
 pub fn End.values(self, row: Row) -> List<Value> { @parts.map(part => row[part.column]) }
 
-// There's a link for each foreign key and each declared link, and there's no other.
+// There's a link for each foreign key and each declared link, and there's no other. But a vague
+// key's leads nowhere, and it has none if a declared link takes its place.
 pub spec fn Schema.has_links_for(self, declared: [DeclaredLink]) -> Bool {
   opaque
-  has_foreign_keys(@tables, @links)
+  has_foreign_keys(@tables, @links, declared)
     and (every line in declared {
       any link in @links { is_declared(@tables, link, line) }
     })
     and every link in @links { has_grounds(@tables, link, declared) }
 }
 
-spec fn has_foreign_keys(tables: [Table], links: [Link]) -> Bool {
+spec fn has_foreign_keys(tables: [Table], links: [Link], declared: [DeclaredLink]) -> Bool {
   every child, table in tables {
     every key in table.foreign_keys {
-      any link in links { stands_for(tables, link, child, key) }
+      is_replaced(tables, table, key, declared)
+        or any link in links { is_foreign_key(tables, link, child, key) }
     }
   }
 }
 
 spec fn has_grounds(tables: [Table], link: Link, declared: [DeclaredLink]) -> Bool {
   child = tables.get(link.from.table) else return false
-  (any key in child.foreign_keys { stands_for(tables, link, link.from.table, key) })
-    or any line in declared { is_declared(tables, link, line) }
+  (any key in child.foreign_keys {
+    is_foreign_key(tables, link, link.from.table, key)
+      and not is_replaced(tables, child, key, declared)
+  }) or any line in declared { is_declared(tables, link, line) }
+}
+
+spec fn is_foreign_key(tables: [Table], link: Link, child: Int, key: ForeignKey) -> Bool {
+  if not lacks_parent_key(tables, key) { return stands_for(tables, link, child, key) }
+  link.from.table == child and has_columns(tables, link.from, key.columns) and link.to is none
+}
+
+spec fn is_replaced(
+  tables: [Table],
+  child: Table,
+  key: ForeignKey,
+  declared: [DeclaredLink],
+) -> Bool {
+  lacks_parent_key(tables, key) and any line in declared { joins_the_same(line, child, key) }
+}
+
+spec fn lacks_parent_key(tables: [Table], key: ForeignKey) -> Bool {
+  key.parent_columns.is_empty()
+    and table_named(tables, key.parent) is some(parent)
+    and not tables[parent].declares_primary_key
 }
 
 spec fn is_declared(tables: [Table], link: Link, line: DeclaredLink) -> Bool {
@@ -131,8 +155,12 @@ pub fn Schema.new(
   for child, table in schema.tables {
     for key in table.foreign_keys {
       from = schema.end(child, key.columns) catch _ { panic("SQLite checks a child's columns") }
-      link = schema.link(from, key) catch _ { Link { from, to: none, parent_name: key.parent } }
-      add_if_new(edit links, link)
+      if not schema.is_vague(key) {
+        link = schema.link(from, key) catch _ { Link { from, to: none, parent_name: key.parent } }
+        add_if_new(edit links, link)
+      } else if not declared.any(line => joins_the_same(line, table, key)) {
+        add_if_new(edit links, Link { from, to: none, parent_name: key.parent, is_vague: true })
+      }
     }
   }
 
@@ -148,6 +176,21 @@ pub fn Schema.new(
   schema.links = links
   schema
 }
+
+// To a `link` line, a parent with no primary key offers its rowid. To a foreign key, it doesn't.
+fn Schema.is_vague(self, key: ForeignKey) -> Bool {
+  parent = @find_table(key.parent) catch _ { return false }
+  key.parent_columns.is_empty() and not @tables[parent].declares_primary_key
+}
+
+// The line goes from the key's columns, in any order, to the key's parent.
+fn joins_the_same(line: DeclaredLink, child: Table, key: ForeignKey) -> Bool {
+  line.child.equals_no_case_ascii(child.name)
+    and line.key.parent.equals_no_case_ascii(key.parent)
+    and in_order(line.key.columns) == in_order(key.columns)
+}
+
+fn in_order(names: [Text]) -> List<Text> { names.map(name => name.lower_ascii()).sorted() }
 
 fn add_if_new(edit links: List<Link>, take link: Link) {
   if not links.has(link) { links.push(link) }
@@ -167,6 +210,12 @@ pub fn Schema.find_table(self, name: Str) -> Size {
 pub fn Schema.virtual_note(self, name: Str) -> Text? {
   table = try @virtual_tables.first_where(each => each.name.equals_no_case_ascii(name))
   "{shown(table.name)} is a virtual table, whose rows aren't copied"
+}
+
+// Says why a vague key leads nowhere, and what to do about it.
+pub fn vague_note(parent: Str) -> Text {
+  "{shown(parent)} has no primary key, and the foreign key names none of its columns."
+    + " A `link` line can say what's meant"
 }
 
 pub fn Schema.end(self, table: Size, names: [Text]) -> End {
