@@ -47,6 +47,9 @@ None.
 - As in SQLite, a subquery that doesn't mention the row is only worked out once, or once for each level of
   `recursively`. So `id IN (SELECT id FROM t ORDER BY random() LIMIT 5)` takes five rows, and
   `(SELECT random()) > 0` takes all or none.
+- `TZ` may be a zone's name, a rule, or the path of one of the system's zone files. If it's a file that the
+  sandbox can't read, a condition with `'localtime'` or `'utc'` is a mistake, and a view that has one goes
+  by UTC. As in SQLite, an unknown name means UTC.
 - The budget is in rows, in bytes or in both. A recipe has to give at least one.
 - Advice plans the recipe again without each line, so that its sizes are exact. That takes about 15 s
   for 400 lines, and four times as long for twice as many. Each of those plans draws its own samples.

@@ -72,6 +72,7 @@ may not be the source's.
 - A `where` decides each row separately, so `with items where abs(random()) % 2 = 0` takes about half.
   **Each run draws its own sample, including `why`,** which may then list other rows than the fixture has.
   A `reasons` line keeps the fixture's own.
+- `'localtime'` and `'utc'` go by your `TZ`, or by the machine's zone if that's unset.
 
 ## Masks
     mask customers(name), employees(name) as 'Person {n}'
@@ -189,6 +190,7 @@ indexes, whose rows aren't copied.
 - That following a link reads its table once at most, whichever indexes it has, and only tries a
   `where` on the rows that are linked.
 - That a `where` that samples decides each row separately, on every kind of line and with any index.
+- That a `where` follows `TZ`. The machine's own zone has only been tried where that's UTC.
 - Which row and column are named if the source has a value that its own table wouldn't store.
 - That a database whose last write was left unfinished is refused, and its journal is left alone.
 - That a file that's cut short is refused, and that a whole one isn't, even with a busy writer.

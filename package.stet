@@ -4,6 +4,7 @@ stet 55 sha384:26ddffcae810c9e652173bd82c143449b901fbec22662ef3d37be99e9c436ea6b
 limits src/main.stet
   may edit $--folder
 
-foreign src/writer sandboxed
+// Without TZ, SQLite would ignore her time zone, in a condition or in a full-text index of a view.
+foreign src/writer sandboxed with TZ
 
-foreign src/database sandboxed
+foreign src/database sandboxed with TZ

@@ -20,6 +20,7 @@ WITHOUT_SIZES = re.compile(r"(?i)[(,]\s*matchinfo\s*=")
 QUOTES_AND_COMMENTS = re.compile(r"""(?:"[^"]*")+|'[^']*'|`[^`]*`|\[[^]]*]|--.*|/\*(?s:.*?)\*/""")
 AND_OR = re.compile(rf"{QUOTES_AND_COMMENTS.pattern}|(?i:\b(and)\b|(or)\b)")  # SQLite allows 0x1OR 2.
 LAST_PARENTHESES = re.compile(r"[^()]*\((.*)\)\s*(--.*)?")
+ZONE_MODIFIER = re.compile(r"(?i)'(localtime|utc)'")
 RANDOM_FUNCTIONS = {(None, "random"), (None, "randomblob")}
 SEARCHES = "sqlite_searches"  # No table can have a name like this.
 KEY_TYPES = {Affinity.numeric: "NUMERIC", Affinity.text: "TEXT", Affinity.blob: "BLOB"}
@@ -239,6 +240,16 @@ def with_fair_samples(connection, start, condition, is_linked):
         f"CASE WHEN {is_linked} THEN ({term}\n) END" if draws_for_each_row(connection, start, term) else f"({term}\n)"
         for term in and_terms(connection, start, condition)
     )
+
+
+def check_zone():
+    """If the sandbox hides the file that TZ names, SQLite goes by UTC and says nothing."""
+    path = os.environ.get("TZ", "").removeprefix(":")
+    if os.path.isabs(path) and os.path.isfile(path):
+        try:
+            open(path, "rb").close()
+        except OSError:
+            raise sqlite3.OperationalError(f"TZ names {path}, which can't be read here. Set it to a zone's name")
 
 
 def has_key(columns, keys, parts):
@@ -472,6 +483,8 @@ class Database:
             # This rejects a condition such as `0) OR (1`, which would break out of its parentheses.
             read = names_used(self.connection, f"{start} {written}\n")
             condition = searchable = f"({written}\n)"
+            if ZONE_MODIFIER.search(written):
+                check_zone()
             if read & RANDOM_FUNCTIONS:
                 searchable = with_fair_samples(self.connection, start, written, is_linked)
         if not query.parts:
