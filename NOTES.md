@@ -69,7 +69,8 @@ None.
   after a crash. If SQLite before 3.7 last wrote a file, its header has no count to show a cut between pages.
 - The fixture keeps the source's indexes, views, triggers, rowids, AUTOINCREMENT counters, text
   encoding, user_version and application_id, but not its page size, journal mode or statistics.
-  Triggers don't fire on the copied rows, and a row that breaks a CHECK is copied as it is.
+  Triggers don't fire on the copied rows, and a row that breaks a CHECK is copied as it is. A trigger keeps
+  its text, even if that names its table as `shop.t` because the source was once attached as shop.
 - If a row that's needed has a value that its own table wouldn't store, the build exits with 2, and
   names one such value by its row and column. Old rows have one after `ADD COLUMN flag TEXT DEFAULT
   TRUE`, as does a NULL whose column was made NOT NULL by editing the schema. `plan` fails too if SQLite

@@ -143,10 +143,12 @@ def read_definition(connection, shadows, virtual_tables):
 
     # A virtual table makes its own shadow tables. It comes last, since it may take its columns from a
     # table or a view.
-    for kind, name, sql in connection.execute(
-        f"SELECT type, name, sql FROM sqlite_master WHERE {IS_NOT_INTERNAL} ORDER BY {IS_VIRTUAL}, rowid"
+    for kind, name, table, sql in connection.execute(
+        f"SELECT type, name, tbl_name, sql FROM sqlite_master WHERE {IS_NOT_INTERNAL} ORDER BY {IS_VIRTUAL}, rowid"
     ).fetchall():
-        if kind in ("index", "trigger"):
+        if kind == "trigger":
+            finish += restore_trigger(name, table, sql)
+        elif kind == "index":
             finish.append(sql)
         elif name not in shadows:
             setup.append(sql)
@@ -161,6 +163,20 @@ def read_definition(connection, shadows, virtual_tables):
         for name, counter in connection.execute("SELECT quote(name), quote(seq) FROM sqlite_sequence"):
             finish.append(f"INSERT INTO sqlite_sequence VALUES ({name}, {counter})")
     return Definition(setup, finish)
+
+
+def restore_trigger(name, table, sql):
+    """Returns statements that copy a trigger's entry in the schema, which is all that there is to one.
+
+    Its own SQL may not run. If it was made in an attached database, it can still say `ON shop.t`, which
+    SQLite only overlooks as it loads a schema.
+    """
+    name, table, sql = ("'" + text.replace("'", "''") + "'" for text in (name, table, sql))
+    return [
+        "PRAGMA writable_schema = ON",
+        f"INSERT INTO sqlite_master VALUES ('trigger', {name}, {table}, 0, {sql})",
+        "PRAGMA writable_schema = OFF",
+    ]
 
 
 def with_plain_words(sql):
