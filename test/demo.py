@@ -54,6 +54,24 @@ def test_plan_and_why_write_nothing(folder):
     same(folder.names(), ["bug.recipe", "shop.db"])
 
 
+def test_why_takes_a_key_in_parentheses(folder):
+    folder.run("demo", "--orders", "1000")
+    (folder.path / "r").write_text(
+        "source shop.db\nfixture f.db\nbudget 100 rows\nreasons why_here\n"
+        "link orders(coupon_code) -> coupons(code)\npick orders 42\n  with line_items\n"
+    )
+    to_item = "orders 42           is picked on line 6\nline_items (42, 3)  refers to orders 42 by order_id, and line 7 asks for it\n"
+    same(
+        folder.run("why", "r", "variants", "(10, 'S')"),
+        f"{to_item}variants (10, 'S')  is referred to by product_id, size of line_items (42, 3)\n",
+    )
+    same(folder.run("why", "r", "line_items", "(42,3)"), to_item)
+    same(folder.run("why", "r", "line_items", "42", "3"), to_item)
+    for key in ["(10, 'S', 1)", "(10)", "(10, 'S'", "(10, 'S') x", "10, 'S'"]:
+        same(folder.run("why", "r", "variants", key, code=2), "fixture: a key of variants(product_id, size) has 2 values\n")
+    same(folder.run("why", "r", "variants", "(10, 'L')", code=2), "fixture: the plan doesn't have variants (10, 'L')\n")
+
+
 def test_the_sample_recipe_builds_a_whole_fixture(folder):
     folder.run("demo")
     source = folder.read("shop.db")
