@@ -25,6 +25,9 @@ has 47 rows. The third prints:
 | `check RECIPE` | Rechecks every link in a fixture that's already built, and refuses a file with no tables. |
 | `demo [--orders N]` | Writes shop.db and bug.recipe. Pick order 13 to meet a broken reference. |
 
+For `why`, a key of several columns is either separate arguments, as in `variants 10 S`, or one that's
+written as in a `pick`, as in `variants "(10, 'S')"`.
+
 It exits with 1 for a broken reference, 2 for a mistake or a file that it can't use, and 3 if the
 budget can't be met. Then it says what the recipe needs, and what leaving out each line would give.
 

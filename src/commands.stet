@@ -50,7 +50,7 @@ pub fn plan(folder: Path, recipe_name: Str) -> Text {
     + "{job.recipe.fixture} would have {approved.usage.describe()}.\n"
 }
 
-// `row` is empty, or a table's name, which the values of a primary key may follow.
+// `row` is empty, or a table's name, which a primary key may follow.
 pub fn why(folder: Path, recipe_name: Str, row: [Text]) -> Text {
   var job = open_job_to_explain(folder, recipe_name)
   planned = job.plan()
@@ -65,7 +65,7 @@ pub fn why(folder: Path, recipe_name: Str, row: [Text]) -> Text {
   table = job.schema.find_table(table_name)
   if row.size == 1 { return explain.list(job.schema, selection, table) + caveat }
 
-  key = row[1..].map(word => recipe.parse_literal(word))
+  key = recipe.parse_key(row[1..], job.schema.primary_key(table).parts.size)
   last = explain.find(job.schema, selection, table, key)
     else fail Problem { message: "the plan doesn't have {row.join(" ")}\n{caveat}" }
 

@@ -291,6 +291,19 @@ fn read_literal(edit s: Scanner) -> Literal {
   :bare(word)
 }
 
+// Reads a key of `width` columns from the command line. It has an argument for each value, or if
+// there are several, it may be one argument that's written as in a `pick`.
+pub fn parse_key(arguments: [Text], width: Size) -> List<Literal> {
+  if width > 1 and arguments is [only] and parse_whole_key(only) is some(key) { return key }
+  arguments.map(argument => parse_literal(argument))
+}
+
+fn parse_whole_key(text: Str) -> List<Literal>? {
+  var s = scan.new(text)
+  key = read_key(edit s) catch _ { return none }
+  if s.skip_to_token() is none { key } else { none }
+}
+
 // Reads one value of a key from the command line, where a bare word may have spaces in it.
 pub fn parse_literal(text: Str) -> Literal {
   var s = scan.new(text)
