@@ -36,6 +36,25 @@ def test_a_link_takes_the_keys_place_in_build_and_check(folder):
         same(folder.run("check", "r", code=1).splitlines(), ["fixture: small.db has 1 broken reference:", BROKEN])
 
 
+def test_a_link_may_lead_to_the_rowids_of_a_fixtures_reasons(folder):
+    folder.run("demo", "--orders", "1000")
+    (folder.path / "r").write_text(
+        "source shop.db\nfixture f.db\nbudget 100 rows\nreasons why_here\n"
+        "link orders(coupon_code) -> coupons(code)\npick orders 42\n  with line_items\n"
+    )
+    same(
+        folder.run("build", "r").splitlines()[-2:],
+        ["Wrote f.db, with 16 rows and 65,536 bytes.", "Rechecked 17 references, and none is broken."],
+    )
+    (folder.path / "back").write_text(
+        "source f.db\nfixture g.db\nbudget 100 rows\nlink employees(id) -> why_here\npick employees 5\n"
+    )
+    same(
+        folder.run("why", "back", "why_here", "5"),
+        "employees 5  is picked on line 5\nwhy_here 5   is referred to by id of employees 5\n",
+    )
+
+
 def test_no_line_can_follow_the_key(folder):
     folder.write_source(SHOP)
     for lines in ["pick customers 1\n with orders", "pick orders 1\n through customers by customer_id"]:
