@@ -128,10 +128,9 @@ tested, as are the reports and the exit codes. They don't cover virtual tables, 
 indexes, whose rows aren't copied.
 
 - **Links.** The planner and the recheck each have a link for every foreign key and every `link`
-  line, between the columns that it names, and they have no other. A reference is only passed over
-  if it has a NULL. The exception is a foreign key that names no parent columns, if its parent has no
-  primary key. That never leads to a row, and it's the only kind that a `link` can replace. Which `link`
-  replaces it is only tested.
+  line, between the columns that it names, and they have no other. But a foreign key that names no
+  parent columns never leads to a row if its parent has no primary key, and a `link` may replace that kind
+  alone. Which `link` does so is only tested. A reference is only passed over if it has a NULL.
 - **The recheck** finds exactly the broken references among the rows that it read, and only succeeds
   if there's none and the file has a table. It can only skip a table that the `reasons` line names and
   that has no foreign key. That `check` reads all of the fixture's rows is only tested.

@@ -69,7 +69,8 @@ def test_any_file_is_refused_wherever_its_cut_even_if_no_needed_row_is_lost(_):
         in_header, anywhere = rng.choice([1, 15, 16, 18, 31, 99, 100]), rng.randrange(1, len(whole))
         for size in [in_header, anywhere, page_size - 1, len(whole) - page_size, len(whole) - 1]:
             print(page_size, mode, last, size, flush=True)
-            command, name = rng.choice([("plan", "big.db"), ("build", "big.db"), ("why", "big.db"), ("check", "small.db")])
+            command = rng.choice(["plan", "build", "why", "check"])
+            name = "small.db" if command == "check" else "big.db"
             (folder.path / name).write_bytes(whole[:size])
             expect_refused(folder, command, name)
 

@@ -59,7 +59,8 @@ def test_no_line_can_follow_the_key(folder):
     folder.write_source(SHOP)
     for lines in ["pick customers 1\n with orders", "pick orders 1\n through customers by customer_id"]:
         folder.write_recipe(lines)
-        same(folder.run("build", "r", code=2), f"fixture: line 2 of the recipe: can't follow orders(customer_id): {NOTE}\n")
+        message = folder.run("build", "r", code=2)
+        same(message, f"fixture: line 2 of the recipe: can't follow orders(customer_id): {NOTE}\n")
 
 
 run_tests(globals())

@@ -57,6 +57,7 @@ HALVES = [
     "(kind = 'a' OR price = 7) AND id IN (SELECT id FROM items WHERE end ORDER BY random() LIMIT 500)",
     "(+kind, id) IN (SELECT kind, id FROM items WHERE end ORDER BY random() LIMIT 500)",
 ]
+INDEXES = [[], ["(code)"], ["(kind)", "(price)"], ["(code, price)", "(code, kind)"], ["(code) WHERE kind = 'a'"]]
 
 
 def items_with(indexes):
@@ -75,7 +76,7 @@ def items_with(indexes):
 
 def test_any_sample_on_any_line_takes_half_whatever_the_indexes(_):
     unfair = []
-    for indexes in [[], ["(code)"], ["(kind)", "(price)"], ["(code, price)", "(code, kind)"], ["(code) WHERE kind = 'a'"]]:
+    for indexes in INDEXES:
         folder = items_with(indexes)
         for start, condition in itertools.product(
             [
