@@ -8,7 +8,7 @@ import subprocess
 import time
 from contextlib import closing
 
-from harness import Folder, run_tests, same
+from harness import Folder, numbers, run_tests, same
 
 
 def build(folder, script, lines):
@@ -279,8 +279,7 @@ def test_a_closed_source_in_wal_mode(folder):
 
 def test_a_source_that_changes_while_its_read_without_locks_is_refused(folder):
     folder.write_source(WAL_SOURCE)
-    slow = "WITH RECURSIVE up(n) AS (SELECT 1 UNION ALL SELECT n + 1 FROM up WHERE n < 5e6) SELECT min(n) FROM up"
-    folder.write_recipe(f"pick t where id = ({slow})")
+    folder.write_recipe(f"pick t where id = ({numbers(5000000)} SELECT min(n) FROM up)")
     run = subprocess.Popen(folder.command("build", "r"), stderr=subprocess.PIPE, text=True)
     while run.poll() is None:
         os.utime(folder.path / "big.db")

@@ -3,11 +3,11 @@
 import sqlite3
 from contextlib import closing
 
-from harness import run_tests, same
+from harness import ORDER_42, run_tests, same
 
 
 def test_the_shop_has_one_broken_reference(folder):
-    folder.run("demo", "--orders", "1000")
+    folder.write_shop()
     same(folder.query("shop.db", "SELECT count(*) FROM orders"), [(1000,)])
     same([row[0] for row in folder.query("shop.db", "PRAGMA foreign_key_check")], ["line_items"])
 
@@ -20,8 +20,8 @@ def test_demo_never_replaces_a_database(folder):
 
 
 def test_check_finds_a_broken_reference(folder):
-    folder.run("demo", "--orders", "1000")
-    (folder.path / "r").write_text("source other.db\nfixture shop.db\nbudget 1 row\npick orders 1")
+    folder.write_shop()
+    folder.write_shop_recipe("pick orders 1", source="other.db", fixture="shop.db", budget="1 row")
     same(
         folder.run("check", "r", code=1),
         "fixture: shop.db has 1 broken reference:\n"
@@ -31,7 +31,7 @@ def test_check_finds_a_broken_reference(folder):
 
 
 def test_check_finds_a_broken_reference_that_only_the_recipe_declares(folder):
-    folder.run("demo", "--orders", "1000")
+    folder.write_shop()
     folder.run("build", "bug.recipe")
     with closing(sqlite3.connect(folder.path / "bug.db", isolation_level=None)) as fixture:
         fixture.execute("DELETE FROM coupons WHERE code = 'WELCOME'")
@@ -55,11 +55,8 @@ def test_plan_and_why_write_nothing(folder):
 
 
 def test_why_takes_a_key_in_parentheses(folder):
-    folder.run("demo", "--orders", "1000")
-    (folder.path / "r").write_text(
-        "source shop.db\nfixture f.db\nbudget 100 rows\nreasons why_here\n"
-        "link orders(coupon_code) -> coupons(code)\npick orders 42\n  with line_items\n"
-    )
+    folder.write_shop()
+    folder.write_shop_recipe(f"reasons why_here\n{ORDER_42}")
     to_item = "orders 42           is picked on line 6\nline_items (42, 3)  refers to orders 42 by order_id, and line 7 asks for it\n"
     same(
         folder.run("why", "r", "variants", "(10, 'S')"),

@@ -6,12 +6,16 @@ import tempfile
 from contextlib import closing
 from pathlib import Path
 
+# For the shop, these lines bring 16 rows.
+ORDER_42 = "link orders(coupon_code) -> coupons(code)\npick orders 42\n  with line_items"
+
 
 def same(actual, expected):
     assert actual == expected, f"expected:\n{expected}\nbut got:\n{actual}"
 
 
 def numbers(count):
+    """Returns the start of a statement, after which `up` has an `n` for each number from 1 to `count`."""
     return f"WITH RECURSIVE up(n) AS (SELECT 1 UNION ALL SELECT n + 1 FROM up WHERE n < {count})"
 
 
@@ -38,6 +42,14 @@ class Folder:
     def write_recipe(self, lines, fixture="small.db", budget="1000 rows"):
         """Writes the recipe r, whose first lines are the given ones."""
         (self.path / "r").write_text(f"{lines}\nsource big.db\nfixture {fixture}\nbudget {budget}\n")
+
+    def write_shop(self):
+        """Writes shop.db and bug.recipe, for the smallest shop that `demo` makes."""
+        self.run("demo", "--orders", "1000")
+
+    def write_shop_recipe(self, lines, name="r", source="shop.db", fixture="f.db", budget="100 rows"):
+        """Writes a recipe in which the given lines start at line 4."""
+        (self.path / name).write_text(f"source {source}\nfixture {fixture}\nbudget {budget}\n{lines}\n")
 
     def read(self, name):
         return (self.path / name).read_bytes()

@@ -12,8 +12,8 @@ SOURCE = f"CREATE TABLE t (body); {numbers(100)} INSERT INTO t SELECT zeroblob(2
 
 
 def test_the_message_names_the_journal_and_says_how_to_recover(folder):
-    folder.run("demo", "--orders", "1000")
-    (folder.path / "r").write_text("source shop.db\nfixture f.db\nbudget 100 rows\npick coupons 'SPRING'\n")
+    folder.write_shop()
+    folder.write_shop_recipe("pick coupons 'SPRING'")
     (folder.path / "shop.db-journal").write_text("left by a crash\n")
     for command in ["build", "plan", "why"]:
         same(

@@ -22,10 +22,9 @@ def test_a_large_shop(folder):
 
 
 def test_a_long_circle(folder):
-    folder.write_source("""
+    folder.write_source(f"""
         CREATE TABLE t (id INTEGER PRIMARY KEY, next INT REFERENCES t);
-        WITH RECURSIVE up(n) AS (SELECT 1 UNION ALL SELECT n + 1 FROM up WHERE n < 30000)
-          INSERT INTO t SELECT n, n % 30000 + 1 FROM up;
+        {numbers(30000)} INSERT INTO t SELECT n, n % 30000 + 1 FROM up;
     """)
     folder.write_recipe("pick t 1", budget="30000 rows")
     assert "Rechecked 30,000 references" in folder.run("build", "r")

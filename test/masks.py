@@ -8,15 +8,11 @@ PEOPLE = """
 """
 
 
-def write_shop_recipe(folder, name, lines, source="shop.db", fixture="f.db", budget="100 rows"):
-    (folder.path / name).write_text(f"source {source}\nfixture {fixture}\nbudget {budget}\n{lines}\n")
-
-
 def test_a_mask_follows_a_link_and_copies_are_pointed_out(folder):
-    folder.run("demo", "--orders", "1000")
+    folder.write_shop()
     link = "link orders(coupon_code) -> coupons(code)\n"
     masks = "mask customers(name) as 'Customer {n}'\nmask coupons(code) as 'CODE{n}'\n"
-    write_shop_recipe(folder, "r", link + masks + "pick orders 42, 137, 555")
+    folder.write_shop_recipe(link + masks + "pick orders 42, 137, 555")
     report = (
         "table      asked for  referred to\n"
         "addresses          0            3\n"
@@ -36,7 +32,7 @@ def test_a_mask_follows_a_link_and_copies_are_pointed_out(folder):
     )
 
     picks = "pick customers where name = 'Customer 3'\n  with orders where coupon_code = 'CODE1'"
-    write_shop_recipe(folder, "back", link + picks, source="f.db", fixture="g.db")
+    folder.write_shop_recipe(link + picks, name="back", source="f.db", fixture="g.db")
     same(
         folder.run("why", "back", "coupons", "CODE1"),
         "customers 99     is picked on line 5\n"
@@ -46,15 +42,13 @@ def test_a_mask_follows_a_link_and_copies_are_pointed_out(folder):
 
 
 def test_one_line_numbers_several_tables_and_conditions_see_real_values(folder):
-    folder.run("demo", "--orders", "1000")
-    write_shop_recipe(
-        folder,
-        "r",
+    folder.write_shop()
+    folder.write_shop_recipe(
         "pick orders where id in (42, 137, 555) and coupon_code = 'spring'\n"
         "mask customers(name), employees(name) as 'Person {n}'\n"
         "mask addresses(street) as 'hidden'\n"
         "mask orders(coupon_code) as null\n"
-        "mask refunds(reason) as 'none'",
+        "mask refunds(reason) as 'none'"
     )
     same(
         folder.run("build", "r"),
@@ -73,7 +67,7 @@ def test_one_line_numbers_several_tables_and_conditions_see_real_values(folder):
     )
 
     picks = "\n".join(f"pick employees where name = 'Person {n}'" for n in [1, 5, 2])
-    write_shop_recipe(folder, "back", picks, source="f.db", fixture="g.db")
+    folder.write_shop_recipe(picks, name="back", source="f.db", fixture="g.db")
     same(
         folder.run("why", "back", "employees"),
         "employees 4  is picked on line 4\nemployees 5  is picked on line 5\nemployees 1  is picked on line 6\n",
@@ -81,7 +75,7 @@ def test_one_line_numbers_several_tables_and_conditions_see_real_values(folder):
 
 
 def test_a_stand_in_that_doesnt_suit_the_shop_writes_nothing(folder):
-    folder.run("demo", "--orders", "1000")
+    folder.write_shop()
     for lines, start in [
         ("mask addresses(street) as null", "line 4 of the recipe: masking addresses(street) breaks addresses 198: NOT NULL"),
         (
@@ -89,7 +83,7 @@ def test_a_stand_in_that_doesnt_suit_the_shop_writes_nothing(folder):
             "line 5 of the recipe: can't mask orders(coupon_code): it's in a link",
         ),
     ]:
-        write_shop_recipe(folder, "r", f"{lines}\npick orders 42")
+        folder.write_shop_recipe(f"{lines}\npick orders 42")
         for command in ["plan", "build"]:
             message = folder.run(command, "r", code=2)
             assert message.startswith(f"fixture: {start}"), message
@@ -97,10 +91,10 @@ def test_a_stand_in_that_doesnt_suit_the_shop_writes_nothing(folder):
 
 
 def test_long_stand_ins_can_pass_the_budget(folder):
-    folder.run("demo", "--orders", "1000")
-    write_shop_recipe(folder, "r", "pick orders 42", budget="61440 bytes")
+    folder.write_shop()
+    folder.write_shop_recipe("pick orders 42", budget="61440 bytes")
     folder.run("plan", "r")
-    write_shop_recipe(folder, "r", f"mask addresses(street) as '{'x' * 5000}'\npick orders 42", budget="61440 bytes")
+    folder.write_shop_recipe(f"mask addresses(street) as '{'x' * 5000}'\npick orders 42", budget="61440 bytes")
     advice = folder.run("plan", "r", code=3)
     assert "needs" in advice and "mask" not in advice.lower(), advice
 

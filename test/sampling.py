@@ -25,13 +25,10 @@ def test_half_of_an_orders_items(folder):
 
 
 def test_a_sample_that_takes_every_row_still_meets_the_rest_of_its_condition(folder):
-    folder.run("demo", "--orders", "1000")
-    (folder.path / "s").write_text(
-        "source shop.db\nfixture g.db\nbudget 100 rows\n"
-        "pick orders 42\n  with line_items where line != 2 and abs(random() % 2) < 2\n"
-    )
+    folder.write_shop()
+    folder.write_shop_recipe("pick orders 42\n  with line_items where line != 2 and abs(random() % 2) < 2")
     same(
-        folder.run("why", "s", "line_items").splitlines(),
+        folder.run("why", "r", "line_items").splitlines(),
         [f"line_items (42, {line})  refers to orders 42 by order_id, and line 5 asks for it" for line in (1, 3)],
     )
 
