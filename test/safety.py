@@ -56,6 +56,12 @@ def test_the_source_is_safe_under_any_name(folder):
     same(folder.names(), ["big.db", "r", "real.db", "twin.db"])
 
 
+def test_a_fixture_with_the_sources_name_is_refused_for_that_reason(folder):
+    folder.write_shop()
+    folder.write_shop_recipe("pick orders 42", fixture="shop.db")
+    same(folder.run("build", "r", "--replace", code=2), "fixture: the fixture can't be written over the source\n")
+
+
 def test_a_link_cant_lead_out_of_the_folder(folder):
     outside = Folder()
     outside.write_source(SOURCE)
