@@ -1,2 +1,2 @@
 # The glue only uses the standard library.
-# files: src/database_file.py src/sqlite_values.py
+# files: src/reader src/sqlite_values.py

@@ -3,12 +3,11 @@ import os
 import re
 import sqlite3
 from contextlib import closing
-from pathlib import Path
 
-from database_file import DatabaseFile
+from reader.files import DatabaseFile, begin_snapshot
 from sqlite_values import RawText, exact_column, insert, quoted, read_encoding, to_value
 from stet import Affinity, Collation, Column, Comparison, Definition, ForeignKey, KeyPart, Refused, Table, Trial
-from stet import CutShort, SchemaEntry, Unfinished, VirtualTable
+from stet import SchemaEntry, VirtualTable
 
 BATCH_ROWS = 500
 BATCH_BYTES = 1 << 20
@@ -330,43 +329,12 @@ def insert_despite_checks(connection, target, row, encoding):
     return None
 
 
-def connect_read_only(path, options=""):
-    uri = f"{Path(path).as_uri()}?mode=ro{options}"
-    return sqlite3.connect(uri, uri=True, isolation_level=None, check_same_thread=False)
-
-
-def is_wal_without_index(file):
-    is_wal = file.header[18:20] == b"\2\2"
-    return is_wal and not (os.path.exists(f"{file.path}-wal") and os.path.exists(f"{file.path}-shm"))
-
-
-def has_live_journal(path):
-    """SQLite ignores a rollback journal that's empty, or whose header has been zeroed."""
-    if stamp(f"{path}-journal") is None:
-        return False
-    with open(f"{path}-journal", "rb") as file:
-        return any(file.read(1))
-
-
-def stamp(path):
-    """Returns something that changes when the file is written to, or None if it's missing or empty."""
-    try:
-        status = os.stat(path)
-    except FileNotFoundError:
-        return None
-    return (status.st_size, status.st_mtime_ns) if status.st_size else None
-
-
 class Database:
-    def __init__(self, connection, file=None, stamps=None):
+    def __init__(self, connection, file=None):
+        """The connection has begun its snapshot. There's no file for a database that's in memory."""
         self.connection = connection
-        self.stamps = stamps or {}
+        self.file = file
         self.key_tables = {}
-        connection.execute("PRAGMA temp_store = MEMORY")
-        connection.execute("BEGIN")
-        if file is not None and file.is_cut_short(connection):
-            self.check_unchanged()
-            raise CutShort()
         names = connection.execute(
             f"SELECT name FROM sqlite_master WHERE type = 'table' AND rootpage != 0 AND {IS_NOT_INTERNAL} ORDER BY name"
         ).fetchall()
@@ -384,33 +352,14 @@ class Database:
 
     @staticmethod
     def open(folder, name):
-        path = os.path.realpath(os.path.join(folder, name))
-        try:
-            return Database.of_file(path)
-        except sqlite3.OperationalError as error:
-            if getattr(error, "sqlite_errorcode", None) != sqlite3.SQLITE_READONLY_ROLLBACK:
-                raise
-            journal = os.path.relpath(f"{path}-journal", os.path.realpath(folder))
-            raise Unfinished(os.fsencode(journal).decode(errors="replace"))
-
-    @staticmethod
-    def of_file(path):
-        file = DatabaseFile(path)
-        if not is_wal_without_index(file):
-            return Database(connect_read_only(path), file)
-
-        # SQLite would have to create the index, which this process isn't allowed to. Nobody has the
-        # database open, so it's read without locks, and `fetch` fails if it's written to meanwhile.
-        stamps = {each: stamp(each) for each in (path, f"{path}-wal")}
-        is_alone = stamps[f"{path}-wal"] is None and not has_live_journal(path)  # `immutable` would ignore both.
-        connection = connect_read_only(path, "&immutable=1" if is_alone else "&vfs=unix-none")
-        connection.execute("PRAGMA locking_mode = EXCLUSIVE")  # This keeps the index in memory.
-        return Database(connection, file, stamps)
+        file = DatabaseFile(folder, name)
+        return Database(file.open_snapshot(), file)
 
     @staticmethod
     def of_script(script):
         connection = sqlite3.connect(":memory:", isolation_level=None, check_same_thread=False)
         connection.executescript(script)
+        begin_snapshot(connection)
         return Database(connection)
 
     def close(self):
@@ -441,13 +390,10 @@ class Database:
                     batch, size = [], 0
         finally:
             cursor.close()
-        self.check_unchanged()
+        if self.file is not None:
+            self.file.check_unchanged()
         if batch:
             visit(batch)
-
-    def check_unchanged(self):
-        if any(stamp(file) != before for file, before in self.stamps.items()):
-            raise sqlite3.OperationalError("the database changed while it was being read, so try again")
 
     def try_rows(self, number, rows):
         table = self.table_list[number]

@@ -1,0 +1,1 @@
+"""The parts of database.py, each with one job."""
