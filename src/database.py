@@ -4,200 +4,21 @@ import re
 import sqlite3
 from contextlib import closing
 
+from reader.definition import read_definition
 from reader.files import DatabaseFile, begin_snapshot
+from reader.sql_text import QUOTES_AND_COMMENTS, with_strict_names
+from reader.tables import read_shadow_tables, read_tables, read_virtual_tables
 from sqlite_values import RawText, exact_column, insert, quoted, read_encoding, to_value
-from stet import Affinity, Collation, Column, Comparison, Definition, ForeignKey, KeyPart, Refused, Table, Trial
-from stet import SchemaEntry, VirtualTable
+from stet import Affinity, Refused, SchemaEntry, Trial
 
 BATCH_ROWS = 500
 BATCH_BYTES = 1 << 20
-IS_NOT_INTERNAL = r"name NOT LIKE 'sqlite\_%' ESCAPE '\'"
-IS_VIRTUAL = "type = 'table' AND rootpage = 0"
-VIRTUAL_TABLES = f"SELECT name, sql FROM sqlite_master WHERE {IS_VIRTUAL}"
-EXTERNAL_CONTENT = re.compile(r"(?is)\busing\s+fts[45]\b.*[(,]\s*content\s*=\s*\w")
-WITHOUT_SIZES = re.compile(r"(?i)[(,]\s*matchinfo\s*=")
-QUOTES_AND_COMMENTS = re.compile(r"""(?:"[^"]*")+|'[^']*'|`[^`]*`|\[[^]]*]|--.*|/\*(?s:.*?)\*/""")
 AND_OR = re.compile(rf"{QUOTES_AND_COMMENTS.pattern}|(?i:\b(and)\b|(or)\b)")  # SQLite allows 0x1OR 2.
 LAST_PARENTHESES = re.compile(r"[^()]*\((.*)\)\s*(--.*)?")
 ZONE_MODIFIER = re.compile(r"(?i)'(localtime|utc)'")
 RANDOM_FUNCTIONS = {(None, "random"), (None, "randomblob")}
 SEARCHES = "sqlite_searches"  # No table can have a name like this.
 KEY_TYPES = {Affinity.numeric: "NUMERIC", Affinity.text: "TEXT", Affinity.blob: "BLOB"}
-
-
-def pragma(connection, name, argument=None):
-    """Returns a pragma's rows. A table in the source could hide a function such as pragma_table_list."""
-    cursor = connection.execute(f"PRAGMA main.{name}" + ("" if argument is None else f"({quoted(argument)})"))
-    cursor.row_factory = sqlite3.Row
-    return cursor.fetchall()
-
-
-def affinity_of(declared_type, is_strict):
-    """Follows section 3.1 of SQLite's "Datatypes"."""
-    words = declared_type.upper()
-    if "INT" in words:
-        return Affinity.numeric
-    if any(word in words for word in ("CHAR", "CLOB", "TEXT")):
-        return Affinity.text
-    if "BLOB" in words or not words or (is_strict and words == "ANY"):
-        return Affinity.blob
-    return Affinity.numeric
-
-
-def collation_of(connection, table, column):
-    """No pragma gives a column's collation, so this sees which texts it takes as duplicates."""
-    (distinct,) = connection.execute(
-        f"SELECT count(*) FROM (SELECT {quoted(column)} FROM {quoted(table)} WHERE 0"
-        " UNION VALUES ('a'), ('A'), ('b'), ('b '), ('b  '))"
-    ).fetchone()
-    return {5: Collation.binary, 4: Collation.nocase, 3: Collation.rtrim}[distinct]
-
-
-def read_foreign_keys(connection, table):
-    keys = {}
-    for part in sorted(pragma(connection, "foreign_key_list", table), key=lambda part: (-part["id"], part["seq"])):
-        key = keys.setdefault(part["id"], ForeignKey([], part["table"], []))
-        key.columns.append(part["from"])
-        if part["to"] is not None:
-            key.parent_columns.append(part["to"])
-    return list(keys.values())
-
-
-def read_table(connection, name, is_without_rowid, is_strict):
-    columns, rowid = [], None
-    for column in pragma(connection, "table_xinfo", name):
-        comparison = Comparison(affinity_of(column["type"], is_strict), collation_of(connection, name, column["name"]))
-        columns.append(Column(column["name"], comparison, column["hidden"] != 0))
-        if column["pk"]:
-            rowid = column["cid"]
-
-    # A primary key has an index, which may have its own collations, unless it stands for the rowid.
-    primary_key = [
-        KeyPart(part["cid"], Comparison(columns[part["cid"]].comparison.affinity, Collation(part["coll"].lower())))
-        for index in pragma(connection, "index_list", name)
-        if index["origin"] == "pk"
-        for part in pragma(connection, "index_xinfo", index["name"])
-        if part["key"]
-    ]
-    is_declared = rowid is not None
-    if is_without_rowid:
-        identity, rowid = [part.column for part in primary_key], None
-    else:
-        if primary_key or rowid is None:
-            rowid = len(columns)
-            columns.append(Column(rowid_name(name, columns), Comparison(Affinity.numeric, Collation.binary), False))
-        identity = [rowid]
-        primary_key = primary_key or [KeyPart(rowid, columns[rowid].comparison)]
-    return Table(name, columns, primary_key, is_declared, identity, rowid, read_foreign_keys(connection, name))
-
-
-def rowid_name(table, columns):
-    taken = {column.name.lower() for column in columns}
-    for name in ("rowid", "_rowid_", "oid"):
-        if name not in taken:
-            return name
-    raise sqlite3.NotSupportedError(f"the columns of {table} hide its rowid")
-
-
-def read_shadow_tables(connection):
-    """Returns the names of the tables in which virtual tables keep their data.
-
-    SQLite's own list only goes by names. Beside a full-text index called docs, it has any ordinary
-    table called docs_content too. So this sees which tables each virtual table really makes.
-    """
-    listed = {table["name"] for table in pragma(connection, "table_list") if table["type"] == "shadow"}
-    made = set()
-    for table, sql in connection.execute(VIRTUAL_TABLES).fetchall():
-        with closing(sqlite3.connect(":memory:")) as scratch:
-            try:
-                scratch.execute(sql)
-                made.update(name for (name,) in scratch.execute("SELECT name FROM sqlite_master"))
-            except sqlite3.Error:
-                # An FTS4 index may take its columns from the table that has its content.
-                unused = ("_content", "_docsize") if WITHOUT_SIZES.search(with_plain_words(sql)) else "_content"
-                made.update(
-                    name for name in listed if name.rpartition("_")[0] == table and not name.lower().endswith(unused)
-                )
-    return listed & made
-
-
-def read_virtual_tables(connection):
-    return [
-        VirtualTable(name, EXTERNAL_CONTENT.search(with_plain_words(sql)) is not None)
-        for name, sql in connection.execute(VIRTUAL_TABLES)
-    ]
-
-
-def read_definition(connection, shadows, virtual_tables):
-    setup = [
-        f"PRAGMA {name} = {connection.execute(f'PRAGMA {name}').fetchone()[0]!r}"
-        for name in ("encoding", "user_version", "application_id")
-    ]
-    finish = []
-
-    # Only AUTOINCREMENT makes the table of counters, which stays when no table has that any more.
-    has_counters = connection.execute("SELECT 1 FROM sqlite_master WHERE name = 'sqlite_sequence'").fetchall()
-    if has_counters:
-        setup += ["CREATE TABLE counted (id INTEGER PRIMARY KEY AUTOINCREMENT)", "DROP TABLE counted"]
-
-    # A virtual table makes its own shadow tables. It comes last, since it may take its columns from a
-    # table or a view.
-    for kind, name, table, sql in connection.execute(
-        f"SELECT type, name, tbl_name, sql FROM sqlite_master WHERE {IS_NOT_INTERNAL} ORDER BY {IS_VIRTUAL}, rowid"
-    ).fetchall():
-        if kind == "trigger":
-            finish += restore_trigger(name, table, sql)
-        elif kind == "index":
-            finish.append(sql)
-        elif name not in shadows:
-            setup.append(sql)
-
-    # A full-text index of another table has to agree with that table's rows.
-    for name in [quoted(table.name) for table in virtual_tables if table.is_rebuilt]:
-        finish.append(f"INSERT INTO {name} ({name}) VALUES ('rebuild')")
-
-    # With the source's counters, a row that a test adds gets the id that it would get there.
-    if has_counters:
-        finish.append("DELETE FROM sqlite_sequence")
-        for name, counter in connection.execute("SELECT quote(name), quote(seq) FROM sqlite_sequence"):
-            finish.append(f"INSERT INTO sqlite_sequence VALUES ({name}, {counter})")
-    return Definition(setup, finish)
-
-
-def restore_trigger(name, table, sql):
-    """Returns statements that copy a trigger's entry in the schema, which is all that there is to one.
-
-    Its own SQL may not run. If it was made in an attached database, it can still say `ON shop.t`, which
-    SQLite only overlooks as it loads a schema.
-    """
-    name, table, sql = ("'" + text.replace("'", "''") + "'" for text in (name, table, sql))
-    return [
-        "PRAGMA writable_schema = ON",
-        f"INSERT INTO sqlite_master VALUES ('trigger', {name}, {table}, 0, {sql})",
-        "PRAGMA writable_schema = OFF",
-    ]
-
-
-def with_plain_words(sql):
-    """Drops the comments, and turns what's in each pair of quotes into one word, so that neither reads as SQL."""
-
-    def plain(match):
-        inside = "" if match[0].startswith(("--", "/*")) else match[0][1:-1]
-        return " " + re.sub(r"\W", "_", inside) + " "
-
-    return QUOTES_AND_COMMENTS.sub(plain, sql)
-
-
-def with_strict_names(sql):
-    """Puts each "name" in backticks. In double quotes, SQLite takes one that it doesn't know as text."""
-
-    def requote(match):
-        if not match[0].startswith('"'):
-            return match[0]
-        name = match[0][1:-1].replace('""', '"')
-        return f" `{name.replace('`', '``')}` "
-
-    return QUOTES_AND_COMMENTS.sub(requote, sql)
 
 
 def names_used(connection, sql):
@@ -335,16 +156,8 @@ class Database:
         self.connection = connection
         self.file = file
         self.key_tables = {}
-        names = connection.execute(
-            f"SELECT name FROM sqlite_master WHERE type = 'table' AND rootpage != 0 AND {IS_NOT_INTERNAL} ORDER BY name"
-        ).fetchall()
-        listed = {table["name"]: table for table in pragma(connection, "table_list")}
         shadows = read_shadow_tables(connection)
-        self.table_list = [
-            read_table(connection, name, listed[name]["wr"], listed[name]["strict"])
-            for (name,) in names
-            if name not in shadows
-        ]
+        self.table_list = read_tables(connection, shadows)
         self.virtual_table_list = read_virtual_tables(connection)
         self.statements = read_definition(connection, shadows, self.virtual_table_list)
         self.encoding = read_encoding(connection)
