@@ -35,31 +35,38 @@ def read_tables(connection, shadows):
 
 
 def read_table(connection, name, is_without_rowid, is_strict):
-    columns, rowid = [], None
-    for column in pragma(connection, "table_xinfo", name):
-        comparison = Comparison(affinity_of(column["type"], is_strict), collation_of(connection, name, column["name"]))
-        columns.append(Column(column["name"], comparison, column["hidden"] != 0))
-        if column["pk"]:
-            rowid = column["cid"]
+    listed = pragma(connection, "table_xinfo", name)
+    columns = [read_column(connection, name, column, is_strict) for column in listed]
+    declared_key = [column["cid"] for column in listed if column["pk"]]
+    indexed_key = read_indexed_key(connection, name, columns)
 
-    # A primary key has an index, which may have its own collations, unless it stands for the rowid.
-    primary_key = [
+    if is_without_rowid:
+        rowid = None
+    elif declared_key and not indexed_key:
+        (rowid,) = declared_key  # The only primary key with no index is a column that stands for the rowid.
+    else:
+        rowid = len(columns)
+        columns.append(Column(rowid_name(name, columns), Comparison(Affinity.numeric, Collation.binary), False))
+
+    primary_key = indexed_key or [KeyPart(rowid, columns[rowid].comparison)]
+    identity = [part.column for part in primary_key] if is_without_rowid else [rowid]
+    return Table(name, columns, primary_key, bool(declared_key), identity, rowid, read_foreign_keys(connection, name))
+
+
+def read_column(connection, table, column, is_strict):
+    comparison = Comparison(affinity_of(column["type"], is_strict), collation_of(connection, table, column["name"]))
+    return Column(column["name"], comparison, column["hidden"] != 0)
+
+
+def read_indexed_key(connection, table, columns):
+    """Returns the parts of the primary key's index, if it has one. That may have its own collations."""
+    return [
         KeyPart(part["cid"], Comparison(columns[part["cid"]].comparison.affinity, Collation(part["coll"].lower())))
-        for index in pragma(connection, "index_list", name)
+        for index in pragma(connection, "index_list", table)
         if index["origin"] == "pk"
         for part in pragma(connection, "index_xinfo", index["name"])
         if part["key"]
     ]
-    is_declared = rowid is not None
-    if is_without_rowid:
-        identity, rowid = [part.column for part in primary_key], None
-    else:
-        if primary_key or rowid is None:
-            rowid = len(columns)
-            columns.append(Column(rowid_name(name, columns), Comparison(Affinity.numeric, Collation.binary), False))
-        identity = [rowid]
-        primary_key = primary_key or [KeyPart(rowid, columns[rowid].comparison)]
-    return Table(name, columns, primary_key, is_declared, identity, rowid, read_foreign_keys(connection, name))
 
 
 def affinity_of(declared_type, is_strict):
@@ -122,9 +129,15 @@ def read_shadow_tables(connection):
                 scratch.execute(sql)
                 made.update(name for (name,) in scratch.execute("SELECT name FROM sqlite_master"))
             except sqlite3.Error:
-                # An FTS4 index may take its columns from the table that has its content.
-                unused = ("_content", "_docsize") if WITHOUT_SIZES.search(with_plain_words(sql)) else "_content"
-                made.update(
-                    name for name in listed if name.rpartition("_")[0] == table and not name.lower().endswith(unused)
-                )
+                # An FTS4 index that takes its columns from the table that has its content can't be made alone.
+                made.update(guess_fts4_shadows(table, sql, listed))
     return listed & made
+
+
+def guess_fts4_shadows(index, sql, listed):
+    """Returns those of the listed tables that an FTS4 index of another table's content would make."""
+    never_made = ("_content",)  # The other table has the content.
+    if WITHOUT_SIZES.search(with_plain_words(sql)):
+        never_made += ("_docsize",)  # With `matchinfo=fts3`, it doesn't keep the size of each document.
+    named_like_its_own = [name for name in listed if name.rpartition("_")[0] == index]
+    return [name for name in named_like_its_own if not name.lower().endswith(never_made)]
