@@ -1,91 +1,19 @@
 """The Python side of database.stet."""
-import os
 import re
 import sqlite3
 from contextlib import closing
 
+from reader.conditions import read_condition
 from reader.definition import read_definition
 from reader.files import DatabaseFile, begin_snapshot
-from reader.sql_text import QUOTES_AND_COMMENTS, with_strict_names
 from reader.tables import read_shadow_tables, read_tables, read_virtual_tables
 from sqlite_values import RawText, exact_column, insert, quoted, read_encoding, to_value
 from stet import Affinity, Refused, SchemaEntry, Trial
 
 BATCH_ROWS = 500
 BATCH_BYTES = 1 << 20
-AND_OR = re.compile(rf"{QUOTES_AND_COMMENTS.pattern}|(?i:\b(and)\b|(or)\b)")  # SQLite allows 0x1OR 2.
-LAST_PARENTHESES = re.compile(r"[^()]*\((.*)\)\s*(--.*)?")
-ZONE_MODIFIER = re.compile(r"(?i)'(localtime|utc)'")
-RANDOM_FUNCTIONS = {(None, "random"), (None, "randomblob")}
 SEARCHES = "sqlite_searches"  # No table can have a name like this.
 KEY_TYPES = {Affinity.numeric: "NUMERIC", Affinity.text: "TEXT", Affinity.blob: "BLOB"}
-
-
-def names_used(connection, sql):
-    """Compiles a query without running it. Returns each (table, column) and (None, function) that it uses."""
-    used = set()
-
-    def note(action, table, name, *_):
-        if action in (sqlite3.SQLITE_READ, sqlite3.SQLITE_FUNCTION):
-            used.add((table, name))
-        return sqlite3.SQLITE_OK
-
-    connection.set_authorizer(note)
-    try:
-        connection.execute(f"EXPLAIN {sql}").close()
-    finally:
-        connection.set_authorizer(None)
-    return used
-
-
-def compiles(connection, sql):
-    try:
-        names_used(connection, sql)
-    except sqlite3.Error:
-        return False
-    return True
-
-
-def and_terms(connection, start, condition):
-    """Splits a condition at its outermost ANDs. What comes before any other doesn't compile after `start`."""
-    terms, at = [], 0
-    for match in AND_OR.finditer(condition):
-        is_and, is_or = match.groups()
-        if (is_and or is_or) and compiles(connection, f"{start} {condition[at:match.start()]}"):
-            if is_or:
-                return [condition]
-            terms.append(condition[at : match.start()])
-            at = match.end()
-    return [*terms, condition[at:]]
-
-
-def draws_for_each_row(connection, start, term):
-    """In `id IN (SELECT … ORDER BY random())`, a query that can stand alone only draws once."""
-    if not names_used(connection, f"{start} {term}") & RANDOM_FUNCTIONS:
-        return False
-    last = LAST_PARENTHESES.fullmatch(term)
-    return not (last and compiles(connection, last[1]))
-
-
-def with_fair_samples(connection, start, condition, is_linked):
-    """Puts each term that samples rows in a CASE, and leaves the rest for an index to answer.
-
-    Otherwise SQLite may draw once for all the rows that a search finds, or twice for one row.
-    """
-    return " AND ".join(
-        f"CASE WHEN {is_linked} THEN ({term}\n) END" if draws_for_each_row(connection, start, term) else f"({term}\n)"
-        for term in and_terms(connection, start, condition)
-    )
-
-
-def check_zone():
-    """If the sandbox hides the file that TZ names, SQLite goes by UTC and says nothing."""
-    path = os.environ.get("TZ", "").removeprefix(":")
-    if os.path.isabs(path) and os.path.isfile(path):
-        try:
-            open(path, "rb").close()
-        except OSError:
-            raise sqlite3.OperationalError(f"TZ names {path}, which can't be read here. Set it to a zone's name")
 
 
 def has_key(columns, keys, parts):
@@ -252,18 +180,9 @@ class Database:
         select = f"SELECT {', '.join(exact_column(column, self.encoding) for column in columns)} FROM"
         keys = self.store_keys(query) if query.parts else None
         is_linked = has_key(columns, keys, query.parts) or "1"
-        condition, searchable, read = "1", "1", set()
-        if query.condition is not None:
-            start, written = f"SELECT 1 FROM main.{name} WHERE", with_strict_names(query.condition)
-            # This rejects a condition such as `0) OR (1`, which would break out of its parentheses.
-            read = names_used(self.connection, f"{start} {written}\n")
-            condition = searchable = f"({written}\n)"
-            if ZONE_MODIFIER.search(written):
-                check_zone()
-            if read & RANDOM_FUNCTIONS:
-                searchable = with_fair_samples(self.connection, start, written, is_linked)
+        condition = read_condition(self.connection, table.name, query.condition)
         if not query.parts:
-            return f"{select} main.{name} WHERE {searchable}"
+            return f"{select} main.{name} WHERE {condition.for_indexes(is_linked)}"
 
         def attempt(searched, where):
             """Returns the SQL, and which of the parts in `searched` SQLite would really search by."""
@@ -280,18 +199,15 @@ class Database:
 
         # A search by the whole key finds no other rows, and its index may need the condition. But if
         # that reads one of the key's columns, SQLite may search by the condition's values instead.
-        if not any((table.name, table.columns[part.column].name) in read for part in query.parts):
-            sql, used = attempt(searched, searchable)
+        if not any(condition.reads(table.name, table.columns[part.column].name) for part in query.parts):
+            sql, used = attempt(searched, condition.for_indexes(is_linked))
             if len(used) == len(query.parts):
                 return sql
 
-        # Any other search does find some, on which the condition might be slow or fail.
-        if_linked = f"CASE WHEN {is_linked} THEN {condition} END"
-
-        # Leave out any part that SQLite doesn't search by, or it would read the same rows again for
-        # each of that part's values.
+        # Any other search does find some, on which the condition might be slow or fail. Leave out any part
+        # that SQLite doesn't search by, or it would read the same rows again for each of that part's values.
         while True:
-            sql, used = attempt(searched, if_linked)
+            sql, used = attempt(searched, condition.for_linked_rows(is_linked))
             if used == searched:
                 return sql
             searched = used
