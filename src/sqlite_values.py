@@ -1,4 +1,4 @@
-"""Converts between Stet's values and sqlite3's, for database.py and writer.py."""
+"""Converts between Stet's values and sqlite3's, for the reader and the writer."""
 import struct
 
 from stet import Value
