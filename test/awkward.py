@@ -1,29 +1,10 @@
 #!/usr/bin/env python3
-"""Sources that use SQLite's odd corners."""
+"""Odd values, names, keys and settings are copied as the source has them."""
 import itertools
-import os
-import shutil
 import sqlite3
-import subprocess
-import time
 from contextlib import closing
 
-from harness import Folder, numbers, run_tests, same
-
-
-def build(folder, script, lines):
-    folder.write_source(script)
-    folder.write_recipe(lines)
-    before = folder.read("big.db")
-    report = folder.run("build", "r")
-    assert folder.read("big.db") == before
-    same(folder.names(), ["big.db", "r", "small.db"])
-    return report
-
-
-def expect_copied(folder, *queries):
-    for sql in queries:
-        same(folder.query("small.db", sql), folder.query("big.db", sql))
+from harness import Folder, build, expect_copied, run_tests, same
 
 
 def test_every_kind_of_value_is_copied_exactly(folder):
@@ -153,155 +134,6 @@ def test_a_foreign_key_may_be_a_generated_column(folder):
     """
     build(folder, script, "pick p 2\n with c")
     same(folder.query("small.db", "SELECT id, p_id FROM p, c"), [(2, 2)])
-
-
-def test_virtual_tables_are_there_and_usable(folder):
-    script = """
-        CREATE TABLE notes (id INTEGER PRIMARY KEY, body);
-        CREATE VIRTUAL TABLE search USING fts5(body, content = notes, content_rowid = id);
-        CREATE VIRTUAL TABLE loose USING fts5(body);
-        CREATE VIRTUAL TABLE blind USING fts5(body, content = '');
-        CREATE VIRTUAL TABLE boxes USING rtree(id, low, high);
-        INSERT INTO notes VALUES (1, 'red fox'), (2, 'red hen');
-        INSERT INTO search (search) VALUES ('rebuild');
-        INSERT INTO loose VALUES ('secret');
-    """
-    build(folder, script, "pick notes 2")
-    same(folder.query("small.db", "SELECT rowid FROM search('red')"), [(2,)])
-    same(folder.query("small.db", "SELECT * FROM loose"), [])
-    expect_copied(folder, "SELECT name FROM sqlite_master ORDER BY name")
-
-
-def test_a_full_text_index_may_be_older_than_its_content(folder):
-    script = """
-        CREATE TABLE notes (id INTEGER PRIMARY KEY, body);
-        CREATE VIRTUAL TABLE search USING fts4(content=notes);
-        CREATE TABLE migrated (id INTEGER PRIMARY KEY, body NOT NULL);
-        DROP TABLE notes;
-        ALTER TABLE migrated RENAME TO notes;
-        INSERT INTO notes VALUES (1, 'red fox'), (2, 'red hen');
-    """
-    build(folder, script, "pick notes 2")
-    same(folder.query("small.db", "SELECT docid FROM search WHERE search MATCH 'red'"), [(2,)])
-
-
-def test_a_full_text_index_is_rebuilt_if_its_content_has_an_odd_name(folder):
-    script = """
-        CREATE TABLE "$notes" (id INTEGER PRIMARY KEY, body);
-        CREATE VIRTUAL TABLE search USING fts5(body, content = '$notes');
-        INSERT INTO "$notes" VALUES (1, 'red fox'), (2, 'red hen');
-    """
-    build(folder, script, "pick $notes 2")
-    same(folder.query("small.db", "SELECT rowid FROM search('red')"), [(2,)])
-
-
-def test_any_full_text_index_of_other_content_finds_the_fixtures_rows(_):
-    for index, written, is_view, is_remade in itertools.product(
-        ["fts4(content={})", "fts4(body, content={})", "fts5(body, content = {})"],
-        ["docs", "'é docs'", '"$docs"', "[#docs]", "`(docs)`"],
-        [False, True],
-        [False, True],
-    ):
-        print(index, written, is_view, is_remade, flush=True)
-        folder, name = Folder(), '"' + written.strip("'\"[]`") + '"'
-        table = "notes" if is_view else name
-        content = f"CREATE TABLE {table} (body);"
-        if is_view:
-            content += f"CREATE VIEW {name} AS SELECT rowid AS rowid, body FROM notes;"
-        remake = f"DROP TABLE {table}; DROP VIEW IF EXISTS {name}; {content}"
-        script = f"""
-            {content}
-            CREATE VIRTUAL TABLE search USING {index.format(written)};
-            CREATE VIRTUAL TABLE blind USING {index.format("''").replace("(content", "(body, content")};
-            {remake if is_remade else ""}
-            INSERT INTO {table} VALUES ('red fox'), ('red hen');
-        """
-        build(folder, script, f"pick {table} 2")
-        same(folder.query("small.db", "SELECT rowid FROM search WHERE search MATCH 'red'"), [(2,)])
-        expect_copied(folder, "SELECT type, name, sql FROM sqlite_master ORDER BY name")
-
-
-def test_a_comment_doesnt_keep_a_full_text_index_from_being_rebuilt(folder):
-    script = """
-        CREATE TABLE notes (body);
-        CREATE VIRTUAL TABLE search USING /* since March */ fts5(body, content = notes);
-        INSERT INTO notes VALUES ('red fox'), ('red hen');
-    """
-    build(folder, script, "pick notes 2")
-    same(folder.query("small.db", "SELECT rowid FROM search('red')"), [(2,)])
-
-
-def test_no_comment_changes_whether_a_full_text_index_is_rebuilt(_):
-    for place, comment in itertools.product(range(5), ["/* it's content = old */", "-- was content=notes\n"]):
-        print(place, comment, flush=True)
-        gaps = [comment if at == place else " " for at in range(5)]
-        index = "{}USING{}fts5({}body,{}content = CONTENT{})".format(*gaps)
-        folder = Folder()
-        script = f"""
-            CREATE TABLE "--" (body);
-            CREATE VIRTUAL TABLE search {index.replace("CONTENT", "'--'")};
-            CREATE VIRTUAL TABLE blind {index.replace("CONTENT", "''")};
-            INSERT INTO "--" VALUES ('red fox'), ('red hen');
-        """
-        build(folder, script, 'pick "--" 2')
-        same(folder.query("small.db", "SELECT rowid FROM search('red')"), [(2,)])
-
-
-def test_an_ordinary_table_with_a_shadow_tables_name_is_kept(_):
-    for index in [
-        "fts5(body, content = '')",
-        "fts5(body, content = docs_content, content_rowid = id)",
-        "fts4(body, content=docs_content)",
-        "fts4(content=docs_content)",
-    ]:
-        # VACUUM moves a virtual table after its shadow tables.
-        for last in ["", "VACUUM"]:
-            folder = Folder()
-            script = f"""
-                CREATE TABLE docs_content (id INTEGER PRIMARY KEY, body);
-                CREATE VIRTUAL TABLE docs USING {index};
-                CREATE TABLE likes (doc REFERENCES docs_content);
-                INSERT INTO docs_content VALUES (1, 'red fox'), (2, 'red hen');
-                INSERT INTO likes VALUES (2);
-                {last}
-            """
-            build(folder, script, "pick likes 1")
-            same(folder.query("small.db", "SELECT * FROM docs_content"), [(2, "red hen")])
-            expect_copied(folder, "SELECT name FROM sqlite_master ORDER BY name")
-
-
-WAL_SOURCE = "PRAGMA journal_mode = WAL; CREATE TABLE t (id INTEGER PRIMARY KEY); INSERT INTO t VALUES (1);"
-
-
-def test_a_closed_source_in_wal_mode(folder):
-    build(folder, WAL_SOURCE, "pick t 1")
-
-
-def test_a_source_that_changes_while_its_read_without_locks_is_refused(folder):
-    folder.write_source(WAL_SOURCE)
-    folder.write_recipe(f"pick t where id = ({numbers(5000000)} SELECT min(n) FROM up)")
-    run = subprocess.Popen(folder.command("build", "r"), stderr=subprocess.PIPE, text=True)
-    while run.poll() is None:
-        os.utime(folder.path / "big.db")
-        time.sleep(0.001)
-    assert run.returncode == 2 and "changed while" in run.stderr.read()
-
-
-def test_rows_that_are_only_in_the_wal_are_seen(folder):
-    folder.write_source(WAL_SOURCE)
-    copy = Folder()
-    with closing(sqlite3.connect(folder.path / "big.db", isolation_level=None)) as live:
-        live.execute("INSERT INTO t VALUES (2)")
-        folder.write_recipe("pick t 2")
-        folder.run("build", "r")
-        for name in ["big.db", "big.db-wal", "r"]:
-            shutil.copy(folder.path / name, copy.path)
-
-    # The copy has a log, but not the -shm file that indexes it.
-    before = copy.read("big.db"), copy.read("big.db-wal")
-    copy.run("build", "r")
-    assert (copy.read("big.db"), copy.read("big.db-wal")) == before
-    same(copy.names(), ["big.db", "big.db-wal", "r", "small.db"])
 
 
 run_tests(globals())

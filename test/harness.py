@@ -62,6 +62,21 @@ class Folder:
         return sorted(os.listdir(self.path))
 
 
+def build(folder, script, lines):
+    """Makes a source, and builds a fixture from it. That mustn't change the source, or leave another file."""
+    folder.write_source(script)
+    folder.write_recipe(lines)
+    before = folder.read("big.db")
+    folder.run("build", "r")
+    assert folder.read("big.db") == before
+    same(folder.names(), ["big.db", "r", "small.db"])
+
+
+def expect_copied(folder, *queries):
+    for sql in queries:
+        same(folder.query("small.db", sql), folder.query("big.db", sql))
+
+
 def run_tests(scope):
     """Calls each function whose name starts with test_, with a folder of its own."""
     for name, test in list(scope.items()):
