@@ -44,6 +44,22 @@ def test_a_fixture_that_lacks_its_last_100_bytes(folder):
     expect_refused(folder, "check", "small.db")
 
 
+def test_check_refuses_a_fixture_that_was_cut_to_nothing(folder):
+    folder.write_recipe("pick coupons 'SPRING'", fixture="f.db")
+    (folder.path / "f.db").touch()
+    same(folder.run("check", "r", code=2), "fixture: f.db has no tables\n")
+
+
+def test_check_refuses_a_fixture_wherever_its_cut(folder):
+    folder.write_source(SHOP)
+    folder.write_recipe(f"link orders(id) -> orders\n{RECIPE}")
+    folder.run("build", "r")
+    whole = folder.read("small.db")
+    for size in [0, 1, 16, 100, *range(4096, len(whole), 4096)]:
+        (folder.path / "small.db").write_bytes(whole[:size])
+        assert "small.db" in folder.run("check", "r", code=2), size
+
+
 def expect_whole(folder, count):
     folder.run("build", "r", "--replace")
     items = folder.query("small.db", "SELECT id, name FROM items ORDER BY id")

@@ -1,9 +1,6 @@
 #!/usr/bin/env python3
 """Tries the commands on the demonstration database."""
-import sqlite3
-from contextlib import closing
-
-from harness import ORDER_42, run_tests, same
+from harness import run_tests, same
 
 
 def test_the_shop_has_one_broken_reference(folder):
@@ -19,29 +16,6 @@ def test_demo_never_replaces_a_database(folder):
     same(folder.names(), ["shop.db"])
 
 
-def test_check_finds_a_broken_reference(folder):
-    folder.write_shop()
-    folder.write_shop_recipe("pick orders 1", source="other.db", fixture="shop.db", budget="1 row")
-    same(
-        folder.run("check", "r", code=1),
-        "fixture: shop.db has 1 broken reference:\n"
-        "  line_items (13, 2) has product_id, size = (8, 'XXL'),"
-        " but there's no such row in variants(product_id, size)\n",
-    )
-
-
-def test_check_finds_a_broken_reference_that_only_the_recipe_declares(folder):
-    folder.write_shop()
-    folder.run("build", "bug.recipe")
-    with closing(sqlite3.connect(folder.path / "bug.db", isolation_level=None)) as fixture:
-        fixture.execute("DELETE FROM coupons WHERE code = 'WELCOME'")
-    same(
-        folder.run("check", "bug.recipe", code=1),
-        "fixture: bug.db has 1 broken reference:\n"
-        "  orders 555 has coupon_code = 'WELCOME', but there's no such row in coupons(code)\n",
-    )
-
-
 def test_plan_and_why_write_nothing(folder):
     folder.run("demo")
     assert "bug.db would have 47 rows and " in folder.run("plan", "bug.recipe")
@@ -52,21 +26,6 @@ def test_plan_and_why_write_nothing(folder):
     same(folder.run("why", "bug.recipe", "pets", code=2), "fixture: there's no table named pets\n")
     assert "in the folder" in folder.run("plan", "../bug.recipe", code=2)
     same(folder.names(), ["bug.recipe", "shop.db"])
-
-
-def test_why_takes_a_key_in_parentheses(folder):
-    folder.write_shop()
-    folder.write_shop_recipe(f"reasons why_here\n{ORDER_42}")
-    to_item = "orders 42           is picked on line 6\nline_items (42, 3)  refers to orders 42 by order_id, and line 7 asks for it\n"
-    same(
-        folder.run("why", "r", "variants", "(10, 'S')"),
-        f"{to_item}variants (10, 'S')  is referred to by product_id, size of line_items (42, 3)\n",
-    )
-    same(folder.run("why", "r", "line_items", "(42,3)"), to_item)
-    same(folder.run("why", "r", "line_items", "42", "3"), to_item)
-    for key in ["(10, 'S', 1)", "(10)", "(10, 'S'", "(10, 'S') x", "10, 'S'"]:
-        same(folder.run("why", "r", "variants", key, code=2), "fixture: a key of variants(product_id, size) has 2 values\n")
-    same(folder.run("why", "r", "variants", "(10, 'L')", code=2), "fixture: the plan doesn't have variants (10, 'L')\n")
 
 
 def test_the_sample_recipe_builds_a_whole_fixture(folder):

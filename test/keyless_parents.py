@@ -1,6 +1,6 @@
 #!/usr/bin/env python3
 """No row comes along by a foreign key that names no parent columns, if its parent has no primary key."""
-from harness import ORDER_42, run_tests, same
+from harness import run_tests, same
 
 SHOP = """
     CREATE TABLE customers (id INTEGER UNIQUE, name TEXT);
@@ -34,20 +34,6 @@ def test_a_link_takes_the_keys_place_in_build_and_check(folder):
 
         folder.write_recipe("pick orders 1")
         same(folder.run("check", "r", code=1).splitlines(), ["fixture: small.db has 1 broken reference:", BROKEN])
-
-
-def test_a_link_may_lead_to_the_rowids_of_a_fixtures_reasons(folder):
-    folder.write_shop()
-    folder.write_shop_recipe(f"reasons why_here\n{ORDER_42}")
-    same(
-        folder.run("build", "r").splitlines()[-2:],
-        ["Wrote f.db, with 16 rows and 65,536 bytes.", "Rechecked 17 references, and none is broken."],
-    )
-    folder.write_shop_recipe("link employees(id) -> why_here\npick employees 5", name="back", source="f.db", fixture="g.db")
-    same(
-        folder.run("why", "back", "why_here", "5"),
-        "employees 5  is picked on line 5\nwhy_here 5   is referred to by id of employees 5\n",
-    )
 
 
 def test_no_line_can_follow_the_key(folder):

@@ -148,6 +148,20 @@ def test_a_fixture_can_be_the_source_of_another(folder):
     expect_only_reasons_added(folder, "pick why 1", "again")
 
 
+def test_a_link_may_lead_to_the_rowids_of_a_fixtures_reasons(folder):
+    folder.write_shop()
+    folder.write_shop_recipe(f"reasons why_here\n{ORDER_42}")
+    same(
+        folder.run("build", "r").splitlines()[-2:],
+        ["Wrote f.db, with 16 rows and 65,536 bytes.", "Rechecked 17 references, and none is broken."],
+    )
+    folder.write_shop_recipe("link employees(id) -> why_here\npick employees 5", name="back", source="f.db", fixture="g.db")
+    same(
+        folder.run("why", "back", "why_here", "5"),
+        "employees 5  is picked on line 5\nwhy_here 5   is referred to by id of employees 5\n",
+    )
+
+
 def test_only_plan_and_build_refuse_a_name(folder):
     folder.write_shop()
     folder.write_shop_recipe(f"\n{ORDER_42}")

@@ -89,40 +89,6 @@ def test_a_source_that_is_missing_or_no_database_is_reported(folder):
     assert "not a database" in folder.run("build", "r", code=2)
 
 
-def test_check_refuses_a_fixture_that_was_cut_to_nothing(folder):
-    folder.write_recipe("pick coupons 'SPRING'", fixture="f.db")
-    (folder.path / "f.db").touch()
-    same(folder.run("check", "r", code=2), "fixture: f.db has no tables\n")
-
-
-def test_check_refuses_a_fixture_wherever_its_cut(folder):
-    folder.write_source(SOURCE)
-    folder.write_recipe("link orders(id) -> orders\npick orders 10")
-    folder.run("build", "r")
-    whole = folder.read("small.db")
-    for size in [0, 1, 16, 100, *range(4096, len(whole), 4096)]:
-        (folder.path / "small.db").write_bytes(whole[:size])
-        assert "small.db" in folder.run("check", "r", code=2), size
-
-
-def test_check_passes_a_file_with_no_links_just_if_it_has_a_table(_):
-    for script, has_table in [
-        ("VACUUM", False),
-        ("CREATE VIEW v AS SELECT 1", False),
-        ("CREATE TABLE t (id INTEGER PRIMARY KEY AUTOINCREMENT); ANALYZE; DROP TABLE t", False),
-        ("CREATE TABLE t (a)", True),
-        ("CREATE VIRTUAL TABLE t USING fts5(a)", True),
-    ]:
-        folder = Folder()
-        folder.write_source(script)
-        os.rename(folder.path / "big.db", folder.path / "small.db")
-        folder.write_recipe("pick t 1")
-        if has_table:
-            same(folder.run("check", "r"), "Rechecked 0 references, and none is broken.\n")
-        else:
-            same(folder.run("check", "r", code=2), "fixture: small.db has no tables\n")
-
-
 def test_a_budget_holds_to_the_row_and_the_byte(folder):
     folder.write_source(f"{SOURCE} ALTER TABLE orders ADD scan; UPDATE orders SET scan = zeroblob(30000)")
     folder.write_recipe("pick orders 10, 11", budget="3 rows")

@@ -1,14 +1,29 @@
 #!/usr/bin/env python3
-"""`why` finds each row by the key that it lists it under."""
+"""`why` finds a row by its key, in separate arguments or in parentheses, and by the key that it lists it under."""
 import itertools
 import random
 import sqlite3
 from contextlib import closing
 
-from harness import Folder, run_tests, same
+from harness import ORDER_42, Folder, run_tests, same
 
 TYPES = ["", "INT", "REAL", "TEXT", "TEXT COLLATE NOCASE"]
 VALUES = [7, -7, 2**63 - 1, 0.1, 1e300, b"", b"\x00)", "", "007", "it's", "a, b", "(1, 2)", "')", " -- é ", "x'00'"]
+
+
+def test_why_takes_a_key_in_parentheses(folder):
+    folder.write_shop()
+    folder.write_shop_recipe(f"reasons why_here\n{ORDER_42}")
+    to_item = "orders 42           is picked on line 6\nline_items (42, 3)  refers to orders 42 by order_id, and line 7 asks for it\n"
+    same(
+        folder.run("why", "r", "variants", "(10, 'S')"),
+        f"{to_item}variants (10, 'S')  is referred to by product_id, size of line_items (42, 3)\n",
+    )
+    same(folder.run("why", "r", "line_items", "(42,3)"), to_item)
+    same(folder.run("why", "r", "line_items", "42", "3"), to_item)
+    for key in ["(10, 'S', 1)", "(10)", "(10, 'S'", "(10, 'S') x", "10, 'S'"]:
+        same(folder.run("why", "r", "variants", key, code=2), "fixture: a key of variants(product_id, size) has 2 values\n")
+    same(folder.run("why", "r", "variants", "(10, 'L')", code=2), "fixture: the plan doesn't have variants (10, 'L')\n")
 
 
 def test_any_listed_key(_):
