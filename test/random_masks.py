@@ -7,7 +7,7 @@ import sqlite3
 from contextlib import closing
 
 from harness import Folder, same
-from random_sources import TABLES, all_rows, make_source, violations
+from random_tables import TABLES, all_rows, make_source, violations
 
 COLUMNS = ["k0", "k1", "p0", "p1", "q0", "q1"]
 STAND_INS = ["v{n}", "v{n}", "{n}", "0{n}", "{n}.0", "{n} ", "{n}e999"]
