@@ -2,7 +2,7 @@
 import sim
 import ./database { Database }
 import ./fakes { FakeWriter, disk_with_source }
-import ./samples
+import ./helpers
 
 with Fs, Disk, FileInfo, FileControl = disk_with_source(), Writer = FakeWriter {}
 
@@ -16,7 +16,7 @@ const source = """
 // `damage` is SQL that's run on a true copy of the plan, and `more` has more lines for the recipe.
 fn build(damage: Str = "", may_replace: Bool = true, more: Str = "", bytes: Int = 12288) -> Text {
   lines = "link orders(customer) -> customers\npick orders 10\n{more}"
-  var job = samples.job_of(source, lines, "{bytes} bytes")
+  var job = helpers.job_of(source, lines, "{bytes} bytes")
   draft = Database.of_script("{source} DELETE FROM orders WHERE id = 11; {damage}")
   Database.open.answer_next(draft)
   run("data", edit job, may_replace)

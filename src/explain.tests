@@ -1,7 +1,7 @@
-import ./samples
+import ./helpers
 
 test "a trail goes from the pick to the row, by each kind of step" {
-  var job = samples.shop("pick items 210\n through orders")
+  var job = helpers.shop("pick items 210\n through orders")
   selection = job.plan().selection
   last = find(job.schema, selection, job.schema.find_table("customers"), [:bare("2")])
   expect trail(job.schema, selection, last else panic("it's needed")).lines() == [
@@ -12,7 +12,7 @@ test "a trail goes from the pick to the row, by each kind of step" {
 }
 
 test "a list has each row once" {
-  var job = samples.shop("pick orders 11\n with items\n  through orders")
+  var job = helpers.shop("pick orders 11\n with items\n  through orders")
   selection = job.plan().selection
   expect list(job.schema, selection, none).lines() == [
     "orders 11    is picked on line 1",
@@ -22,7 +22,7 @@ test "a list has each row once" {
 }
 
 test "the summary counts rows, and points out a line that finds none" {
-  var job = samples.shop("pick orders 20\n with items")
+  var job = helpers.shop("pick orders 20\n with items")
   selection = job.plan().selection
   expect summary(job.schema, selection).lines() == [
     "table      asked for  referred to",
@@ -34,7 +34,7 @@ test "the summary counts rows, and points out a line that finds none" {
 
 test "a row whose key is a huge real is found by the name that it's listed under" {
   script = "CREATE TABLE t (id REAL PRIMARY KEY); INSERT INTO t VALUES (1700000000123456789)"
-  var job = samples.job_of(script, "pick t where true")
+  var job = helpers.job_of(script, "pick t where true")
   selection = job.plan().selection
   listed = list(job.schema, selection, none)
   key = listed.words().get(1) else panic("the key follows the table's name")
@@ -42,7 +42,7 @@ test "a row whose key is a huge real is found by the name that it's listed under
 }
 
 fn masks_report(script: Str, lines: Str) -> List<Text> {
-  var job = samples.job_of(script, lines)
+  var job = helpers.job_of(script, lines)
   selection = job.plan().selection
   masked_values(job.mask(selection)).lines().map(line => "{line}")
 }

@@ -1,5 +1,5 @@
 import ./masks { Place }
-import ./samples
+import ./helpers
 
 test "`least_bytes` never counts more than the rows add to the file" {
   encoding = each("UTF-8", "UTF-16le")
@@ -12,7 +12,7 @@ test "`least_bytes` never counts more than the rows add to the file" {
       INSERT INTO t SELECT n, {cell} FROM up;
     """
   mask = each("", "mask t(a) as null")
-  var job = samples.job_of(script, "pick t where true\n{mask}")
+  var job = helpers.job_of(script, "pick t where true\n{mask}")
   plan = job.plan()
   least = plan.selection.steps.sum(
     step => budget.least_bytes(job.schema.tables[0], step.row, column => job.masks.has(Place {

@@ -1,8 +1,8 @@
-import ./samples
+import ./helpers
 
 // Returns the first table's rows as the fixture has to have them.
 fn expected_rows(script: Str, lines: Str) -> Text {
-  var job = samples.job_of(script, lines)
+  var job = helpers.job_of(script, lines)
   selection = job.plan().selection
   job.mask(selection).expected[0].map(row => values.literals(row)).join(" ")
 }
@@ -43,7 +43,7 @@ test "any other value is the source's, even if SQLite would make something else 
 
 fn mistake(script: Str, lines: Str) -> Text {
   _ = expected_rows(script, "{lines}\npick t where true") catch Mistake(e) {
-    return "{e.line else 0}: {e.message}"
+    return helpers.line_and_message(e)
   }
 
   "none"

@@ -1,4 +1,4 @@
-import ./samples
+import ./helpers
 
 const script = """
   CREATE TABLE people (id INTEGER PRIMARY KEY, name, email UNIQUE, loud AS (upper(name)) UNIQUE);
@@ -11,8 +11,8 @@ const script = """
 
 // Lists each masked column with its line, or else gives the mistake.
 fn masked(lines: Str) -> Text {
-  job = samples.job_of(script, "{lines}\npick people 1") catch Mistake(e) {
-    return "{e.line else 0}: {e.message}"
+  job = helpers.job_of(script, "{lines}\npick people 1") catch Mistake(e) {
+    return helpers.line_and_message(e)
   }
 
   job.masks.map((place, mask) => "{place.name(job.schema)} {mask.line}").sorted().join(", ")

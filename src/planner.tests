@@ -1,11 +1,11 @@
-import ./samples
+import ./helpers
 
 fn row_names(schema: Schema, selection: Selection) -> List<Text> {
   selection.rows.map(((table, _), at) => schema.row_name(table, selection.steps[at].row)).sorted()
 }
 
 fn chosen(lines: Str) -> Text {
-  var job = samples.shop(lines)
+  var job = helpers.shop(lines)
   selection = job.plan().selection
   row_names(job.schema, selection).join(", ")
 }
@@ -56,7 +56,7 @@ test "a `with … where` finds a row whose key has trailing spaces, in a source 
     INSERT INTO c SELECT code || '   ', 1 FROM p;
     ANALYZE;
     """
-  var job = samples.job_of(script, "pick p 1000\n with c where is_open")
+  var job = helpers.job_of(script, "pick p 1000\n with c where is_open")
   selection = job.plan().selection
   expect row_names(job.schema, selection) == ["c 1", "p '1000'"]
 }
@@ -69,7 +69,7 @@ test "a condition on a `with` isn't upset by bad JSON in another order's item" {
     INSERT INTO items VALUES (1, '[7]'), (1, '[8]'), (2, 'oops');
     """
   var job =
-    samples.job_of(script, "pick orders 1\n with items where json_extract(tags, '$[0]') = 7")
+    helpers.job_of(script, "pick orders 1\n with items where json_extract(tags, '$[0]') = 7")
   selection = job.plan().selection
   expect row_names(job.schema, selection) == ["items 1", "orders 1"]
 }
@@ -82,21 +82,21 @@ test "a `with … where` finds a row by its column's own collation, and not its 
     INSERT INTO posts VALUES ('Ann'), ('Bo');
     CREATE INDEX by_author ON posts (author);
     """
-  var job = samples.job_of(script, "pick users Ann, Bo\n with posts where author = 'ann'")
+  var job = helpers.job_of(script, "pick users Ann, Bo\n with posts where author = 'ann'")
   selection = job.plan().selection
   expect row_names(job.schema, selection) == ["posts 1", "users 'Ann'", "users 'Bo'"]
 }
 
 test "planning stops once it's past both the budget and the survey" {
   (budget, surveyed, rows) = each(("2 rows", 3, 4), ("3 rows", 1, 4), ("9 bytes", 1, 2))
-  var job = samples.shop("pick orders where id < 30", budget)
+  var job = helpers.shop("pick orders where id < 30", budget)
   job.ceiling.survey = Usage { rows: surveyed, bytes: 1000 }
   result = job.plan()
   expect not result.is_complete and result.selection.rows.size == rows
 }
 
 test "a plan that fits is finished, however small the survey" {
-  var job = samples.shop("pick orders where id < 30", "7 rows")
+  var job = helpers.shop("pick orders where id < 30", "7 rows")
   job.ceiling.survey = Usage {}
   expect job.plan().is_complete
 }
@@ -109,7 +109,7 @@ test "a masked value counts toward the survey, but not the budget" {
     ("mask t(photo) as null", "1 row", false),
   )
 
-  var job = samples.job_of(script, "pick t 1, 2\n{mask}", budget)
+  var job = helpers.job_of(script, "pick t 1, 2\n{mask}", budget)
   job.ceiling.survey = Usage { rows: 100, bytes: 1000 }
   expect job.plan().is_complete == is_complete
 }
@@ -192,7 +192,7 @@ test "the plan has the same rows and broken references as a slow model" (
     Side.all.filter(to => target(nodes, place, to) == (to, 4)).map(to => "{place.0} {place.1} {to}")
   })
 
-  var job = samples.job_of(world_script(nodes), lines)
+  var job = helpers.job_of(world_script(nodes), lines)
   result = job.plan()
   schema = job.schema
   expect row_names(schema, result.selection) == wanted.map(place => "{place.0} {place.1}")

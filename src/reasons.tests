@@ -1,5 +1,5 @@
 import ./job { Job }
-import ./samples
+import ./helpers
 
 const named = """
   CREATE TABLE Orders (id INTEGER PRIMARY KEY);
@@ -12,7 +12,7 @@ const named = """
 
 fn refusal(name: Str) -> Text? {
   script = "PRAGMA encoding = '{each("UTF-8", "UTF-16le")}'; {named}"
-  _ = samples.job_of(script, "pick orders 1\nreasons \"{name}\"") catch Mistake(mistake) {
+  _ = helpers.job_of(script, "pick orders 1\nreasons \"{name}\"") catch Mistake(mistake) {
     return mistake.describe().trim_prefix("line 2 of the recipe: can't keep the reasons in ")
   }
 
@@ -43,7 +43,7 @@ test "the recipe's other lines can't refer to the table" {
     "mask why(reason) as null",
   )
 
-  expect samples.shop("pick orders 10\n{line}\nreasons why") fails Mistake {
+  expect helpers.shop("pick orders 10\n{line}\nreasons why") fails Mistake {
     line: some(2),
     message: "there's no table named why",
   }
@@ -58,7 +58,7 @@ fn listed(take job: Job) -> List<Text> {
 }
 
 test "a row that's reached several times only has its first reason" {
-  job = samples.shop(
+  job = helpers.shop(
     "pick orders 21\n with items\n  through orders\n   through customers\npick items 210, 100"
   )
   expect listed(job) == [
@@ -85,7 +85,7 @@ test "a masked key gives way to its stand-in, as its column stores it, in both c
     mask cards(owner) as 'p\{n}'
     mask cards(number) as '0\{n}'
     """
-  expect listed(samples.job_of(script, lines)) == [
+  expect listed(helpers.job_of(script, lines)) == [
     "1|cards (1, 'visa')|is picked on line 1",
     "2|people 'p1'|is referred to by owner of cards (1, 'visa'), and line 2 asks for it",
     "3|cards (2, NULL) (rowid 2)|refers to people 'p1' by owner, and line 3 asks for it",

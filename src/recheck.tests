@@ -1,7 +1,7 @@
-import ./samples
+import ./helpers
 
 test "a fixture isn't a copy if a row is missing, added, changed or there twice" {
-  var job = samples.shop("pick orders 10")
+  var job = helpers.shop("pick orders 10")
   selection = job.plan().selection
   masked = job.mask(selection)
   customer: Row = [:integer(1), :null]

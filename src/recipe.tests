@@ -1,3 +1,5 @@
+import ./helpers
+
 const header = "source big.db\nfixture small.db\nbudget 10 rows\n"
 
 const full = """
@@ -19,7 +21,7 @@ const full = """
   """
 
 fn mistake(lines: Str) -> Text {
-  _ = parse("{header}{lines}") catch e { return "{e.line else 0}: {e.message}" }
+  _ = parse("{header}{lines}") catch e { return helpers.line_and_message(e) }
   "none"
 }
 

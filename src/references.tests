@@ -1,9 +1,9 @@
 import ./database { Database }
+import ./helpers
 
 fn report(script: Str) -> Text {
-  var database = Database.of_script(script)
-  schema = Schema.new(database.tables(), database.virtual_tables(), [])
-  var rows = List<List<Row>>()
+  schema = helpers.schema_of(script)
+  var database = Database.of_script(script), rows = List<List<Row>>()
   for table in 0..schema.tables.size { rows.push(database.all_rows(table)) }
   describe("a.db", schema, find_broken(schema.links, rows))
 }

@@ -1,4 +1,4 @@
-import ./database { Database }
+import ./helpers
 
 const script = """
   CREATE TABLE people (id INTEGER PRIMARY KEY, boss REFERENCES people);
@@ -6,14 +6,10 @@ const script = """
     PRIMARY KEY (code, n));
   """
 
-fn rules_of(lines: Str) -> List<Rule> {
-  parsed = recipe.parse("{lines}\nsource a\nfixture b\nbudget 1 row")
-  database = Database.of_script(script)
-  resolve(Schema.new(database.tables(), database.virtual_tables(), parsed.links), parsed.requests)
-}
+fn rules_of(lines: Str) -> List<Rule> { helpers.job_of(script, lines).rules }
 
 fn mistake(lines: Str) -> Text {
-  _ = rules_of(lines) catch Mistake(e) { return "{e.line else 0}: {e.message}" }
+  _ = rules_of(lines) catch Mistake(e) { return helpers.line_and_message(e) }
   "none"
 }
 

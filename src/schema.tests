@@ -1,10 +1,4 @@
-import ./database { Database }
-
-fn schema_of(script: Str, link_lines: Str = "") -> Schema {
-  text = "source a\nfixture b\nbudget 1 row\npick t 1\n{link_lines}"
-  database = Database.of_script(script)
-  Schema.new(database.tables(), database.virtual_tables(), recipe.parse(text).links)
-}
+import ./helpers { schema_of }
 
 fn Schema.described(self) -> List<Text> {
   @links.map(link => "{@end_name(link.from)} {link.to.map(to => @end_name(to)) else "nowhere"}")
@@ -43,7 +37,7 @@ test "a declared link has to make sense" {
     ("link c(x) -> p", "c(x) and p(b, a) differ in length"),
   )
   _ = schema_of(tables, line) catch Mistake(e) {
-    expect e == Mistake { line: 5, message }
+    expect e == Mistake { line: 1, message }
     return
   }
 

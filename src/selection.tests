@@ -1,6 +1,4 @@
-import ./database { Database }
-import ./recipe
-import ./schema { Schema }
+import ./helpers
 
 const customers: Size = 0
 const orders: Size = 1
@@ -15,13 +13,12 @@ fn order(id: Int, customer_id: Int, reason: Reason) -> Step {
 
 // Order 10 was picked and needs customer 1. Customer 2 was picked, with her orders.
 fn started() -> Selection {
-  database = Database.of_script("""
+  script = """
     CREATE TABLE customers (id INTEGER PRIMARY KEY);
     CREATE TABLE orders (id INTEGER PRIMARY KEY, customer REFERENCES customers);
-    """)
-  schema = Schema.new(database.tables(), database.virtual_tables(), [])
-  text = "pick orders 10\npick customers 2\n with orders\nsource a\nfixture b\nbudget 1 row"
-  var selection = Selection.new(schema, rules.resolve(schema, recipe.parse(text).requests))
+    """
+  job = helpers.job_of(script, "pick orders 10\npick customers 2\n with orders")
+  var selection = Selection.new(job.schema, job.rules)
   for step in [order(10, 1, :picked(0)), customer(1, :needed(0, 0)), customer(2, :picked(1))] {
     _ = selection.add(step)
   }

@@ -1,8 +1,8 @@
-import ./samples
+import ./helpers
 
 // Returns the rows with their stand-ins, in the order in which `why` lists them.
 fn replaced(script: Str, lines: Str) -> Text {
-  var job = samples.job_of(script, lines)
+  var job = helpers.job_of(script, lines)
   selection = job.plan().selection
   numbers = number(selection, selection.rows_by_table(), job.masks)
   texts = selection.rows.map(((table, _), at) => {
