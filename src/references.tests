@@ -30,6 +30,24 @@ test "a reference to a table that doesn't exist is broken" {
     """
 }
 
+test "a reference that leads nowhere says why, once for each spelling of its parent" {
+  script = """
+    CREATE TABLE loose (a);
+    CREATE VIRTUAL TABLE search USING fts5(a);
+    CREATE TABLE c (
+      x REFERENCES LOOSE REFERENCES LOOSE REFERENCES LOOSE (gone),
+      y REFERENCES search REFERENCES SEARCH
+    );
+    INSERT INTO c VALUES (1, 2);
+    """
+  expect report(script).lines()[1..] == [
+    "  c 1 has x = 1, but LOOSE has no primary key, and the foreign key names none of its columns. A `link` line can say what's meant",
+    "  c 1 has x = 1, but the table LOOSE doesn't exist, or lacks that key",
+    "  c 1 has y = 2, but search is a virtual table, whose rows aren't copied",
+    "  c 1 has y = 2, but search is a virtual table, whose rows aren't copied",
+  ]
+}
+
 test "a row may refer to itself" {
   script = "CREATE TABLE t (id INTEGER PRIMARY KEY, up REFERENCES t); INSERT INTO t VALUES (1, 1)"
   expect report(script) == "a.db has 0 broken references:\n"

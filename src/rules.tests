@@ -8,8 +8,8 @@ const script = """
 
 fn rules_of(lines: Str) -> List<Rule> { helpers.job_of(script, lines).rules }
 
-fn mistake(lines: Str) -> Text {
-  _ = rules_of(lines) catch Mistake(e) { return helpers.line_and_message(e) }
+fn mistake(lines: Str, source: Str = script) -> Text {
+  _ = helpers.job_of(source, lines) catch Mistake(e) { return helpers.line_and_message(e) }
   "none"
 }
 
@@ -37,6 +37,21 @@ test "a line that doesn't name just one link is refused" {
   expect mistake("pick people 1\n with gifts by n").starts_with("2: gifts(n) has no link to people")
   expect mistake("pick gifts (a, 1)\n with people").starts_with("2: people has no link to gifts")
   expect mistake("pick people 1\n with gifts by giver recursively").starts_with("2: `recursively`")
+}
+
+test "a line that could only go by a keyless foreign key is told why it can't" {
+  source = """
+    CREATE TABLE loose (a);
+    CREATE TABLE other (a);
+    CREATE TABLE c (x REFERENCES LOOSE, y REFERENCES LOOSE, z REFERENCES other);
+    """
+  (by, start) = each(
+    ("", "can't follow c(y): loose has no primary key"),
+    ("by x", "can't follow c(x): loose has no primary key"),
+    ("by z", "c(z) has no link to loose"),
+  )
+
+  expect mistake("pick loose 1\n with c {by}", source).starts_with("2: {start}")
 }
 
 test "`by` tells two links apart by the order of their columns" {
