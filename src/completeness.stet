@@ -20,7 +20,7 @@ pub spec fn is_settled(link: Link, table: Int, row: Row, steps: [Step], broken: 
 }
 
 pub spec fn has_parent(link: Link, key: Row, steps: [Step]) -> Bool {
-  link.to is some(to) and has_row(to, key, steps)
+  link.to is :end(to) and has_row(to, key, steps)
 }
 
 pub spec fn has_row(end: End, key: Row, steps: [Step]) -> Bool {

@@ -126,7 +126,7 @@ fn check_link(
   claim if succeeds { is_unmoved(link, real, expected) }
 
   child = link.from.table
-  parent = link.to?.table else child
+  parent = if link.to is :end(to) { to.table } else { child }
   if not has_mask(masks, child) and not has_mask(masks, parent) { return }
   at = references.find_moved(link, real, expected) else return
   fail Fault {

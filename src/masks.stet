@@ -121,8 +121,8 @@ fn spread(links: [Link], take places: Set<Place>) -> Set<Place> {
 
 // Returns each of a link's referring columns, with the parent's column that it has to match.
 pub fn pairs(link: Link) -> List<(Place, Place)> {
-  claim result.size == (link.to?.parts.size else 0)
-  claim if link.to is some(to) {
+  claim result.size == if link.to is :end(to) { to.parts.size } else { 0 }
+  claim if link.to is :end(to) {
     every at, pair in result {
       pair.0.table == link.from.table
         and link.from.parts.get(at)?.column == pair.0.column
@@ -131,7 +131,7 @@ pub fn pairs(link: Link) -> List<(Place, Place)> {
     }
   }
 
-  to = link.to else return []
+  :end(to) = link.to else return []
   List.filled_by(to.parts.size, at => {
     child = Place { table: link.from.table, column: link.from.parts[at].column }
     (child, Place { table: to.table, column: to.parts[at].column })
@@ -148,7 +148,7 @@ fn objection(schema: Schema, earlier: Masks, place: Place, stand_in: Literal?) -
   if earlier.get(place) is some(other) { return "line {other.line} masks it too" }
   if stand_in is some(:quoted(:text(text))) and text.contains(number_mark) { return none }
 
-  ends = schema.links.flat_map(link => [some(link.from), link.to].filter_map(end => end))
+  ends = schema.links.flat_map(link => link.ends())
   is_key = (ends + [schema.primary_key(place.table)]).any(end => {
     end.table == place.table and end.parts.any(part => part.column == place.column)
   })

@@ -323,7 +323,7 @@ fn Planner.add_parents(
 
   link = @schema.links[number]
   keys = @new_keys(link.from, steps, edit lookups.origins)
-  if link.to is some(to) {
+  if link.to is :end(to) {
     each_match(edit source, to, keys, none, (key, row) => {
       invariant @schema == old @schema and @broken == old @broken
       invariant (old @selection.steps).is_prefix_of(@selection.steps)

@@ -196,8 +196,10 @@ test "the plan has the same rows and broken references as a slow model" (
   result = job.plan()
   schema = job.schema
   expect row_names(schema, result.selection) == wanted.map(place => "{place.0} {place.1}")
-  expect broken
-    == result.broken
-      .map(each => "{schema.row_name(each.link.from.table, each.row)} {each.link.parent_name}")
-      .sorted()
+  found = result.broken.map(each => {
+    :end(to) = each.link.to else panic("both tables exist")
+    "{schema.row_name(each.link.from.table, each.row)} {schema.table_name(to.table)}"
+  })
+
+  expect found.sorted() == broken
 }

@@ -1,5 +1,5 @@
 // Finds the references that lead to no row, or to other rows than they did. It asks SQLite nothing.
-import ./schema { Link, Schema, shown, vague_note }
+import ./schema { Link, Schema }
 import ./values { Row }
 
 // A row whose reference by this link leads nowhere.
@@ -8,7 +8,7 @@ pub data Broken { link: Link, row: Row }
 // `rows` has each table's rows.
 pub spec fn is_broken(link: Link, row: Row, rows: [List<Row>]) -> Bool {
   key = link.from.key(row) else return false
-  to = link.to else return true
+  :end(to) = link.to else return true
   to.table >= rows.size or every parent in rows[to.table] { to.key(parent) != key }
 }
 
@@ -50,11 +50,11 @@ pub fn find_broken(links: [Link], rows: [List<Row>]) -> List<Broken> {
 
 fn target_keys(link: Link, rows: [List<Row>]) -> Set<Row> {
   claim every key: Row {
-    result.has(key) == (link.to is some(to) and any row in rows[to.table] { to.key(row) == key })
+    result.has(key) == (link.to is :end(to) and any row in rows[to.table] { to.key(row) == key })
   }
 
   var keys = Set<Row>()
-  to = link.to else return keys
+  :end(to) = link.to else return keys
   for row in rows[to.table] {
     if to.key(row) is some(key) { keys.add(key) }
   }
@@ -63,7 +63,7 @@ fn target_keys(link: Link, rows: [List<Row>]) -> Set<Row> {
 }
 
 spec fn refers_to(link: Link, child: Row, parent: Row) -> Bool {
-  link.to is some(to) and link.from.key(child) is some(key) and to.key(parent) == key
+  link.to is :end(to) and link.from.key(child) is some(key) and to.key(parent) == key
 }
 
 spec fn row_at(rows: [List<Frozen<Row>>], table: Int, at: Int) -> Frozen<Row>? {
@@ -90,7 +90,7 @@ spec fn keeps_parents(
   before: [List<Frozen<Row>>],
   after: [List<Frozen<Row>>],
 ) -> Bool {
-  to = link.to else return true
+  :end(to) = link.to else return true
   parents = before.get(to.table) else return true
   every at, parent in parents {
     if refers_to(link, child, parent) {
@@ -129,7 +129,7 @@ fn new_parent_keys(
   before: [List<Frozen<Row>>],
   after: [List<Frozen<Row>>],
 ) -> Map<Row, Row?> {
-  claim if link.to is some(to) {
+  claim if link.to is :end(to) {
     every at, row in before[to.table] {
       if to.key(row) is some(key) {
         result.get(key) is some(new_key)
@@ -140,7 +140,7 @@ fn new_parent_keys(
   }
 
   var new_keys = Map<Row, Row?>()
-  to = link.to else return new_keys
+  :end(to) = link.to else return new_keys
   for at, row in before[to.table] {
     key = to.key(row) else continue
     new_key = to.key(after[to.table][at])
@@ -156,13 +156,9 @@ pub fn describe(database_name: Str, schema: Schema, all: [Broken]) -> Text {
   var text = "{database_name} has {all.size.with_noun("broken reference", "broken references")}:\n"
   for broken in all {
     from = broken.link.from
-    missing = if broken.link.to is some(to) {
-      "there's no such row in {schema.end_name(to)}"
-    } else if broken.link.is_vague {
-      vague_note(broken.link.parent_name)
-    } else {
-      parent = broken.link.parent_name
-      schema.virtual_note(parent) else "the table {shown(parent)} doesn't exist, or lacks that key"
+    missing = match broken.link.to {
+      :end(to) => "there's no such row in {schema.end_name(to)}"
+      :nowhere(dead_end) => dead_end.describe()
     }
 
     text.add("  {schema.row_name(from.table, broken.row)} has {schema.column_names(from)}")

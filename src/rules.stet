@@ -1,7 +1,7 @@
 // A recipe's requests, with their names looked up in the source's schema.
 import ./database { KeyPart }
 import ./recipe { Direction, Literal, Mistake, Request, Route }
-import ./schema { BadName, End, Schema, table_named, vague_note }
+import ./schema { BadName, End, Schema, keyless_note, table_named }
 import ./values { Row, Value }
 
 // Asks for rows of one table.
@@ -50,7 +50,7 @@ spec fn Follow.takes(self, route: Route, schema: Schema, start: Size, table: Siz
     and @is_recursive == route.is_recursive
     and @near.table == start
     and @far.table == table
-    and any link in schema.links { link.from == from and link.to == to }
+    and any link in schema.links { link.from == from and link.to == :end(to) }
 }
 
 pub fn resolve(schema: Schema, requests: [Request]) -> List<Rule> {
@@ -119,14 +119,14 @@ fn only_link(schema: Schema, child: Size, parent: Size, by: [Text]) -> (End, End
   claim if succeeds { are_ends(schema, child, parent, result) }
 
   wanted = columns(schema.end(child, by))
-  var found = List<(End, End)>(), vague: End? = none
+  var found = List<(End, End)>(), keyless: End? = none
   for link in schema.links {
     invariant every ends in found { are_ends(schema, child, parent, ends) }
 
     if link.from.table != child { continue }
     if not by.is_empty() and Set.of(columns(link.from)) != Set.of(wanted) { continue }
-    if link.to is some(to) and to.table == parent { found.push((link.from, to)) }
-    if link.is_vague and schema.find_table(link.parent_name) == parent { vague = link.from }
+    if link.to is :end(to) and to.table == parent { found.push((link.from, to)) }
+    if link.to is :nowhere(dead_end) and dead_end.cause == :keyless(parent) { keyless = link.from }
   }
 
   if found is [only] { return only }
@@ -138,8 +138,8 @@ fn only_link(schema: Schema, child: Size, parent: Size, by: [Text]) -> (End, End
 
   (child_name, parent_name) = (schema.table_name(child), schema.table_name(parent))
   if found.is_empty() {
-    if vague is some(from) {
-      fail BadName { message: "can't follow {schema.end_name(from)}: {vague_note(parent_name)}" }
+    if keyless is some(from) {
+      fail BadName { message: "can't follow {schema.end_name(from)}: {keyless_note(parent_name)}" }
     }
 
     subject = if by.is_empty() { child_name } else { schema.end_name(schema.end(child, by)) }
@@ -164,7 +164,7 @@ fn only_link(schema: Schema, child: Size, parent: Size, by: [Text]) -> (End, End
 spec fn are_ends(schema: Schema, child: Size, parent: Size, ends: (End, End)) -> Bool {
   ends.0.table == child
     and ends.1.table == parent
-    and any link in schema.links { link.from == ends.0 and link.to == ends.1 }
+    and any link in schema.links { link.from == ends.0 and link.to == :end(ends.1) }
 }
 
 // A `by` can't tell a link from another that has the same columns in the same order.

@@ -7,10 +7,19 @@ import ./values { Row, Value }
 // Some columns of a table, at one end of a link.
 pub data End { table: Size, parts: List<KeyPart> }
 
-// Both ends compare by the parent's rules, as in SQLite. SQLite lets a foreign key name a table or
-// a column that doesn't exist, or a virtual table. Then `to` is none, and every reference by this
-// link is broken. So it is if the key is vague, with no parent columns and no primary key to go by.
-pub data Link { from: End, to: End?, parent_name: Text, is_vague: Bool = false }
+// Both ends compare by the parent's rules, as in SQLite.
+pub data Link { from: End, to: Destination }
+
+// SQLite accepts a foreign key that leads nowhere. Every reference by one is broken.
+pub type Destination = end(End) | nowhere(DeadEnd)
+
+// `parent` is spelled as the foreign key has it.
+pub data DeadEnd { parent: Text, cause: Cause }
+
+pub type Cause =
+  | missing                // There's no such table, or it has no such key.
+  | virtual(VirtualTable)  // The parent's rows aren't copied.
+  | keyless(parent: Size)  // The key names no columns of the parent, which has no primary key.
 
 pub data Schema { tables: List<Table>, virtual_tables: List<VirtualTable>, links: List<Link> }
 
@@ -31,7 +40,11 @@ pub fn End.key(self, row: Row) -> Row? {
 // Returns what the row has in these columns, as it's stored.
 pub fn End.values(self, row: Row) -> List<Value> { @parts.map(part => row[part.column]) }
 
-// There's a link for each foreign key and each declared link, and there's no other. But a vague
+pub fn Link.ends(self) -> List<End> {
+  if @to is :end(to) { [@from, to] } else { [@from] }
+}
+
+// There's a link for each foreign key and each declared link, and there's no other. But a keyless
 // key's leads nowhere, and it has none if a declared link takes its place.
 pub spec fn Schema.has_links_for(self, declared: [DeclaredLink]) -> Bool {
   opaque
@@ -60,8 +73,10 @@ spec fn has_grounds(tables: [Table], link: Link, declared: [DeclaredLink]) -> Bo
 }
 
 spec fn is_foreign_key(tables: [Table], link: Link, child: Int, key: ForeignKey) -> Bool {
-  if not lacks_parent_key(tables, key) { return stands_for(tables, link, child, key) }
-  link.from.table == child and has_columns(tables, link.from, key.columns) and link.to is none
+  if not is_keyless(tables, key) { return stands_for(tables, link, child, key) }
+  link.from.table == child
+    and has_columns(tables, link.from, key.columns)
+    and link.to is :nowhere(_)
 }
 
 spec fn is_replaced(
@@ -70,10 +85,10 @@ spec fn is_replaced(
   key: ForeignKey,
   declared: [DeclaredLink],
 ) -> Bool {
-  lacks_parent_key(tables, key) and any line in declared { joins_the_same(line, child, key) }
+  is_keyless(tables, key) and any line in declared { joins_the_same(line, child, key) }
 }
 
-spec fn lacks_parent_key(tables: [Table], key: ForeignKey) -> Bool {
+spec fn is_keyless(tables: [Table], key: ForeignKey) -> Bool {
   key.parent_columns.is_empty()
     and table_named(tables, key.parent) is some(parent)
     and not tables[parent].declares_primary_key
@@ -88,10 +103,10 @@ spec fn is_declared(tables: [Table], link: Link, line: DeclaredLink) -> Bool {
 spec fn stands_for(tables: [Table], link: Link, child: Int, key: ForeignKey) -> Bool {
   opaque
   link.from.table == child and has_columns(tables, link.from, key.columns) and match link.to {
-    some(to) => is_parent(tables, to, key)
+    :end(to) => is_parent(tables, to, key)
       and to.parts.size == link.from.parts.size
       and every at, part in to.parts { link.from.parts[at].comparison == part.comparison }
-    none => not has_parent(tables, key)
+    :nowhere(_) => not has_parent(tables, key)
   }
 }
 
@@ -113,7 +128,7 @@ spec fn has_parent(tables: [Table], key: ForeignKey) -> Bool {
 // `link` line asks for it, or because a foreign key names that table's columns.
 pub proof fn no_parent_is_guessed(schema: Schema, declared: [DeclaredLink], link: Link) {
   require schema.has_links_for(declared) and schema.links.has(link)
-  require link.to is some(to)
+  require link.to is :end(to)
     and schema.tables.get(to.table) is some(parent)
     and not parent.declares_primary_key
   claim (any line in declared { is_declared(schema.tables, link, line) })
@@ -155,11 +170,12 @@ pub fn Schema.new(
   for child, table in schema.tables {
     for key in table.foreign_keys {
       from = schema.end(child, key.columns) catch _ { panic("SQLite checks a child's columns") }
-      if not schema.is_vague(key) {
-        link = schema.link(from, key) catch _ { Link { from, to: none, parent_name: key.parent } }
+      if schema.keyless_parent(key) is some(parent) {
+        if declared.any(line => joins_the_same(line, table, key)) { continue }
+        add_if_new(edit links, link_to_nowhere(from, key, :keyless(parent)))
+      } else {
+        link = schema.link(from, key) catch _ { link_to_nowhere(from, key, schema.absence(key)) }
         add_if_new(edit links, link)
-      } else if not declared.any(line => joins_the_same(line, table, key)) {
-        add_if_new(edit links, Link { from, to: none, parent_name: key.parent, is_vague: true })
       }
     }
   }
@@ -177,10 +193,21 @@ pub fn Schema.new(
   schema
 }
 
-// To a `link` line, a parent with no primary key offers its rowid. To a foreign key, it doesn't.
-fn Schema.is_vague(self, key: ForeignKey) -> Bool {
-  parent = @find_table(key.parent) catch _ { return false }
-  key.parent_columns.is_empty() and not @tables[parent].declares_primary_key
+// Returns the parent of a foreign key that's keyless. To a `link` line, that parent would offer its
+// rowid.
+fn Schema.keyless_parent(self, key: ForeignKey) -> Size? {
+  parent = @find_table(key.parent) catch _ { return none }
+  if not key.parent_columns.is_empty() or @tables[parent].declares_primary_key { return none }
+  parent
+}
+
+// Says why the columns that a foreign key leads to weren't found.
+fn Schema.absence(self, key: ForeignKey) -> Cause {
+  if @virtual_table(key.parent) is some(table) { :virtual(table) } else { :missing }
+}
+
+fn link_to_nowhere(take from: End, key: ForeignKey, take cause: Cause) -> Link {
+  Link { from, to: :nowhere(DeadEnd { parent: key.parent, cause }) }
 }
 
 // The line goes from the key's columns, in any order, to the key's parent.
@@ -202,18 +229,29 @@ pub data BadName { message: Text }
 pub fn Schema.find_table(self, name: Str) -> Size {
   claim table_named(@tables, name) == if succeeds { result } else { none }
 
-  @tables.find_where(table => table.name.equals_no_case_ascii(name))
-    else fail BadName { message: @virtual_note(name) else "there's no table named {shown(name)}" }
+  if @tables.find_where(table => table.name.equals_no_case_ascii(name)) is some(at) { return at }
+  if @virtual_table(name) is some(table) { fail BadName { message: virtual_note(table) } }
+  fail BadName { message: "there's no table named {shown(name)}" }
 }
 
-// Says why a table can't be used, if that's because it's virtual.
-pub fn Schema.virtual_note(self, name: Str) -> Text? {
-  table = try @virtual_tables.first_where(each => each.name.equals_no_case_ascii(name))
+fn Schema.virtual_table(self, name: Str) -> VirtualTable? {
+  @virtual_tables.first_where(table => table.name.equals_no_case_ascii(name))
+}
+
+pub fn DeadEnd.describe(self) -> Text {
+  match @cause {
+    :missing => "the table {shown(@parent)} doesn't exist, or lacks that key"
+    :virtual(table) => virtual_note(table)
+    :keyless(_) => keyless_note(@parent)
+  }
+}
+
+fn virtual_note(table: VirtualTable) -> Text {
   "{shown(table.name)} is a virtual table, whose rows aren't copied"
 }
 
-// Says why a vague key leads nowhere, and what to do about it.
-pub fn vague_note(parent: Str) -> Text {
+// Says why a keyless foreign key leads nowhere, and what to do about it.
+pub fn keyless_note(parent: Str) -> Text {
   "{shown(parent)} has no primary key, and the foreign key names none of its columns."
     + " A `link` line can say what's meant"
 }
@@ -257,7 +295,7 @@ fn Schema.link(self, take from: End, key: ForeignKey) -> Link {
   }
 
   for at, part in to.parts { from.parts[at].comparison = part.comparison }
-  Link { from, to, parent_name: @tables[parent].name }
+  Link { from, to: :end(to) }
 }
 
 // Makes a name from a database safe to print.

@@ -1,7 +1,9 @@
 import ./helpers { schema_of }
 
 fn Schema.described(self) -> List<Text> {
-  @links.map(link => "{@end_name(link.from)} {link.to.map(to => @end_name(to)) else "nowhere"}")
+  @links.map(link => {
+    "{@end_name(link.from)} {if link.to is :end(to) { @end_name(to) } else { "nowhere" }}"
+  })
 }
 
 const tables = """

@@ -126,7 +126,7 @@ pub fn is_justified(schema: Schema, rules: [Rule], earlier: [Step], step: Step) 
       and are_linked(origin, follow.near, step, follow.far)
 
     :needed(number, from) => schema.links.get(number) is some(link)
-      and link.to is some(to)
+      and link.to is :end(to)
       and earlier.get(from) is some(origin)
       and are_linked(origin, link.from, step, to)
   }
@@ -167,7 +167,7 @@ pub proof fn nothing_is_dragged_along(selection: Selection, at: Size, from: Size
   require from < selection.steps.size and selection.steps[from].reason is :needed(_, _)
   claim any link in selection.schema.links {
     link.from.table == selection.steps[from].table
-      and link.to is some(to)
+      and link.to is :end(to)
       and to.table == selection.steps[at].table
       and to.key(selection.steps[at].row) == link.from.key(selection.steps[from].row)
   }
@@ -192,7 +192,7 @@ pub proof fn no_other_order_comes(selection: Selection, order: Step) {
   claim any child in selection.steps {
     any link in selection.schema.links {
       link.from.table == child.table
-        and link.to is some(to)
+        and link.to is :end(to)
         and to.table == order.table
         and link.from.key(child.row) is some(key)
         and to.key(order.row) == key

@@ -48,7 +48,7 @@ fn join_matches(
   positions: Map<(Int, Value), Size>,
   edit groups: UnionFind,
 ) {
-  to = link.to else return
+  :end(to) = link.to else return
   for (child, parent) in pairs(link) {
     line = (masks.get(child) else continue).line
     var by_key = Map<Row, Size>()
