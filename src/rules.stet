@@ -1,7 +1,7 @@
 // A recipe's requests, with their names looked up in the source's schema.
 import ./database { KeyPart }
 import ./recipe { Direction, Literal, Mistake, Request, Route }
-import ./schema { BadName, End, Schema, keyless_note, table_named }
+import ./schema { BadName, End, Link, Schema, keyless_note, table_named }
 import ./values { Row, Value }
 
 // Asks for rows of one table.
@@ -119,46 +119,60 @@ fn only_link(schema: Schema, child: Size, parent: Size, by: [Text]) -> (End, End
   claim if succeeds { are_ends(schema, child, parent, result) }
 
   wanted = columns(schema.end(child, by))
-  var found = List<(End, End)>(), keyless: End? = none
-  for link in schema.links {
-    invariant every ends in found { are_ends(schema, child, parent, ends) }
+  links = schema.links.filter(link => {
+    link.from.table == child and (by.is_empty() or Set.of(columns(link.from)) == Set.of(wanted))
+  })
 
-    if link.from.table != child { continue }
-    if not by.is_empty() and Set.of(columns(link.from)) != Set.of(wanted) { continue }
-    if link.to is :end(to) and to.table == parent { found.push((link.from, to)) }
-    if link.to is :nowhere(dead_end) and dead_end.cause == :keyless(parent) { keyless = link.from }
-  }
-
+  found = links.filter_map(link => ends_if_to(link, parent))
+  if found.is_empty() { fail no_link(schema, child, parent, by, links) }
   if found is [only] { return only }
 
   // The order of the columns only matters if there's nothing else to choose by.
-  for ends in found {
-    if columns(ends.0) == wanted and can_name(ends.0, found) { return ends }
+  found.first_where(((from, _)) => columns(from) == wanted and can_name(from, found))
+    else fail several_links(schema, child, parent, found)
+}
+
+fn ends_if_to(link: Link, parent: Size) -> (End, End)? {
+  if link.to is :end(to) and to.table == parent { (link.from, to) } else { none }
+}
+
+fn is_keyless_to(link: Link, parent: Size) -> Bool {
+  link.to is :nowhere(dead_end) and dead_end.cause == :keyless(parent)
+}
+
+// `links` are the child's, from the columns in any `by`. None of them reaches the parent.
+fn no_link(schema: Schema, child: Size, parent: Size, by: [Text], links: [Link]) -> BadName {
+  parent_name = schema.table_name(parent)
+  keyless = links.last_where(link => is_keyless_to(link, parent))
+  if keyless is some(link) {
+    return BadName {
+      message: "can't follow {schema.end_name(link.from)}: {keyless_note(parent_name)}",
+    }
   }
 
-  (child_name, parent_name) = (schema.table_name(child), schema.table_name(parent))
-  if found.is_empty() {
-    if keyless is some(from) {
-      fail BadName { message: "can't follow {schema.end_name(from)}: {keyless_note(parent_name)}" }
-    }
-
-    subject = if by.is_empty() { child_name } else { schema.end_name(schema.end(child, by)) }
-    fail BadName {
-      message: "{subject} has no link to {parent_name}. `with` finds rows that refer to those above,"
-        + " `through` finds rows that those refer to, and `link` declares a missing foreign key",
-    }
+  subject = if by.is_empty() {
+    schema.table_name(child)
+  } else {
+    schema.end_name(schema.end(child, by))
   }
 
+  BadName {
+    message: "{subject} has no link to {parent_name}. `with` finds rows that refer to those above,"
+      + " `through` finds rows that those refer to, and `link` declares a missing foreign key",
+  }
+}
+
+fn several_links(schema: Schema, child: Size, parent: Size, found: [(End, End)]) -> BadName {
+  start = "{schema.table_name(child)} has several links to {schema.table_name(parent)}"
   nameable = found.filter(((from, _)) => can_name(from, found))
   if nameable.is_empty() {
-    fail BadName {
-      message: "{child_name} has several links to {parent_name} from the same columns,"
-        + " so ask for these rows with a `pick … where`",
+    return BadName {
+      message: "{start} from the same columns, so ask for these rows with a `pick … where`",
     }
   }
 
   choices = nameable.map(((from, _)) => "`by {schema.column_names(from)}`").join(" or ")
-  fail BadName { message: "{child_name} has several links to {parent_name}, so add {choices}" }
+  BadName { message: "{start}, so add {choices}" }
 }
 
 spec fn are_ends(schema: Schema, child: Size, parent: Size, ends: (End, End)) -> Bool {
