@@ -29,6 +29,26 @@ fn objection(name: Str, entries: [SchemaEntry]) -> Text? {
   "the source already has the {entry.kind} {shown(entry.name)}"
 }
 
+// A fixture's tables, by their positions.
+pub data Split { reasons: Size? = none, others: List<Size> = [] }
+
+pub fn set_apart(tables: [Table], line: ReasonsLine?) -> Split {
+  claim every at in result.others { at < tables.size }
+  claim result.others.map(at => tables[at]) == other_tables(tables, line)
+  claim if result.reasons is some(at) { at < tables.size and is_table(tables[at], line) }
+
+  var split = Split {}
+  for at, table in tables {
+    if is_table(table, line) { split.reasons = at } else { split.others.push(at) }
+  }
+
+  split
+}
+
+pub spec fn other_tables(tables: [Table], line: ReasonsLine?) -> List<Table> {
+  tables.filter(table => not is_table(table, line))
+}
+
 // Tells a fixture's table of reasons from the source's tables. The name isn't enough, since `check`
 // doesn't know whether the source has it.
 pub fn is_table(table: Table, line: ReasonsLine?) -> Bool {

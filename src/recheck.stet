@@ -3,7 +3,7 @@ import ./database { Database, Table }
 import ./masking { Masked }
 import ./problems { Problem }
 import ./reasons
-import ./recipe { Recipe }
+import ./recipe { ReasonsLine, Recipe }
 import ./references
 import ./schema { Schema }
 import ./values { Row }
@@ -27,50 +27,26 @@ pub fn read_back(folder: Path, name: Str, recipe: Recipe) -> Fixture {
   // What it checked is all that Python read from that file, but for the table of reasons.
   claim before database.open(opened_folder, opened) { opened_folder == folder and opened == name }
   claim if succeeds {
-    result.rows.size == result.schema.tables.size
-      and any Database.tables(_) returned listed {
-        listed.filter(table => not reasons.is_table(table, recipe.reasons)) == result.schema.tables
-          and every table, rows in result.rows {
-            was_read(listed, result.schema.tables[table], rows)
-          }
-      }
+    any Database.tables(_) returned listed { result.is_all_of(listed, recipe.reasons) }
   }
 
-  claim if succeeds and result.reasons is some(kept) {
-    any Database.tables(_) returned listed {
-      any table in listed {
-        reasons.is_table(table, recipe.reasons) and was_read(listed, table, kept)
-      }
-    }
-  }
-
-  var fixture = database.open(folder, name), rows = List<List<Row>>()
-  (all_tables, virtual_tables) = (fixture.tables(), fixture.virtual_tables())
-  tables = all_tables.filter(table => not reasons.is_table(table, recipe.reasons))
-  if tables.is_empty() and virtual_tables.is_empty() {
+  var fixture = database.open(folder, name)
+  (listed, virtual_tables) = (fixture.tables(), fixture.virtual_tables())
+  split = reasons.set_apart(listed, recipe.reasons)
+  if split.others.is_empty() and virtual_tables.is_empty() {
     fail Problem { message: "{recipe.fixture} has no tables" }
   }
 
-  schema = Schema.new(tables, virtual_tables, recipe.links)
-  var reason_rows: List<Row>? = none
-  for number, table in all_tables {
-    invariant rows.size
-      == all_tables[..number].filter(each => not reasons.is_table(each, recipe.reasons)).size
-    invariant every at, done in rows {
-      was_read(
-        all_tables,
-        all_tables[..number].filter(each => not reasons.is_table(each, recipe.reasons))[at],
-        done,
-      )
-    }
+  schema = Schema.new(split.others.map(at => listed[at]), virtual_tables, recipe.links)
+  var rows = List<List<Row>>()
+  for count, at in split.others {
+    invariant rows.size == count
+    invariant every table, done in rows { was_read(listed, schema.tables[table], done) }
 
-    table_rows = fixture.all_rows(number)
-    if reasons.is_table(table, recipe.reasons) {
-      reason_rows = table_rows
-    } else {
-      rows.push(table_rows)
-    }
+    rows.push(fixture.all_rows(at))
   }
+
+  reason_rows = split.reasons.map(at => fixture.all_rows(at))
 
   broken = references.find_broken(schema.links, rows)
   if not broken.is_empty() {
@@ -78,6 +54,18 @@ pub fn read_back(folder: Path, name: Str, recipe: Recipe) -> Fixture {
   }
 
   Fixture { schema, rows, reasons: reason_rows }
+}
+
+// It has each of the listed tables, with the rows that were read from it.
+spec fn Fixture.is_all_of(self, listed: [Table], line: ReasonsLine?) -> Bool {
+  @schema.tables == reasons.other_tables(listed, line)
+    and @rows.size == @schema.tables.size
+    and (every table, rows in @rows { was_read(listed, @schema.tables[table], rows) })
+    and if @reasons is some(kept) {
+      any table in listed {
+        reasons.is_table(table, line) and was_read(listed, table, kept)
+      }
+    }
 }
 
 spec fn was_read(listed: [Table], table: Table, rows: [Row]) -> Bool {
