@@ -2,17 +2,18 @@
 import file_details
 import io
 import ./approval { Approved }
-import ./budget { Usage }
+import ./budget { Budget, Usage }
 import ./drafts
 import ./explain
 import ./folders { path_in }
 import ./job { Job, are_masked, has_reasons }
+import ./masking { Masked }
 import ./mismatch
 import ./problems { Problem }
 import ./reasons
 import ./recheck { Fixture }
 import ./references
-import ./writer { Writer }
+import ./writer { Contents, Writer }
 
 // SQLite keeps a database's recent changes in files whose names end like this.
 const journal_endings = ["-journal", "-wal", "-shm"]
@@ -47,26 +48,12 @@ pub fn run(folder: Path, edit job: Job, may_replace: Bool) -> Text {
   check_destination(folder, job.recipe.source, job.recipe.fixture, may_replace)
   mode = fixture_mode(path_in(folder, job.recipe.source))
   Approved { selection, masked, .. } = approval.approve(edit job)
-  var report = explain.summary(job.schema, selection) + explain.uncopied_tables(job.schema)
-  report.add(explain.masked_values(masked))
+  var report = explain.report(selection, masked)
   contents = job.contents(selection, masked)
   drafts.with_draft(folder, contents, mode, draft => {
     fixture = recheck.read_back(folder, draft, job.recipe)
-    if not fixture.is_copy_of(masked) {
-      detail = mismatch.changed_value(fixture, masked).map(value => ": {value}") else ""
-      fail Problem { message: "SQLite didn't store the rows as they are in the source{detail}" }
-    }
-
-    if fixture.reasons != contents.reasons?.rows {
-      fail Problem { message: "SQLite didn't store the reasons as they were given" }
-    }
-
-    // The plan was measured in memory, so this checks the real file.
-    usage = Usage { rows: fixture.row_count(), bytes: file_size(path_in(folder, draft)) }
-    if not job.recipe.budget.allows(usage) {
-      fail Problem { kind: :over_budget, message: "the file came out as {usage.describe()}" }
-    }
-
+    check_copy(fixture, masked, contents)
+    usage = check_size(path_in(folder, draft), fixture, job.recipe.budget)
     publish(folder, draft, job.recipe.fixture, may_replace)
     report.add("Wrote {job.recipe.fixture}, with {usage.describe()}.\n{fixture.verdict()}")
   })
@@ -139,6 +126,28 @@ fn check_destination(folder: Path, source: Str, fixture: Str, may_replace: Bool)
 
 pub fn is_same_file(folder: Path, first: Str, second: Str) -> Bool {
   io.is_same_file(path_in(folder, first), path_in(folder, second))
+}
+
+// Fails unless the draft has just the rows and the reasons that it was meant to.
+fn check_copy(draft: Fixture, masked: Masked, contents: Contents) {
+  if not draft.is_copy_of(masked) {
+    detail = mismatch.changed_value(draft, masked).map(value => ": {value}") else ""
+    fail Problem { message: "SQLite didn't store the rows as they are in the source{detail}" }
+  }
+
+  if draft.reasons != contents.reasons?.rows {
+    fail Problem { message: "SQLite didn't store the reasons as they were given" }
+  }
+}
+
+// The plan was measured in memory, so this checks the real file. Returns its size.
+fn check_size(path: Path, draft: Fixture, budget: Budget) -> Usage {
+  usage = Usage { rows: draft.row_count(), bytes: file_size(path) }
+  if not budget.allows(usage) {
+    fail Problem { kind: :over_budget, message: "the file came out as {usage.describe()}" }
+  }
+
+  usage
 }
 
 fn file_size(path: Path) -> Int {

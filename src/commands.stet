@@ -44,9 +44,7 @@ pub fn build(folder: Path, recipe_name: Str, may_replace: Bool) -> Text {
 pub fn plan(folder: Path, recipe_name: Str) -> Text {
   var job = open_job(folder, read_recipe(folder, recipe_name))
   approved = approval.approve(edit job)
-  explain.summary(job.schema, approved.selection)
-    + explain.uncopied_tables(job.schema)
-    + explain.masked_values(approved.masked)
+  explain.report(approved.selection, approved.masked)
     + "{job.recipe.fixture} would have {approved.usage.describe()}.\n"
 }
 

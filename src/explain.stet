@@ -8,6 +8,11 @@ import ./schema { Schema, shown }
 import ./selection { Reason, Selection }
 import ./values { Value }
 
+// What `plan` and `build` both say of a fixture, before its size.
+pub fn report(selection: Selection, masked: Masked) -> Text {
+  summary(selection.schema, selection) + uncopied_tables(selection.schema) + masked_values(masked)
+}
+
 pub fn table_counts(schema: Schema, selection: Selection) -> Text {
   var asked = List.filled(schema.tables.size, 0), needed = copy asked
   for _, at in selection.rows {
@@ -36,7 +41,7 @@ pub fn summary(schema: Schema, selection: Selection) -> Text {
 }
 
 // Points out the tables whose rows a fixture can't have.
-pub fn uncopied_tables(schema: Schema) -> Text {
+fn uncopied_tables(schema: Schema) -> Text {
   uncopied = schema.virtual_tables.filter(table => not table.is_rebuilt)
   uncopied
     .map(table => "The rows of the virtual table {shown(table.name)} aren't copied.\n")
@@ -44,7 +49,7 @@ pub fn uncopied_tables(schema: Schema) -> Text {
 }
 
 // Counts each masked column's values, and points out the other columns that have copies of them.
-pub fn masked_values(masked: Masked) -> Text {
+fn masked_values(masked: Masked) -> Text {
   var text = "", real_texts = Set<Value>()
   for place in by_name(masked.schema, masked.masks.keys()) {
     cells = masked.real[place.table].map(row => row[place.column])
