@@ -24,7 +24,7 @@ pub fn for_overrun(edit job: Job, plan: Plan, usage: Usage?) -> Text {
 
   all_rules: List<Size> = List.filled_by(job.rules.size, number => number)
   empty_plan = job.plan(all_rules)
-  if job.usage(empty_plan) is some(empty) and not budget.allows(empty) {
+  if job.measure(empty_plan)?.usage is some(empty) and not budget.allows(empty) {
     return text + "Even with no rows, the tables take {empty.bytes.with_commas()} bytes.\n"
   }
 
@@ -47,7 +47,7 @@ fn try_cuts(edit job: Job) -> Text {
     plan = job.plan(cut.rules)
 
     // With fewer rows the stand-ins get other numbers, which a constraint may not take.
-    usage = job.usage(plan) catch Mistake(mistake) {
+    usage = job.measure(plan)?.usage catch Mistake(mistake) {
       cells.push(["  {cut.label}", "can't be built", mistake.describe()])
       may_fit = true
       continue

@@ -2,7 +2,7 @@ import ./helpers
 
 fn advice_for(take job: Job) -> List<Text> {
   plan = job.plan()
-  usage = job.usage(plan)
+  usage = job.measure(plan)?.usage
   for_overrun(edit job, plan, usage).lines().map(line => "{line}")
 }
 

@@ -2,7 +2,7 @@
 import ./advice
 import ./budget { Usage }
 import ./completeness
-import ./job { Job }
+import ./job { Job, Measured }
 import ./masking { Masked }
 import ./problems { Problem }
 import ./references
@@ -35,16 +35,14 @@ pub fn approve(edit job: Job) -> Approved {
     fail Problem { kind: :broken, message }
   }
 
-  var measured: Usage? = none
-  if plan.is_complete {
-    masked = job.mask(plan.selection)
-    usage = job.measure(plan.selection, masked)
-    if job.recipe.budget.allows(usage) {
+  // The masked rows are dropped here if they don't fit, since the advice plans all over again.
+  needed: Usage? = match take job.measure(plan) {
+    some(Measured { masked, usage }) if job.recipe.budget.allows(usage) => {
       return Approved { selection: plan.selection, masked, usage }
     }
-
-    measured = usage
+    some(Measured { usage, .. }) => usage
+    none => none
   }
 
-  fail Problem { kind: :over_budget, message: advice.for_overrun(edit job, plan, measured) }
+  fail Problem { kind: :over_budget, message: advice.for_overrun(edit job, plan, needed) }
 }

@@ -44,19 +44,20 @@ pub fn Job.plan(edit self, left_out: [Size] = []) -> Plan {
 
 pub fn Job.mask(self, selection: Selection) -> Masked { masking.apply(@source, selection, @masks) }
 
-// Returns the exact size of a plan's fixture, or none if planning stopped before it was known.
-pub fn Job.usage(self, plan: Plan) -> Usage? {
-  if not plan.is_complete { return none }
-  @measure(plan.selection, @mask(plan.selection))
-}
+// A plan's rows as its fixture would have them, and that fixture's exact size.
+pub data Measured { masked: Masked, usage: Usage }
 
-pub fn Job.measure(self, selection: Selection, masked: Masked) -> Usage {
-  bytes = Writer.measure(@contents(selection, masked)) catch Refused(e) {
+// This is none if planning stopped before the size was known.
+pub fn Job.measure(self, plan: Plan) -> Measured? {
+  if not plan.is_complete { return none }
+  masked = @mask(plan.selection)
+  bytes = Writer.measure(@contents(plan.selection, masked)) catch Refused(e) {
     row = masked.real[e.table][insertion_order(masked, e.table)[e.row]]
     fail masking.refusal(@schema, e.table, row, e.message)
   }
 
-  Usage { rows: masked.row_count(), bytes }
+  usage = Usage { rows: masked.row_count(), bytes }
+  Measured { masked, usage }
 }
 
 // Every row is taken from one that has its stand-ins.

@@ -22,5 +22,7 @@ test "`least_bytes` never counts more than the rows add to the file" {
   )
 
   // The first page has the schema, and no rows.
-  expect job.usage(plan) is some(usage) and usage.rows == 300 and least <= usage.bytes - 4096
+  expect job.measure(plan)?.usage is some(usage)
+    and usage.rows == 300
+    and least <= usage.bytes - 4096
 }
