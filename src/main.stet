@@ -8,7 +8,7 @@ import ./commands
 import ./demo
 import ./problems { Problem }
 import ./recipe { Mistake }
-import ./schema { BadName }
+import ./schema { Unsuitable }
 import ./writer { Writer }
 
 // Only `build` and `demo` change files, and each has its own claims about which.
@@ -63,7 +63,7 @@ fn main() -> u8 {
     return match e {
       Problem(problem) => report(problem)
       Mistake(mistake) => report(Problem { message: mistake.describe() })
-      BadName(name) => report(Problem { message: name.message })
+      Unsuitable(request) => report(Problem { message: request.message })
       glue.LibraryError(error) => report(Problem { message: "SQLite failed: {error.message}" })
       io.Error(error) => report(Problem { message: "{error}" })
     }

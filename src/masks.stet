@@ -1,7 +1,7 @@
 // A recipe's `mask` lines, with their names looked up in the source's schema, and spread along its
 // links.
 import ./recipe { Literal, MaskLine, Mistake }
-import ./schema { BadName, Link, Schema, column_named, shown, table_named }
+import ./schema { Unsuitable, Link, Schema, column_named, shown, table_named }
 
 // A column of a table, by their positions.
 pub data Place { table: Size, column: Size }
@@ -78,7 +78,7 @@ fn add_line(schema: Schema, line: MaskLine, edit masks: Masks) {
 
     if objection(schema, masks, place, line.stand_in) is some(reason) {
       route = if named.has(place) { "" } else { ", which a link leads to" }
-      fail BadName { message: "can't mask {place.name(schema)}{route}: {reason}" }
+      fail Unsuitable { message: "can't mask {place.name(schema)}{route}: {reason}" }
     }
 
     masks[place] = mask

@@ -1,7 +1,7 @@
 // A recipe's requests, with their names looked up in the source's schema.
 import ./database { KeyPart }
 import ./recipe { Direction, Literal, Mistake, Request, Route }
-import ./schema { BadName, End, Link, Schema, keyless_note, table_named }
+import ./schema { Unsuitable, End, Link, Schema, keyless_note, table_named }
 import ./values { Row, Value }
 
 // Asks for rows of one table.
@@ -85,7 +85,7 @@ pub fn resolve_key(schema: Schema, table: Size, literals: [Literal]) -> Row {
   key = schema.primary_key(table)
   if literals.size != key.parts.size {
     count = key.parts.size.with_noun("value", "values")
-    fail BadName { message: "a key of {schema.end_name(key)} has {count}" }
+    fail Unsuitable { message: "a key of {schema.end_name(key)} has {count}" }
   }
 
   List.filled_by(literals.size, at => resolve_literal(literals[at], key.parts[at]))
@@ -97,7 +97,7 @@ fn resolve_literal(literal: Literal, part: KeyPart) -> Value {
 
 fn resolve_route(schema: Schema, start: Size, table: Size, route: Route) -> Follow {
   if route.is_recursive and start != table {
-    fail BadName { message: "`recursively` is only for a link from a table to itself" }
+    fail Unsuitable { message: "`recursively` is only for a link from a table to itself" }
   }
 
   is_down = route.direction == :to_dependents
@@ -141,11 +141,11 @@ fn is_keyless_to(link: Link, parent: Size) -> Bool {
 }
 
 // `links` are the child's, from the columns in any `by`. None of them reaches the parent.
-fn no_link(schema: Schema, child: Size, parent: Size, by: [Text], links: [Link]) -> BadName {
+fn no_link(schema: Schema, child: Size, parent: Size, by: [Text], links: [Link]) -> Unsuitable {
   parent_name = schema.table_name(parent)
   keyless = links.last_where(link => is_keyless_to(link, parent))
   if keyless is some(link) {
-    return BadName {
+    return Unsuitable {
       message: "can't follow {schema.end_name(link.from)}: {keyless_note(parent_name)}",
     }
   }
@@ -156,23 +156,23 @@ fn no_link(schema: Schema, child: Size, parent: Size, by: [Text], links: [Link])
     schema.end_name(schema.end(child, by))
   }
 
-  BadName {
+  Unsuitable {
     message: "{subject} has no link to {parent_name}. `with` finds rows that refer to those above,"
       + " `through` finds rows that those refer to, and `link` declares a missing foreign key",
   }
 }
 
-fn several_links(schema: Schema, child: Size, parent: Size, found: [(End, End)]) -> BadName {
+fn several_links(schema: Schema, child: Size, parent: Size, found: [(End, End)]) -> Unsuitable {
   start = "{schema.table_name(child)} has several links to {schema.table_name(parent)}"
   nameable = found.filter(((from, _)) => can_name(from, found))
   if nameable.is_empty() {
-    return BadName {
+    return Unsuitable {
       message: "{start} from the same columns, so ask for these rows with a `pick … where`",
     }
   }
 
   choices = nameable.map(((from, _)) => "`by {schema.column_names(from)}`").join(" or ")
-  BadName { message: "{start}, so add {choices}" }
+  Unsuitable { message: "{start}, so add {choices}" }
 }
 
 spec fn are_ends(schema: Schema, child: Size, parent: Size, ends: (End, End)) -> Bool {

@@ -223,15 +223,17 @@ fn add_if_new(edit links: List<Link>, take link: Link) {
   if not links.has(link) { links.push(link) }
 }
 
-pub data BadName { message: Text }
+// Something that she asked for doesn't suit the schema, such as a name, a key, a link or a
+// stand-in. If it's in a recipe, a caller that knows the line makes a Mistake of it.
+pub data Unsuitable { message: Text }
 
 // SQLite ignores the case of ASCII letters in names.
 pub fn Schema.find_table(self, name: Str) -> Size {
   claim table_named(@tables, name) == if succeeds { result } else { none }
 
   if @tables.find_where(table => table.name.equals_no_case_ascii(name)) is some(at) { return at }
-  if @virtual_table(name) is some(table) { fail BadName { message: virtual_note(table) } }
-  fail BadName { message: "there's no table named {shown(name)}" }
+  if @virtual_table(name) is some(table) { fail Unsuitable { message: virtual_note(table) } }
+  fail Unsuitable { message: "there's no table named {shown(name)}" }
 }
 
 fn Schema.virtual_table(self, name: Str) -> VirtualTable? {
@@ -268,7 +270,7 @@ pub fn Schema.end(self, table: Size, names: [Text]) -> End {
   var parts = List<KeyPart>()
   for name in names {
     column = columns.find_where(each => each.name.equals_no_case_ascii(name))
-      else fail BadName { message: "{@table_name(table)} has no column named {shown(name)}" }
+      else fail Unsuitable { message: "{@table_name(table)} has no column named {shown(name)}" }
 
     parts.push(KeyPart { column, comparison: columns[column].comparison })
   }
@@ -291,7 +293,7 @@ fn Schema.link(self, take from: End, key: ForeignKey) -> Link {
   is_implicit = key.parent_columns.is_empty()
   to = if is_implicit { @primary_key(parent) } else { @end(parent, key.parent_columns) }
   if to.parts.size != from.parts.size {
-    fail BadName { message: "{@end_name(from)} and {@end_name(to)} differ in length" }
+    fail Unsuitable { message: "{@end_name(from)} and {@end_name(to)} differ in length" }
   }
 
   for at, part in to.parts { from.parts[at].comparison = part.comparison }
