@@ -3,7 +3,7 @@ import ./advice
 import ./budget { Usage }
 import ./completeness
 import ./job { Job, Measured }
-import ./masking { Masked }
+import ./masked_rows { Masked }
 import ./problems { Problem }
 import ./references
 import ./selection { Selection }

@@ -7,7 +7,7 @@ import ./drafts
 import ./explain
 import ./folders { path_in }
 import ./job { Job, are_masked, has_reasons }
-import ./masking { Masked }
+import ./masked_rows { Masked }
 import ./mismatch
 import ./problems { Problem }
 import ./reasons

@@ -1,7 +1,7 @@
 // Says what's in a selection, and why.
 import unicode
-import ./masking { Masked }
-import ./masks { Place }
+import ./masked_columns { Place }
+import ./masked_rows { Masked }
 import ./recipe { Literal }
 import ./rules { Rule }
 import ./schema { Schema, shown }

@@ -1,8 +1,8 @@
 // A recipe, together with the source that it names.
 import ./budget { Ceiling, Usage }
 import ./database { Database, Refused, Table }
-import ./masking { Masked }
-import ./masks { Masks }
+import ./masked_columns { Masks }
+import ./masked_rows { Masked }
 import ./planner { Plan }
 import ./reasons
 import ./recipe { Recipe }
@@ -22,7 +22,7 @@ pub type Job {
 }
   claim @schema.has_links_for(@recipe.links)
   claim rules.are_for(@rules, @schema, @recipe.requests)
-  claim masks.are_for(@masks, @schema, @recipe.masks)
+  claim masked_columns.are_for(@masks, @schema, @recipe.masks)
 
 pub fn Job.new(take recipe: Recipe, take source: Database) -> Job {
   claim if succeeds {
@@ -32,7 +32,7 @@ pub fn Job.new(take recipe: Recipe, take source: Database) -> Job {
 
   schema = Schema.new(source.tables(), source.virtual_tables(), recipe.links)
   rules = rules.resolve(schema, recipe.requests)
-  masks = masks.resolve(schema, recipe.masks)
+  masks = masked_columns.resolve(schema, recipe.masks)
   if recipe.reasons is some(line) { reasons.check_name(line, source.entries()) }
   ceiling = Ceiling { budget: recipe.budget }
   Job { recipe, source, schema, rules, masks, ceiling }
@@ -42,7 +42,9 @@ pub fn Job.plan(edit self, left_out: [Size] = []) -> Plan {
   planner.plan(edit @source, @schema, @rules, @masks, @ceiling, left_out)
 }
 
-pub fn Job.mask(self, selection: Selection) -> Masked { masking.apply(@source, selection, @masks) }
+pub fn Job.mask(self, selection: Selection) -> Masked {
+  masked_rows.apply(@source, selection, @masks)
+}
 
 // A plan's rows as its fixture would have them, and that fixture's exact size.
 pub data Measured { masked: Masked, usage: Usage }
@@ -53,7 +55,7 @@ pub fn Job.measure(self, plan: Plan) -> Measured? {
   masked = @mask(plan.selection)
   bytes = Writer.measure(@contents(plan.selection, masked)) catch Refused(e) {
     row = masked.real[e.table][insertion_order(masked, e.table)[e.row]]
-    fail masking.refusal(@schema, e.table, row, e.message)
+    fail masked_rows.refusal(@schema, e.table, row, e.message)
   }
 
   usage = Usage { rows: masked.row_count(), bytes }

@@ -1,4 +1,4 @@
-import ./masks { Place }
+import ./masked_columns { Place }
 import ./helpers
 
 test "`least_bytes` never counts more than the rows add to the file" {

@@ -1,5 +1,5 @@
 // Says where a draft differs from its plan, once it's known that it does.
-import ./masking { Masked }
+import ./masked_rows { Masked }
 import ./recheck { Fixture }
 import ./schema { shown }
 import ./values { Row }

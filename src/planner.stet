@@ -6,7 +6,7 @@ import ./completeness {
   has_parent, has_picks, has_row, is_closed, is_settled, keeps_picks, stays_settled,
 }
 import ./database { Database, Query }
-import ./masks { Masks }
+import ./masked_columns { Masks }
 import ./problems { Problem }
 import ./recipe { Mistake }
 import ./references { Broken }
@@ -79,7 +79,7 @@ fn Planner.add(edit self, table: Size, row: Row, reason: Reason) -> Size {
   rows = @selection.rows.size
   if rows > rows_before {
     definition = @schema.tables[table]
-    @least_bytes += budget.least_bytes(definition, row, column => @masks.has(masks.Place {
+    @least_bytes += budget.least_bytes(definition, row, column => @masks.has(masked_columns.Place {
       table,
       column,
     }))

@@ -1,7 +1,7 @@
 // The table in which a fixture says why each row came along, if its recipe has a `reasons` line.
 import ./database { SchemaEntry, Table }
 import ./explain
-import ./masking { Masked }
+import ./masked_rows { Masked }
 import ./recipe { Mistake, ReasonsLine }
 import ./schema { shown }
 import ./selection { Selection, Step, identity_tells_rows_apart }

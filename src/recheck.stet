@@ -1,6 +1,6 @@
 // Reads a fixture back, and checks every link in it.
 import ./database { Database, Table }
-import ./masking { Masked }
+import ./masked_rows { Masked }
 import ./problems { Problem }
 import ./reasons
 import ./recipe { ReasonsLine, Recipe }

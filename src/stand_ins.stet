@@ -1,7 +1,7 @@
 // Numbers the masked values, and puts stand-ins in their places.
 import graph { UnionFind }
 import ./database { Column }
-import ./masks { Mask, Masks, Place, number_mark, pairs }
+import ./masked_columns { Mask, Masks, Place, number_mark, pairs }
 import ./schema { Link, Schema }
 import ./selection { Selection }
 import ./values { Row, Value }

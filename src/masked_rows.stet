@@ -1,6 +1,6 @@
 // Works out the rows that a fixture gets, from a selection and the recipe's masks.
 import ./database { Database, Refused, Trial }
-import ./masks { Masks, Place }
+import ./masked_columns { Masks, Place }
 import ./problems { Problem }
 import ./recipe { Mistake }
 import ./references

@@ -1,5 +1,5 @@
-// A recipe's `mask` lines, with their names looked up in the source's schema, and spread along its
-// links.
+// Which columns are masked: a recipe's `mask` lines, with their names looked up in the source's
+// schema, and spread along its links.
 import ./recipe { Literal, MaskLine, Mistake }
 import ./schema { Unsuitable, Link, Schema, column_named, shown, table_named }
 
