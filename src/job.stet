@@ -55,7 +55,7 @@ pub fn Job.measure(self, plan: Plan) -> Measured? {
   masked = @mask(plan.selection)
   bytes = Writer.measure(@contents(plan.selection, masked)) catch Refused(e) {
     row = masked.real[e.table][insertion_order(masked, e.table)[e.row]]
-    fail masked_rows.refusal(@schema, e.table, row, e.message)
+    fail @schema.unstorable_row(e.table, row, e.message)
   }
 
   usage = Usage { rows: masked.row_count(), bytes }

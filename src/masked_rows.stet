@@ -1,7 +1,6 @@
 // Works out the rows that a fixture gets, from a selection and the recipe's masks.
 import ./database { Database, Refused, Trial }
 import ./masked_columns { Masks, Place }
-import ./problems { Problem }
 import ./recipe { Mistake }
 import ./references
 import ./schema { Link, Schema, shown }
@@ -185,14 +184,7 @@ fn try_real_rows(
   rows: [Frozen<Row>],
 ) -> List<Trial> {
   try_rows(source, table, rows) catch Refused(e) {
-    fail refusal(schema, table, rows[e.row], e.message)
-  }
-}
-
-// A row that its own table won't store, through no fault of a mask.
-pub fn refusal(schema: Schema, table: Size, row: Row, reason: Str) -> Problem {
-  Problem {
-    message: "SQLite won't store {schema.row_name(table, row)} as it is in the source: {reason}",
+    fail schema.unstorable_row(table, rows[e.row], e.message)
   }
 }
 

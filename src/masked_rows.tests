@@ -1,4 +1,5 @@
 import ./helpers
+import ./problems { Problem }
 
 // Returns the first table's rows as the fixture has to have them.
 fn expected_rows(script: Str, lines: Str) -> Text {

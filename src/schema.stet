@@ -1,6 +1,7 @@
 // A database's tables, and the links between them: its own foreign keys, and a recipe's.
 import printf
 import ./database { ForeignKey, KeyPart, Table, VirtualTable }
+import ./problems { Problem }
 import ./recipe { DeclaredLink, Mistake }
 import ./values { Row, Value }
 
@@ -321,6 +322,11 @@ pub fn Schema.row_name(self, table: Size, row: Row) -> Text {
 
   // Several rows may have this key.
   "{name} (rowid {values.literals(@identity(table, row))})"
+}
+
+// A row of the source that its own table won't store. `reason` is SQLite's.
+pub fn Schema.unstorable_row(self, table: Size, row: Row, reason: Str) -> Problem {
+  Problem { message: "SQLite won't store {@row_name(table, row)} as it is in the source: {reason}" }
 }
 
 pub fn Schema.identity(self, table: Size, row: Row) -> Row {
