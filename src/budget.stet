@@ -32,32 +32,35 @@ pub fn Ceiling.is_passed(self, least: Usage, bytes_read: Int) -> Bool {
   not @budget.allows(least) and (least.rows > @survey.rows or bytes_read > @survey.bytes)
 }
 
-// Returns a lower bound on what a row adds to a file. SQLite spends at least four bytes on a row
-// and one on a column. Text counts for half, since a database in UTF-16 may store it in less.
-// A masked value counts for nothing, since its stand-in may be NULL.
-pub fn least_bytes(table: Table, row: Row, is_masked: fn(Size) -> Bool) -> Int {
-  var total = 4
+// Lower bounds on what a row takes up. A masked value counts for nothing in the fixture, since its
+// stand-in may be NULL, but it still has to be read from the source.
+pub data LeastBytes { in_fixture: Int, in_source: Int }
+
+// SQLite spends at least four bytes on a row and one on a column. Text counts for half, since a
+// database in UTF-16 may store it in less.
+pub fn least_bytes(table: Table, row: Row, is_masked: fn(Size) -> Bool) -> LeastBytes {
+  var total = 4, masked = 0
   for at, column in table.columns {
     if column.is_generated { continue }
-    total += 1
-    if is_masked(at) { continue }
-    total += match row[at] {
+    size = match row[at] {
       :text(bytes) => bytes.size / 2
       :blob(bytes) => bytes.size
       :null | :integer(_) | :real(_) => 0
     }
+
+    total += 1 + size
+    if is_masked(at) { masked += size }
   }
 
-  total
+  LeastBytes { in_fixture: total - masked, in_source: total }
 }
 
-pub fn Usage.describe(self) -> Text { "{row_text(@rows)} and {@bytes.with_commas()} bytes" }
+pub fn Usage.describe(self) -> Text { "{@rows.with_noun("row")} and {@bytes.with_commas()} bytes" }
 
 pub fn Budget.describe(self) -> Text {
-  limits = [@rows.map(rows => row_text(rows)), @bytes.map(bytes => "{bytes.with_commas()} bytes")]
+  limits = [
+    @rows.map(rows => rows.with_noun("row")),
+    @bytes.map(bytes => "{bytes.with_commas()} bytes"),
+  ]
   limits.filter_map(limit => limit).join(" and ")
-}
-
-fn row_text(rows: Int) -> Text {
-  "{rows.with_commas()} {if rows == 1 { "row" } else { "rows" }}"
 }

@@ -1,5 +1,5 @@
-import ./masked_columns { Place }
 import ./helpers
+import ./masked_columns { Place }
 
 test "`least_bytes` never counts more than the rows add to the file" {
   encoding = each("UTF-8", "UTF-16le")
@@ -14,12 +14,11 @@ test "`least_bytes` never counts more than the rows add to the file" {
   mask = each("", "mask t(a) as null")
   var job = helpers.job_of(script, "pick t where true\n{mask}")
   plan = job.plan()
-  least = plan.selection.steps.sum(
-    step => budget.least_bytes(job.schema.tables[0], step.row, column => job.masks.has(Place {
-      table: 0,
-      column,
-    }))
-  )
+  least = plan.selection.steps.sum(step => {
+    budget.least_bytes(job.schema.tables[0], step.row, column => {
+      job.masks.has(Place { table: 0, column })
+    }).in_fixture
+  })
 
   // The first page has the schema, and no rows.
   expect job.measure(plan)?.usage is some(usage)

@@ -78,13 +78,12 @@ fn Planner.add(edit self, table: Size, row: Row, reason: Reason) -> Size {
   at = @selection.add(Step { table, row: Frozen.of(row), reason })
   rows = @selection.rows.size
   if rows > rows_before {
-    definition = @schema.tables[table]
-    @least_bytes += budget.least_bytes(definition, row, column => @masks.has(masked_columns.Place {
-      table,
-      column,
-    }))
+    least = budget.least_bytes(@schema.tables[table], row, column => {
+      @masks.has(masked_columns.Place { table, column })
+    })
 
-    @bytes_read += budget.least_bytes(definition, row, _ => false)
+    @least_bytes += least.in_fixture
+    @bytes_read += least.in_source
   }
 
   if @ceiling.is_passed(Usage { rows, bytes: @least_bytes }, @bytes_read) { fail PassedCeiling {} }
