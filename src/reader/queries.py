@@ -13,18 +13,23 @@ class Queries:
     def __init__(self, connection, encoding):
         self.connection = connection
         self.encoding = encoding
+        self.selects = {}
         self.key_tables = {}
 
     def prepare(self, table, query):
         """Stores the query's keys, and returns its SQL."""
-        name = quoted(table.name)
-        columns = [f"{name}.{quoted(column.name)}" for column in table.columns]
-        select = f"SELECT {', '.join(exact_column(column, self.encoding) for column in columns)} FROM"
         keys = self.store_keys(query) if query.parts else None
         condition = read_condition(self.connection, table.name, query.condition)
         if keys is None:
-            return f"{select} main.{name} WHERE {condition.for_indexes(is_linked='1')}"
-        return Lookup(self.connection, table, select, columns, keys, query.parts).best_sql(condition)
+            return f"{self.select(table)} main.{quoted(table.name)} WHERE {condition.for_indexes(is_linked='1')}"
+        return Lookup(self.connection, table, self.select(table), keys, query.parts).best_sql(condition)
+
+    def select(self, table):
+        """Returns the start of a query, as far as FROM. It's kept, since a chain takes a query for each row."""
+        if table.name not in self.selects:
+            columns = [exact_column(full_name(table, column), self.encoding) for column in table.columns]
+            self.selects[table.name] = f"SELECT {', '.join(columns)} FROM"
+        return self.selects[table.name]
 
     def store_keys(self, query):
         """Puts the keys in a temporary table whose columns compare as the query's parts do. Returns its name."""
@@ -57,13 +62,13 @@ class Lookup:
     numbers of those parts.
     """
 
-    def __init__(self, connection, table, select, columns, keys, parts):
+    def __init__(self, connection, table, select, keys, parts):
         self.connection = connection
         self.table = table
         self.select = select
         self.keys = keys
         self.parts = parts
-        self.key_columns = [columns[part.column] for part in parts]
+        self.key_columns = [full_name(table, table.columns[part.column]) for part in parts]
 
         # The key is on the left, so that its collation counts. A + makes its affinity count too, but
         # keeps SQLite from using an index on the column.
@@ -116,6 +121,10 @@ class Lookup:
         """Returns those of the parts that SQLite's plan searches by."""
         plan = outer_plan(self.connection, sql)
         return [number for number in searched if is_searched_by(plan, self.table, self.parts[number].column)]
+
+
+def full_name(table, column):
+    return f"{quoted(table.name)}.{quoted(column.name)}"
 
 
 def outer_plan(connection, sql):
