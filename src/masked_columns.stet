@@ -1,7 +1,7 @@
 // Which columns are masked: a recipe's `mask` lines, with their names looked up in the source's
 // schema, and spread along its links.
 import ./recipe { Literal, MaskLine, Mistake }
-import ./schema { Unsuitable, Link, Schema, column_named, shown, table_named }
+import ./schema { Link, Schema, Unsuitable, column_named, shown, table_named }
 
 // A column of a table, by their positions.
 pub data Place { table: Size, column: Size }

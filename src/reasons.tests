@@ -1,5 +1,5 @@
-import ./job { Job }
 import ./helpers
+import ./job { Job }
 
 const named = """
   CREATE TABLE Orders (id INTEGER PRIMARY KEY);

@@ -1,7 +1,7 @@
 // A recipe's requests, with their names looked up in the source's schema.
 import ./database { KeyPart }
 import ./recipe { Direction, Literal, Mistake, Request, Route }
-import ./schema { Unsuitable, End, Link, Schema, keyless_note, table_named }
+import ./schema { End, Link, Schema, Unsuitable, keyless_note, table_named }
 import ./values { Row, Value }
 
 // Asks for rows of one table.
