@@ -13,15 +13,15 @@ RANDOM_FUNCTIONS = {(None, "random"), (None, "randomblob")}
 
 
 class Condition:
-    """`terms` are pieces of `sql` that AND joins, each with whether it draws a sample for each row.
+    """A `where` that compiles. A query takes it in the form `for_indexes` or `for_linked_rows`.
 
-    In both forms, `is_linked` is the SQL that says whether a row has one of the query's keys.
+    For those, `is_linked` is the SQL that says whether a row has one of the query's keys.
     """
 
     def __init__(self, sql, terms, names):
         self.sql = sql
-        self.terms = terms
-        self.names = names
+        self.terms = terms  # The pieces that AND joins, each with whether it draws a sample for each row.
+        self.names = names  # What `names_used` finds in it.
 
     def reads(self, table, column):
         return (table, column) in self.names
